@@ -1,0 +1,40 @@
+// Light is counted in whole numbers, so that a match can be exact.
+
+pub const brightest = 20_000
+
+// An eye has some noise of its own, so a small error in very dim water is hard to see.
+const eye_noise = 30
+
+pub const darkest_contrast = -1000
+pub const brightest_contrast = 2000
+
+pub type Light = Int where 0 <= it <= brightest
+
+// How far something is from the brightness of the water around it, in thousandths. A shadow is
+// negative, and a glow is positive.
+pub type Contrast = Int where darkest_contrast <= it <= brightest_contrast
+
+// How a belly looks from underneath, against the open water above it.
+pub fn contrast(lamp: Light, water: Light) -> Contrast {
+  claim (result == 0) == (lamp == water)
+  claim (result > 0) == (lamp > water)
+
+  // Rounding away from zero keeps the smallest error from counting as a match.
+  size = ((lamp - water).abs() * 1000).ceil_div(water + eye_noise)
+  if lamp > water { min(size, brightest_contrast) } else { max(-size, darkest_contrast) }
+}
+
+// The light that reaches an eye: that of the open water, and the glare of any mistakes overhead.
+pub fn with_glare(water: Light, glare: Contrast) -> Light {
+  claim if glare == 0 { result == water }
+  claim if glare > 0 { result >= water } else { result <= water }
+
+  (water + glare * (water + eye_noise) / 1000).clamp(0, brightest)
+}
+
+expect contrast(970, 970) == 0
+expect contrast(1470, 970) == 500
+expect contrast(0, 970) == -970
+expect contrast(brightest, 0) == brightest_contrast
+expect with_glare(970, 500) == 1470
+expect with_glare(970, -500) == 470
