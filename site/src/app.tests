@@ -1,0 +1,23 @@
+import test_tabs { css, open_tab, role, wait }
+import ./visit { brightness, color_at, look, open_sea }
+
+with test_tabs
+
+test "the first screen has a moon, clouds, and water that's dark below them and in the deep" {
+  set_time_limit(2m)
+  tab = open_sea()
+  look(tab)
+
+  expect brightness(color_at(tab, 101.0, -15.0)) > 550
+  expect brightness(color_at(tab, 115.0, -16.0)) > brightness(color_at(tab, 115.0, -23.0)) + 40
+
+  (lit, shaded, deep) =
+    (color_at(tab, 104.0, 6.0), color_at(tab, 134.0, 6.0), color_at(tab, 104.0, 78.0))
+  expect lit.b > lit.r + 50
+  expect lit.g > shaded.g + 15 and shaded.g > deep.g + 15
+}
+
+test "a browser with no GPU is told what it needs" {
+  tab = open_tab("/")
+  expect tab.texts(role(:alert)) == ["This page needs a browser that has WebGPU."]
+}

@@ -1,0 +1,72 @@
+// The main picture: the sea from the side, drawn from back to front and then given a glow.
+import browser
+import graphics { Fragment, Frame, RenderPass, Texture }
+import shading { Camera2d, Rgb, Vec2, black, direction, exp, fract, transparent, vec2 }
+import ../sea/world { World }
+import ./night
+import ./scene { Scene, grid_of }
+import ./water
+
+const glow_height = 200
+const glow_samples = 24
+
+// Turning by this much each time spreads samples evenly around a point.
+const golden_angle: F32 = 2.4
+
+pub fn draw(canvas: HTMLCanvasElement, world: World, camera: Camera2d, lag: F32) {
+  var frame = Frame.new(canvas)
+  scene = Scene.new(world, camera, frame.height, lag)
+  sharp = frame.render_to_texture(frame.width, frame.height, transparent, (edit pass) => {
+    pass.camera = camera
+    draw_sea(edit pass, scene, world)
+  })
+
+  // The first blur gathers the bright things, and the second smooths and widens the first.
+  aspect = camera.size.x / camera.size.y
+  halo = blurred(edit frame, sharp, aspect, 0.008, 0.22)
+  glow = blurred(edit frame, halo, aspect, 0.03, 0)
+  frame.render_to_screen(black, (edit pass) => pass.fill(pixel => {
+    light = pixel.sample(sharp, pixel.uv)
+      + pixel.sample(halo, pixel.uv) * 0.3
+      + pixel.sample(glow, pixel.uv) * 0.5
+    vignette = 1.1 - (pixel.uv - vec2(0.5, 0.4)).length_squared() * 0.8
+    develop(light.rgb() * (vignette * grain(pixel)))
+  }))
+}
+
+fn draw_sea(edit pass: RenderPass, scene: Scene, world: World) {
+  surface = grid_of(world.sky.surface, world.sky.surface.size)
+  pass.fill(pixel => water.backdrop(scene, surface, pixel.position_2d()))
+  night.draw_moon_and_clouds(edit pass, scene, world.sky)
+}
+
+// A small, blurred copy of whatever is brighter than `threshold`. The radius is a share of the
+// height.
+fn blurred(
+  edit frame: Frame,
+  source: Texture,
+  aspect: F32,
+  radius: F32,
+  threshold: F32,
+) -> Texture {
+  width = (aspect * glow_height).to_int_clamped(1, 1024)
+  frame.render_to_texture(width, glow_height, transparent, (edit pass) => pass.fill(pixel => {
+    var sum = black
+    for k in 0..glow_samples {
+      offset = direction(F32(k) * golden_angle) * (radius * (F32(k) + 0.5) / glow_samples)
+      sum += (pixel.sample(source, pixel.uv + offset / vec2(aspect, 1)).rgb() - threshold).max(
+        black
+      )
+    }
+
+    sum / glow_samples
+  }))
+}
+
+// A little grain hides the bands that a screen would show in such dark gradients.
+fn grain(pixel: Fragment) -> F32 {
+  0.97 + 0.06 * fract(52.98 * fract(pixel.x * 0.0671 + pixel.y * 0.00584))
+}
+
+// Lets bright colors fade gently to white, as film does.
+pub fn develop(light: Rgb) -> Rgb { light.map(amount => 1 - exp(-amount * 1.25)) }

@@ -1,0 +1,56 @@
+// The page's state: it keeps the world, steps it at a steady pace, and draws it on each frame.
+import browser
+import gpu
+import graphics
+import ./draw/camera
+import ./draw/picture
+import ./sea/extent { tick_seconds }
+import ./sea/world { World }
+
+// A hidden tab gets no frames, and a slow device gets few, so no frame makes up more than this.
+const longest_frame_seconds: F32 = 0.1
+
+pub var has_gpu: Bool? = none
+var screen: HTMLCanvasElement? = none
+
+// The world lives on the CPU, so it's still there after the GPU has been lost.
+var world = World()
+
+pub fn show_on(canvas: HTMLCanvasElement) { @screen = canvas }
+
+// A browser may take its GPU away, as after a long sleep, and then have none for a while.
+task find_gpu {
+  loop {
+    @has_gpu = await gpu.start()
+    if @has_gpu == true {
+      await gpu.lost()
+      @has_gpu = none
+    }
+
+    await sleep(2s)
+  }
+}
+
+task animate {
+  run while @has_gpu == true and @screen is some(canvas)
+
+  // The world is kept up to one tick ahead of the clock, by `lag` seconds.
+  var last_frame = await Window.next_frame(), lag: F32 = 0
+  loop {
+    now = await Window.next_frame()
+    lag -= min(F32(now - last_frame) / 1000, longest_frame_seconds)
+    last_frame = now
+    while lag < 0 {
+      @world.step()
+      lag += tick_seconds
+    }
+
+    graphics.resize_to_display(canvas)
+    picture.draw(
+      canvas,
+      @world,
+      camera.whole_sea(F32(canvas.width) / F32(max(canvas.height, 1))),
+      lag,
+    )
+  }
+}

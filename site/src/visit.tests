@@ -1,0 +1,34 @@
+// Helpers for the tests that open the page in a tab that has a GPU.
+import test_tabs { BrowserTab, TestColor, css, open_blank_tab, wait }
+
+// In a window of this size, a unit of the sea is 6 pixels, and the top left corner is at (20, -25).
+const window_width = 960
+const window_height = 630
+
+fn to_pixels(x: F64, y: F64) -> (F64, F64) { ((x - 20.0) * 6.0, (y + 25.0) * 6.0) }
+
+// Drawing in software is slow, so it's only turned on by `look`.
+pub fn open_sea() -> BrowserTab {
+  tab = open_blank_tab()
+  tab.add_gpu()
+  tab.resize(window_width, window_height)
+  tab.set_frame_rate(10)
+  tab.visit("/")
+  tab.set_gpu_drawing(false)
+  tab
+}
+
+// Draws two frames, which takes a fifth of a second of the sea's time.
+pub fn look(tab: BrowserTab) {
+  tab.set_gpu_drawing(true)
+  wait(200ms)
+  tab.set_gpu_drawing(false)
+}
+
+// The color at a place in the sea's own units.
+pub fn color_at(tab: BrowserTab, x: F64, y: F64) -> TestColor {
+  (left, top) = to_pixels(x, y)
+  tab.color_at(css(".sea"), left, top)
+}
+
+pub fn brightness(color: TestColor) -> Int { color.r + color.g + color.b }
