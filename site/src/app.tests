@@ -21,3 +21,13 @@ test "a browser with no GPU is told what it needs" {
   tab = open_tab("/")
   expect tab.texts(role(:alert)) == ["This page needs a browser that has WebGPU."]
 }
+
+test "schools of squid glimmer in the water" {
+  set_time_limit(2m)
+  tab = open_sea()
+  look(tab)
+
+  // One school starts near (106, 47), and there are none at the bottom.
+  expect visit.colors_across(tab, 100.0, 47.0, 30).any(visit.is_hidden_squid)
+  expect not visit.colors_across(tab, 100.0, 78.0, 30).any(visit.is_hidden_squid)
+}

@@ -32,3 +32,11 @@ pub fn color_at(tab: BrowserTab, x: F64, y: F64) -> TestColor {
 }
 
 pub fn brightness(color: TestColor) -> Int { color.r + color.g + color.b }
+
+// The colors at `count` places in a line, half a unit apart.
+pub fn colors_across(tab: BrowserTab, x: F64, y: F64, count: Size) -> List<TestColor> {
+  List.filled_by(count, k => color_at(tab, x + F64(k) * 0.5, y))
+}
+
+// Open water is never as green as this below the shallows.
+pub fn is_hidden_squid(color: TestColor) -> Bool { color.g > 110 and color.b > color.r + 40 }

@@ -5,6 +5,7 @@ import shading { Camera2d, Rgb, Vec2, black, direction, exp, fract, transparent,
 import ../sea/world { World }
 import ./night
 import ./scene { Scene, grid_of }
+import ./squid
 import ./water
 
 const glow_height = 200
@@ -38,6 +39,7 @@ fn draw_sea(edit pass: RenderPass, scene: Scene, world: World) {
   surface = grid_of(world.sky.surface, world.sky.surface.size)
   pass.fill(pixel => water.backdrop(scene, surface, pixel.position_2d()))
   night.draw_moon_and_clouds(edit pass, scene, world.sky)
+  squid.draw(edit pass, scene, world.swarm)
 }
 
 // A small, blurred copy of whatever is brighter than `threshold`. The radius is a share of the

@@ -2,7 +2,6 @@
 import gpu
 import graphics { Grid }
 import shading { Camera2d, Vec2, mix, noise, smoothstep, vec2 }
-import ../sea/extent
 import ../sea/sky
 import ../sea/world { World }
 
@@ -10,12 +9,9 @@ import ../sea/world { World }
 // the latest tick, so that moving things can be drawn on their way there.
 pub data Scene { time: F32, lag: F32, pixel: F32, moonshine: F32 }
 
-// An F32 can't count the seconds of a long visit finely enough, so the shaders' clock starts over.
-const ticks_per_lap = 3600 * extent.ticks_per_second
-
 pub fn Scene.new(world: World, camera: Camera2d, height: Int, lag: F32) -> Scene {
   Scene {
-    time: F32(world.ticks % ticks_per_lap) * extent.tick_seconds - lag,
+    time: world.time() - lag,
     lag,
     pixel: camera.size.y / F32(height),
     moonshine: world.sky.moonshine(),

@@ -10,13 +10,13 @@ pub const supply = 60_000_000
 
 pub const full_gut = 9000
 pub const full_reserve = 12_000
-pub const full_patch = 90_000
+pub const full_patch = 40_000
 
 pub type SquidId = Int where 0 <= it < squid_count
 pub type PatchId = Int where 0 <= it < patch_count
 
-type Gut = Int where 0 <= it <= full_gut
-type Reserve = Int where 0 <= it <= full_reserve
+pub type Gut = Int where 0 <= it <= full_gut
+pub type Reserve = Int where 0 <= it <= full_reserve
 type Plankton = Int where 0 <= it <= full_patch
 
 // Only the reserve can pay for the lamp, so food is no help until it has been digested.

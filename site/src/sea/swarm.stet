@@ -1,0 +1,107 @@
+// All the squid: how they move, see, shine and feed in each tick.
+import math { tau }
+import shading { Vec2, direction, random, sign, sqrt, vec2 }
+import ../rules/energy { Ledger, SquidId, squid_count }
+import ../rules/glare { Belly }
+import ../rules/light { Contrast }
+import ./crowd { Crowd }
+import ./extent { cell_of }
+import ./plankton
+import ./school { School }
+import ./sky { Sky }
+import ./squid { Squid }
+
+// A squid's id is its place both in `squid` and in the ledger.
+pub type Swarm {
+  pub readonly squid: List<Squid>,
+  pub readonly ledger: Ledger,
+  pub readonly glare: List<Contrast>,
+  schools: List<School>,
+}
+
+pub fn Swarm.new(sky: Sky) -> Swarm {
+  schools = List.filled_by(school.count, number => School(number))
+  squid = List.filled_by(squid_count, id => settler(id, schools[school.of_squid(id)]))
+  var swarm = Swarm { squid, schools, ledger: Ledger(), glare: glare.cast([]) }
+  for id in 0..squid_count { swarm.settle(id, sky) }
+  for _ in 0..200 { plankton.grow(edit swarm.ledger, 0) }
+
+  swarm
+}
+
+fn settler(id: SquidId, school: School) -> Squid {
+  velocity = vec2(school.cruise(0), if school.is_hungry { -1.5 } else { 1.5 })
+  spread = direction(random(4 * id) * tau) * sqrt(random(4 * id + 1)) * vec2(12, 6)
+  Squid {
+    at: school.center + spread.rotate(velocity.normalize_or_zero()),
+    velocity,
+    facing: sign(velocity.x),
+    nerve: random(4 * id + 2),
+    quirk: random(4 * id + 3) * 100,
+  }
+}
+
+// The night is already old when the viewer arrives, so each squid has eaten and has lit its lamp.
+fn Swarm.settle(edit self, id: SquidId, sky: Sky) {
+  water = sky.water_light(@squid[id].at)
+  @squid[id].seen = water
+  @ledger.hatch(id, 7000 + id * 37 % 3000)
+  for _ in 0..300 {
+    if @ledger.squid[id].lamp != water { @ledger.shine(id, water) }
+  }
+
+  meal = 1500 + school.of_squid(id) * 2300 % 5000
+  @ledger.bloom(0, meal)
+  @ledger.graze(id, 0, meal)
+}
+
+pub fn Swarm.step(edit self, sky: Sky, time: F32) {
+  @gather_schools()
+  @swim(time)
+  @shine(sky)
+  @feed(time)
+}
+
+fn Swarm.gather_schools(edit self) {
+  for number in 0..school.count {
+    (first, end) = (number * school.size, (number + 1) * school.size)
+    var sum = Vec2.zero()
+    for member in @squid[first..end] { sum += member.at }
+    @schools[number].center = sum / F32(school.size)
+    @schools[number].take_stock(@ledger.squid[first..end])
+  }
+}
+
+fn Swarm.swim(edit self, time: F32) {
+  var crowd = Crowd()
+  for squid in @squid { crowd.add(squid.at, squid.velocity) }
+  for id in 0..squid_count {
+    edit squid = @squid[id]
+    squid.swim(@ledger.squid[id], @schools[school.of_squid(id)], crowd.around(squid.at), time)
+  }
+}
+
+// A squid's eyes get the water's light mixed with the mistakes of those above it, and that's all
+// that its lamp has to go by. But it's judged against the water alone.
+fn Swarm.shine(edit self, sky: Sky) {
+  @glare =
+    glare.cast(@squid.map(squid => Belly { cell: cell_of(squid.at), contrast: squid.contrast }))
+  for id in 0..squid_count {
+    edit squid = @squid[id]
+    water = sky.water_light(squid.at)
+    squid.seen = light.with_glare(water, @glare[cell_of(squid.at)])
+    @ledger.shine(id, squid.seen)
+    squid.contrast = light.contrast(@ledger.squid[id].lamp, water)
+  }
+}
+
+fn Swarm.feed(edit self, time: F32) {
+  plankton.grow(edit @ledger, time)
+  for id in 0..squid_count {
+    if plankton.patch_at(@squid[id].at) is some(patch) {
+      @ledger.graze(id, patch, plankton.mouthful(@ledger, patch))
+    }
+
+    @ledger.digest(id, @squid[id].mood.digestion)
+  }
+}

@@ -1,0 +1,49 @@
+import ../rules/energy { squid_count }
+import ../rules/gaze
+import ../rules/lamp
+import ../rules/light
+
+fn run_for(edit world: World, seconds: Size) {
+  for _ in 0..seconds * extent.ticks_per_second { world.step() }
+}
+
+test "in each tick, every lamp is set once from what its own squid sees, and is paid for" {
+  var world = World()
+  run_for(edit world, 20)
+  for _ in 0..60 {
+    before = copy world.swarm.ledger.squid
+    world.step()
+    for id in 0..squid_count {
+      (was, now, squid) = (before[id], world.swarm.ledger.squid[id], world.swarm.squid[id])
+      expect now.lamp == lamp.adjust(was.lamp, squid.seen, was.reserve)
+      expect 0 <= now.reserve - (was.reserve - lamp.cost(now.lamp)) <= squid.mood.digestion
+      expect squid.contrast == light.contrast(now.lamp, world.sky.water_light(squid.at))
+    }
+  }
+}
+
+test "through a whole cycle of the moon, the squid keep migrating and mostly keep hidden" {
+  set_time_limit(3m)
+  var world = World(), hidden = List<Int>()
+  var highest = List.filled(squid_count, extent.depth), lowest = List.filled(squid_count, F32(0))
+  for _ in 0..60 {
+    run_for(edit world, 5)
+    swarm = world.swarm.squid
+    hidden.push(swarm.count(squid => not gaze.stands_out(squid.contrast)))
+    for id, squid in swarm {
+      expect 0 <= squid.at.x <= extent.width and 0 < squid.at.y <= extent.depth
+      highest[id] = min(highest[id], squid.at.y)
+      lowest[id] = max(lowest[id], squid.at.y)
+    }
+
+    // No quarter of the sea is ever deserted.
+    for quarter in 0..4 {
+      expect swarm.count(squid => (squid.at.x / 50).to_int_clamped(0, 3) == quarter) > 200
+    }
+  }
+
+  expect hidden.sum() / hidden.size > squid_count * 3 / 4
+  expect hidden.count(count => count < squid_count - 20) > 45
+  expect highest.count(y => y < 20) > squid_count * 9 / 10
+  expect lowest.count(y => y > 45) > squid_count * 9 / 10
+}
