@@ -1,5 +1,5 @@
 import test_tabs { css, open_tab, role, wait }
-import ./visit { brightness, color_at, look, open_sea }
+import ./visit { brightness, color_at, look, open_sea, water_at }
 
 with test_tabs
 
@@ -12,7 +12,7 @@ test "the first screen has a moon, clouds, and water that's dark below them and 
   expect brightness(color_at(tab, 115.0, -16.0)) > brightness(color_at(tab, 115.0, -23.0)) + 40
 
   (lit, shaded, deep) =
-    (color_at(tab, 104.0, 6.0), color_at(tab, 134.0, 6.0), color_at(tab, 104.0, 78.0))
+    (water_at(tab, 104.0, 6.0), water_at(tab, 134.0, 6.0), water_at(tab, 104.0, 78.0))
   expect lit.b > lit.r + 50
   expect lit.g > shaded.g + 15 and shaded.g > deep.g + 15
 }
@@ -30,4 +30,13 @@ test "schools of squid glimmer in the water" {
   // One school starts near (106, 47), and there are none at the bottom.
   expect visit.colors_across(tab, 100.0, 47.0, 30).any(visit.is_hidden_squid)
   expect not visit.colors_across(tab, 100.0, 78.0, 30).any(visit.is_hidden_squid)
+}
+
+test "plankton sparkle near the surface, and not in the deep" {
+  set_time_limit(2m)
+  tab = open_sea()
+  look(tab)
+
+  expect visit.colors_across(tab, 60.0, 5.0, 80).any(visit.is_plankton)
+  expect not visit.colors_across(tab, 60.0, 45.0, 80).any(visit.is_plankton)
 }

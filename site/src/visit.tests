@@ -38,5 +38,12 @@ pub fn colors_across(tab: BrowserTab, x: F64, y: F64, count: Size) -> List<TestC
   List.filled_by(count, k => color_at(tab, x + F64(k) * 0.5, y))
 }
 
+// The water's own color near a place. The median leaves out any speck that's passing.
+pub fn water_at(tab: BrowserTab, x: F64, y: F64) -> TestColor {
+  colors_across(tab, x - 1.0, y, 5).sorted_by(brightness)[2]
+}
+
 // Open water is never as green as this below the shallows.
 pub fn is_hidden_squid(color: TestColor) -> Bool { color.g > 110 and color.b > color.r + 40 }
+
+pub fn is_plankton(color: TestColor) -> Bool { color.g > color.b + 3 and color.g > color.r + 30 }

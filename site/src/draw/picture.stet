@@ -2,9 +2,11 @@
 import browser
 import graphics { Fragment, Frame, RenderPass, Texture }
 import shading { Camera2d, Rgb, Vec2, black, direction, exp, fract, transparent, vec2 }
+import ../rules/glare
 import ../sea/world { World }
 import ./night
 import ./scene { Scene, grid_of }
+import ./specks
 import ./squid
 import ./water
 
@@ -37,8 +39,10 @@ pub fn draw(canvas: HTMLCanvasElement, world: World, camera: Camera2d, lag: F32)
 
 fn draw_sea(edit pass: RenderPass, scene: Scene, world: World) {
   surface = grid_of(world.sky.surface, world.sky.surface.size)
-  pass.fill(pixel => water.backdrop(scene, surface, pixel.position_2d()))
+  plumes = grid_of(world.swarm.glare.map(contrast => F32(contrast) / 1000), glare.columns)
+  pass.fill(pixel => water.backdrop(scene, surface, plumes, pixel.position_2d()))
   night.draw_moon_and_clouds(edit pass, scene, world.sky)
+  specks.draw(edit pass, scene, surface, world.swarm.ledger)
   squid.draw(edit pass, scene, world.swarm)
 }
 

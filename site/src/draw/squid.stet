@@ -5,25 +5,13 @@ import graphics { Fragment, RenderPass }
 import shading {
   Quad, Rgb, Rgba, Vec2, abs, clamp, cos, exp, mix, rgb, saturate, sin, smoothstep, sqrt, vec2,
 }
-import ../rules/gaze
-import ../rules/light { Contrast }
 import ../sea/sky
 import ../sea/swarm { Swarm }
+import ./palette { matched, plainness, tint, too_bright, too_dark }
 import ./scene { Scene }
-import ./water
-
-pub const matched = rgb(0.1, 0.72, 1)
-pub const too_bright = rgb(1, 0.56, 0.12)
-pub const too_dark = rgb(0.6, 0.06, 0.42)
 
 // `forward` reaches from the middle of the quad to its front. `lamp` is 1 for a full moon's light.
 data Figure { at: Vec2, forward: Vec2, facing: F32, lamp: F32, error: F32, stroke: F32 }
-
-// How plainly an error shows, from -1 for a shadow to 1 for a glare. It's a half just where a
-// hunter begins to notice.
-pub fn plainness(contrast: Contrast) -> F32 {
-  shading.sign(F32(contrast)) * smoothstep(0, 2 * F32(gaze.faintest), abs(F32(contrast)))
-}
 
 pub fn draw(edit pass: RenderPass, scene: Scene, swarm: Swarm) {
   figures = List.filled_by(swarm.squid.size, id => {
@@ -76,7 +64,7 @@ fn Figure.color_at(self, pixel: Fragment, scene: Scene) -> Rgba {
   (body, rim) = (scene.coverage(outside), smoothstep(-0.09, 0.02, outside))
 
   // The skin is see-through, until a failing lamp leaves it as a silhouette.
-  ambient = water.tint(@lamp)
+  ambient = tint(@lamp)
   skin = (ambient * 1.7 + rgb(0.03, 0.06, 0.1) * (0.25 + sqrt(@lamp)))
     .mix(too_dark * (0.015 + rim * 0.3), shadow)
     .mix(too_bright * 0.55, glare)

@@ -1,28 +1,38 @@
 // The water, from the waves to the dark.
 import graphics { Grid }
-import shading { Rgb, Vec2, abs, exp, mix, noise, rgb, sin, smoothstep, vec2 }
+import shading { Rgb, Vec2, abs, exp, mix, noise, rgb, saturate, sin, smoothstep, vec2 }
+import ../sea/extent
 import ../sea/sky { moon_at }
 import ./night
-import ./scene { Scene, billows, surface_light }
-
-// The color of water that has this much light, where 1 is a full moon's at the surface.
-pub fn tint(light: F32) -> Rgb {
-  rgb(0.0008, 0.0016, 0.009)
-    + rgb(0.002, 0.04, 0.125) * light.pow(0.62)
-    + rgb(0.02, 0.15, 0.15) * light.pow(1.35)
-}
+import ./palette { tint, too_bright, too_dark }
+import ./scene { Scene, surface_light }
 
 // Both the water and the sky, which meet at the waves.
-pub fn backdrop(scene: Scene, surface: Grid<F32>, at: Vec2) -> Rgb {
+pub fn backdrop(scene: Scene, surface: Grid<F32>, glare: Grid<F32>, at: Vec2) -> Rgb {
   below_waves = at.y - wave_height(at.x, scene.time)
   if below_waves < -1 { return night.backdrop(scene, surface, at) }
 
   overhead = surface_light(surface, at.x)
-  water = tint(overhead * sky.fading(at.y) * shafts(at, scene.time))
+  light = overhead * sky.fading(at.y) * shafts(at, scene.time)
+  water = with_plumes(light, glare_at(glare, at))
   if below_waves > 9 { return water }
 
   shallows = water + rgb(0.35, 0.8, 0.9) * (overhead * shimmer(at, below_waves, scene.time))
   night.backdrop(scene, surface, at).mix(shallows, scene.coverage(-below_waves))
+}
+
+// The grid's edges are faded out, since the window may show more water than the grid covers.
+fn glare_at(glare: Grid<F32>, at: Vec2) -> F32 {
+  uv = at / vec2(extent.width, extent.depth)
+  glare.sample(uv, mix) * smoothstep(1, 0.9, uv.y) * smoothstep(0.5, 0.48, abs(uv.x - 0.5))
+}
+
+// Mistakes trail plumes of gold or of shadow, which are what the squid below them see.
+fn with_plumes(light: F32, glare: F32) -> Rgb {
+  (excess, shadow) = (max(glare, 0), saturate(-glare))
+  tint(light * (1 - shadow).powi(2))
+    + too_bright * (excess.pow(1.4) * (0.05 + light * 0.5))
+    + too_dark * (shadow * (0.008 + light * 0.07))
 }
 
 fn wave_height(x: F32, time: F32) -> F32 {
