@@ -28,7 +28,11 @@ pub data Squid {
   contrast: Contrast = 0,
 }
 
+// Something to get away from. `alarm` is about 1 for a hunter's strike.
+pub data Threat { at: Vec2, alarm: F32 }
+
 const climbing_speed: F32 = 2.9
+const wary_distance: F32 = 9
 const comfortable_density: F32 = 3
 
 // ## Choosing a depth
@@ -63,8 +67,15 @@ pub fn Squid.swim(edit self, account: Account, school: School, neighbors: Neighb
   wanted =
     vec2(0, @sinking_speed(account)) + @schooling(school, time) + spacing(neighbors) + @keeping_in()
   @velocity = @velocity.mix(wanted, tick_seconds * 2)
-  @at = (@at + @velocity * tick_seconds).max(vec2(0, 1)).min(vec2(extent.width, extent.depth))
+  @at = extent.inside(@at + @velocity * tick_seconds)
   @facing = mix(@facing, sign(@velocity.x), tick_seconds * 6)
+}
+
+pub fn Squid.flee(edit self, threat: Threat) {
+  away = @at - threat.at
+  if away.length_squared() > wary_distance * wary_distance { return }
+  @velocity += away.normalize_or_zero()
+    * (smoothstep(wary_distance, 2, away.length()) * threat.alarm * 38 * tick_seconds)
 }
 
 // It goes where its school is going, and turns back if it strays. A starving squid looks after

@@ -9,7 +9,9 @@ import ./extent { cell_of }
 import ./plankton
 import ./school { School }
 import ./sky { Sky }
-import ./squid { Squid }
+import ./squid { Squid, Threat }
+
+const yolk = 6000
 
 // A squid's id is its place both in `squid` and in the ledger.
 pub type Swarm {
@@ -55,10 +57,11 @@ fn Swarm.settle(edit self, id: SquidId, sky: Sky) {
   @ledger.graze(id, 0, meal)
 }
 
-pub fn Swarm.step(edit self, sky: Sky, time: F32) {
+// `others` are the things besides squid that shade the water or light it.
+pub fn Swarm.step(edit self, sky: Sky, threats: [Threat], others: [Belly], time: F32) {
   @gather_schools()
-  @swim(time)
-  @shine(sky)
+  @swim(threats, time)
+  @shine(sky, others)
   @feed(time)
 }
 
@@ -72,20 +75,22 @@ fn Swarm.gather_schools(edit self) {
   }
 }
 
-fn Swarm.swim(edit self, time: F32) {
+fn Swarm.swim(edit self, threats: [Threat], time: F32) {
   var crowd = Crowd()
   for squid in @squid { crowd.add(squid.at, squid.velocity) }
   for id in 0..squid_count {
     edit squid = @squid[id]
+    for threat in threats { squid.flee(threat) }
     squid.swim(@ledger.squid[id], @schools[school.of_squid(id)], crowd.around(squid.at), time)
   }
 }
 
 // A squid's eyes get the water's light mixed with the mistakes of those above it, and that's all
 // that its lamp has to go by. But it's judged against the water alone.
-fn Swarm.shine(edit self, sky: Sky) {
-  @glare =
-    glare.cast(@squid.map(squid => Belly { cell: cell_of(squid.at), contrast: squid.contrast }))
+fn Swarm.shine(edit self, sky: Sky, others: [Belly]) {
+  var bellies = @squid.map(squid => Belly { cell: cell_of(squid.at), contrast: squid.contrast })
+  bellies.extend(others)
+  @glare = glare.cast(bellies)
   for id in 0..squid_count {
     edit squid = @squid[id]
     water = sky.water_light(squid.at)
@@ -104,4 +109,16 @@ fn Swarm.feed(edit self, time: F32) {
 
     @ledger.digest(id, @squid[id].mood.digestion)
   }
+}
+
+// A squid that's eaten is replaced by a hatchling, which swims up from the bottom to join its
+// school.
+pub fn Swarm.replace_eaten(edit self, id: SquidId, sky: Sky) {
+  @ledger.hatch(id, yolk)
+  edit squid = @squid[id]
+  squid.at = vec2(@schools[school.of_squid(id)].center.x, extent.depth)
+  squid.velocity = Vec2.zero()
+  squid.mood = :resting
+  squid.seen = 0
+  squid.contrast = light.contrast(0, sky.water_light(squid.at))
 }

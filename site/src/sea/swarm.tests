@@ -4,7 +4,7 @@ fn pair(sky: Sky) -> Swarm {
   for edit squid in swarm.squid { squid.at = vec2(5, 70) }
   swarm.squid[0].at = vec2(100.5, 40.5)
   swarm.squid[1].at = vec2(100.5, 43.5)
-  for _ in 0..200 { swarm.shine(sky) }
+  for _ in 0..200 { swarm.shine(sky, []) }
 
   swarm
 }
@@ -17,7 +17,7 @@ test "a squid copies the mistake of one above it, and stands out too" {
   sky = Sky()
   var swarm = pair(sky)
   swarm.ledger.hatch(0, 0)
-  for _ in 0..60 { swarm.shine(sky) }
+  for _ in 0..60 { swarm.shine(sky, []) }
 
   below = swarm.squid[1]
   expect swarm.ledger.squid[1].lamp == below.seen
@@ -29,7 +29,7 @@ test "a mistake below a squid doesn't reach its eyes" {
   sky = Sky()
   var swarm = pair(sky)
   swarm.ledger.hatch(1, 0)
-  for _ in 0..60 { swarm.shine(sky) }
+  for _ in 0..60 { swarm.shine(sky, []) }
 
   expect swarm.squid[1].contrast < -800
   expect swarm.squid[0].contrast == 0

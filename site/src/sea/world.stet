@@ -1,16 +1,29 @@
 // The whole sea, and the order in which things happen in each tick.
+import shading { vec2 }
 import ./extent
+import ./hunter { Hunter }
+import ./ink { Puff }
 import ./sky { Sky }
 import ./swarm { Swarm }
 
 // An F32 can't count the seconds of a long visit finely enough, so `time` starts over each hour.
 const ticks_per_lap = 3600 * extent.ticks_per_second
 
-pub type World { pub sky: Sky, pub readonly swarm: Swarm, ticks: Int = 0 }
+pub type World {
+  pub sky: Sky,
+  pub readonly swarm: Swarm,
+  pub readonly hunters: [Hunter; 3],
+  pub readonly ink: List<Puff> = [],
+  ticks: Int = 0,
+}
 
 pub fn World.new() -> World {
   sky = Sky()
-  World { sky, swarm: Swarm(sky) }
+  World {
+    sky,
+    swarm: Swarm(sky),
+    hunters: [Hunter(vec2(96, 63)), Hunter(vec2(46, 58)), Hunter(vec2(150, 54))],
+  }
 }
 
 // The seconds that drive whatever wanders or sways.
@@ -19,5 +32,18 @@ pub fn World.time(self) -> F32 { F32(@ticks % ticks_per_lap) * extent.tick_secon
 pub fn World.step(edit self) {
   @ticks += 1
   @sky.step()
-  @swarm.step(@sky, @time())
+  ink.spread(edit @ink)
+
+  others = @hunters.flat_map(hunter => hunter.shadow()) + @ink.flat_map(puff => puff.glow())
+  @swarm.step(@sky, @hunters.map(hunter => hunter.threat()), others, @time())
+  @hunt()
+}
+
+fn World.hunt(edit self) {
+  time = @time()
+  for edit hunter in @hunters {
+    prey = hunter.step(@swarm.squid, time) else continue
+    @ink.push(Puff { at: @swarm.squid[prey].at })
+    @swarm.replace_eaten(prey, @sky)
+  }
 }

@@ -7,6 +7,10 @@ fn run_for(edit world: World, seconds: Size) {
   for _ in 0..seconds * extent.ticks_per_second { world.step() }
 }
 
+fn has_just_hatched(world: World, id: energy.SquidId) -> Bool {
+  world.swarm.squid[id].at.y == extent.depth and world.swarm.ledger.squid[id].lamp == 0
+}
+
 test "in each tick, every lamp is set once from what its own squid sees, and is paid for" {
   var world = World()
   run_for(edit world, 20)
@@ -15,9 +19,11 @@ test "in each tick, every lamp is set once from what its own squid sees, and is 
     world.step()
     for id in 0..squid_count {
       (was, now, squid) = (before[id], world.swarm.ledger.squid[id], world.swarm.squid[id])
+      expect squid.contrast == light.contrast(now.lamp, world.sky.water_light(squid.at))
+      if has_just_hatched(world, id) { continue }
+
       expect now.lamp == lamp.adjust(was.lamp, squid.seen, was.reserve)
       expect 0 <= now.reserve - (was.reserve - lamp.cost(now.lamp)) <= squid.mood.digestion
-      expect squid.contrast == light.contrast(now.lamp, world.sky.water_light(squid.at))
     }
   }
 }
@@ -46,4 +52,27 @@ test "through a whole cycle of the moon, the squid keep migrating and mostly kee
   expect hidden.count(count => count < squid_count - 20) > 45
   expect highest.count(y => y < 20) > squid_count * 9 / 10
   expect lowest.count(y => y > 45) > squid_count * 9 / 10
+}
+
+test "hunters only ever aim at a squid whose lamp is wrong, and each catch leaves ink and a hatchling" {
+  set_time_limit(2m)
+  var world = World(), catches = 0
+  for _ in 0..60 * extent.ticks_per_second {
+    before = copy world.hunters
+    world.step()
+    for k, hunter in world.hunters {
+      if hunter.target is some(target) and not has_just_hatched(world, target.squid) {
+        water = world.sky.water_light(world.swarm.squid[target.squid].at)
+        expect (world.swarm.ledger.squid[target.squid].lamp - water).abs() * 6 > water
+      }
+
+      if hunter.meals > before[k].meals {
+        catches += 1
+        expect before[k].target is some(prey) and has_just_hatched(world, prey.squid)
+        expect world.ink.any(puff => puff.age == 0 and (puff.at - hunter.at).length() < 2)
+      }
+    }
+  }
+
+  expect catches >= 5
 }

@@ -1,0 +1,120 @@
+// A hunter, which hangs in the dark and looks straight up for anything that doesn't match the
+// water.
+import shading { Vec2, abs, mix, sign, sin, smoothstep, vec2 }
+import ../rules/energy { SquidId }
+import ../rules/gaze { Sighting }
+import ../rules/glare { Belly }
+import ./extent { cell_of, tick_seconds }
+import ./squid { Squid, Threat }
+
+// It sees a wedge of water this tall.
+pub const range: F32 = 46
+
+const reach: F32 = 1.7
+const striking_speed: F32 = 27
+const swimming_speed: F32 = 9
+
+// Each move lasts `seconds` at most, and then gives way to the next. A hunter stares for a moment
+// before it strikes, which is a squid's chance to mend its lamp.
+pub table Move | seconds: F32 {
+  watching     | 0
+  staring      | 1.2
+  striking     | 3
+  sated        | 4.5
+}
+
+// `at` is where its eyes are, and `post` is the place that it roams around. `timer` has the seconds
+// that are left of its move. `facing` turns from -1, for left, to 1.
+pub type Hunter {
+  pub readonly at: Vec2,
+  pub readonly velocity: Vec2 = Vec2.zero(),
+  pub readonly facing: F32 = 1,
+  pub readonly move: Move = :watching,
+  pub readonly timer: F32 = 0,
+  pub readonly in_view: List<Sighting> = [],
+  pub readonly target: Sighting? = none,
+  pub readonly meals: Size = 0,
+  post: Vec2,
+  roaming: F32 = 0,
+}
+
+pub fn Hunter.new(post: Vec2) -> Hunter { Hunter { at: post, post } }
+
+// Half the width of its view, at this height above its eyes.
+pub fn half_view(rise: F32) -> F32 { 2 + rise * 0.4 }
+
+fn Hunter.can_see(self, place: Vec2) -> Bool {
+  rise = @at.y - place.y
+  -1 < rise < range and abs(place.x - @at.x) < half_view(rise)
+}
+
+// Returns the squid that it catches in this tick, if it catches one.
+pub fn Hunter.step(edit self, swarm: [Squid], time: F32) -> SquidId? {
+  @timer -= tick_seconds
+  @swim(@target.map(target => swarm[target.squid].at), time)
+  @look(swarm)
+
+  prey = (try @target).squid
+  if @move != :striking or (swarm[prey].at - @at).length() > reach { return none }
+  @meals += 1
+  @target = none
+  @begin(:sated)
+  prey
+}
+
+fn Hunter.begin(edit self, move: Move) { (@move, @timer) = (move, move.seconds) }
+
+fn Hunter.look(edit self, swarm: [Squid]) {
+  @in_view.clear()
+  for id, squid in swarm {
+    if @can_see(squid.at) {
+      @in_view.push(Sighting { squid: id, contrast: squid.contrast })
+    }
+  }
+
+  if @move == :sated and @timer > 0 { return }
+
+  before = @target?.squid
+  @target = gaze.aim(before, @in_view)
+  if @target is none {
+    @begin(:watching)
+  } else if @target?.squid != before {
+    @begin(:staring)
+  } else if @timer <= 0 {
+    @begin(if @move == :staring { :striking } else { :staring })
+  }
+}
+
+fn Hunter.swim(edit self, prey: Vec2?, time: F32) {
+  @roaming = min(@roaming + tick_seconds / 30, 1)
+  phase = time * 0.11 + @post.x
+  haunt = @post + vec2(sin(phase) * 20, sin(phase * 2.3) * 3) * smoothstep(0.3, 1, @roaming)
+  wanted = match (@move, prey) {
+    (:striking, some(place)) => ((place - @at) * vec2(2, 1)).normalize_or_zero() * striking_speed
+    (:staring, some(place)) => toward(vec2(place.x - @at.x, 0), swimming_speed / 2)
+    else => toward(haunt - @at, swimming_speed)
+  }
+
+  @velocity = @velocity.mix(wanted, tick_seconds * (if @move == :striking { 6 } else { 3.5 }))
+  @at = extent.inside(@at + @velocity * tick_seconds)
+  @facing =
+    mix(@facing, sign(if abs(@velocity.x) > 0.7 { @velocity.x } else { @facing }), tick_seconds * 5)
+}
+
+// A velocity that covers this offset, and slows down as it gets there.
+fn toward(offset: Vec2, top_speed: F32) -> Vec2 {
+  offset.normalize_or_zero() * min(offset.length() * 1.2, top_speed)
+}
+
+// Squid feel a hunter's bow wave, so they scatter most from one that's moving fast.
+pub fn Hunter.threat(self) -> Threat {
+  Threat { at: @at, alarm: 0.3 + smoothstep(4, 22, @velocity.length()) }
+}
+
+// A hunter has no lamp, so it shades whatever it swims over.
+pub fn Hunter.shadow(self) -> List<Belly> {
+  List.filled_by(8, k => Belly {
+    cell: cell_of(@at + vec2(@facing * (1 - F32(k)), 2)),
+    contrast: -700,
+  })
+}

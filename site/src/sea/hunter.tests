@@ -1,0 +1,53 @@
+import ../rules/light { Contrast }
+
+fn squid_at(x: F32, y: F32, contrast: Contrast) -> Squid {
+  Squid { at: vec2(x, y), velocity: Vec2.zero(), nerve: 0, quirk: 0, contrast }
+}
+
+// The squid that it catches first, if it catches any in time.
+fn hunt(edit hunter: Hunter, swarm: [Squid], seconds: Size) -> SquidId? {
+  for _ in 0..seconds * extent.ticks_per_second {
+    if hunter.step(swarm, 0) is some(prey) { return prey }
+  }
+
+  none
+}
+
+test "a hunter passes over a near, faint error and a perfect match, to catch a far, stark one" {
+  stark = each(-900, 900)
+  var hunter = Hunter(vec2(100, 60))
+  swarm = [squid_at(100, 59, 0), squid_at(100, 55, 300), squid_at(112, 20, stark)]
+
+  expect hunt(edit hunter, swarm, 5) == 2
+  expect hunter.meals == 1 and hunter.move == :sated and hunter.target is none
+}
+
+test "it sees only what's in the wedge above it" {
+  var hunter = Hunter(vec2(100, 60))
+  hunter.look([
+    squid_at(100, 63, 900),
+    squid_at(111, 40, 900),
+    squid_at(89, 40, 900),
+    squid_at(100, 13, 900),
+    squid_at(109, 40, 900),
+  ])
+
+  expect hunter.in_view.map(seen => seen.squid) == [4]
+}
+
+test "a squid that mends its lamp in the middle of a strike is spared" {
+  var hunter = Hunter(vec2(100, 60))
+  expect hunt(edit hunter, [squid_at(100, 20, 900)], 2) is none
+  expect hunter.move == :striking
+
+  expect hunt(edit hunter, [squid_at(100, 20, 0)], 8) is none
+  expect hunter.move == :watching and hunter.at.y > 55
+}
+
+test "after a meal it lets even a stark error be for a while" {
+  var hunter = Hunter(vec2(100, 60))
+  swarm = [squid_at(100, 50, 900)]
+  expect hunt(edit hunter, swarm, 3) == 0
+  expect hunt(edit hunter, swarm, 5) is none
+  expect hunt(edit hunter, swarm, 3) == 0
+}

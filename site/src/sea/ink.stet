@@ -1,0 +1,25 @@
+// A squid that's caught leaves a puff of glowing ink, which misleads every eye below it.
+import shading { Vec2, sqrt, vec2 }
+import ../rules/glare { Belly }
+import ../rules/light
+import ./extent { cell_of, tick_seconds }
+
+const lifetime: F32 = 3.2
+
+// `age` runs from 0 to 1.
+pub data Puff { at: Vec2, age: F32 = 0 }
+
+pub fn Puff.radius(self) -> F32 { 0.8 + sqrt(@age) * 3.2 }
+
+pub fn spread(edit puffs: List<Puff>) {
+  for edit puff in puffs { puff.age += tick_seconds / lifetime }
+  puffs.retain(puff => puff.age < 1)
+}
+
+pub fn Puff.glow(self) -> List<Belly> {
+  contrast = ((1 - @age) * light.brightest_contrast).to_int_clamped(0, light.brightest_contrast)
+  List.filled_by(7, k => Belly {
+    cell: cell_of(@at + vec2(F32(k - 3) / 4 * @radius(), 0)),
+    contrast,
+  })
+}
