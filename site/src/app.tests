@@ -40,3 +40,17 @@ test "plankton sparkle near the surface, and not in the deep" {
   expect visit.colors_across(tab, 60.0, 5.0, 80).any(visit.is_plankton)
   expect not visit.colors_across(tab, 60.0, 45.0, 80).any(visit.is_plankton)
 }
+
+test "each hunter is drawn with its green eyes on top, and watches a wedge of water above it" {
+  set_time_limit(2m)
+  tab = open_sea()
+  look(tab)
+
+  for (x, y) in [(96.0, 63.0), (46.0, 58.0), (150.0, 54.0)] {
+    expect visit.colors_across(tab, x - 1.5, y - 0.5, 7).any(visit.is_hunter_green)
+    expect not visit.colors_across(tab, x - 1.5, y + 2.0, 7).any(visit.is_hunter_green)
+  }
+
+  (inside, outside) = (water_at(tab, 96.0, 58.0), water_at(tab, 104.0, 58.0))
+  expect inside.r > outside.r + 5
+}

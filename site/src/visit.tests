@@ -47,3 +47,8 @@ pub fn water_at(tab: BrowserTab, x: F64, y: F64) -> TestColor {
 pub fn is_hidden_squid(color: TestColor) -> Bool { color.g > 110 and color.b > color.r + 40 }
 
 pub fn is_plankton(color: TestColor) -> Bool { color.g > color.b + 3 and color.g > color.r + 30 }
+
+// The green of a hunter's eyes, and of the ring around its target.
+pub fn is_hunter_green(color: TestColor) -> Bool {
+  color.g > 150 and color.g > color.b + 30 and color.g > color.r + 20
+}

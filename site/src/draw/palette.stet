@@ -6,6 +6,7 @@ import ../rules/light { Contrast }
 pub const matched = rgb(0.1, 0.72, 1)
 pub const too_bright = rgb(1, 0.56, 0.12)
 pub const too_dark = rgb(0.6, 0.06, 0.42)
+pub const hunter_green = rgb(0.3, 1, 0.3)
 
 // The color of water that has this much light, where 1 is a full moon's at the surface.
 pub fn tint(light: F32) -> Rgb {

@@ -4,6 +4,8 @@ import graphics { Fragment, Frame, RenderPass, Texture }
 import shading { Camera2d, Rgb, Vec2, black, direction, exp, fract, transparent, vec2 }
 import ../rules/glare
 import ../sea/world { World }
+import ./barreleye
+import ./hunt
 import ./night
 import ./scene { Scene, grid_of }
 import ./specks
@@ -43,7 +45,11 @@ fn draw_sea(edit pass: RenderPass, scene: Scene, world: World) {
   pass.fill(pixel => water.backdrop(scene, surface, plumes, pixel.position_2d()))
   night.draw_moon_and_clouds(edit pass, scene, world.sky)
   specks.draw(edit pass, scene, surface, world.swarm.ledger)
+  hunt.draw_wedges(edit pass, scene, world.hunters)
   squid.draw(edit pass, scene, world.swarm)
+  barreleye.draw(edit pass, scene, world.hunters, world.sky)
+  hunt.draw_ink(edit pass, world.ink)
+  hunt.draw_targets(edit pass, scene, world)
 }
 
 // A small, blurred copy of whatever is brighter than `threshold`. The radius is a share of the

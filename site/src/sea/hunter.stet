@@ -4,6 +4,7 @@ import shading { Vec2, abs, mix, sign, sin, smoothstep, vec2 }
 import ../rules/energy { SquidId }
 import ../rules/gaze { Sighting }
 import ../rules/glare { Belly }
+import ../rules/light { Contrast }
 import ./extent { cell_of, tick_seconds }
 import ./squid { Squid, Threat }
 
@@ -14,13 +15,15 @@ const reach: F32 = 1.7
 const striking_speed: F32 = 27
 const swimming_speed: F32 = 9
 
+const shade: [Contrast; _] = [-300, -600, -750, -750, -650, -450, -200]
+
 // Each move lasts `seconds` at most, and then gives way to the next. A hunter stares for a moment
 // before it strikes, which is a squid's chance to mend its lamp.
 pub table Move | seconds: F32 {
   watching     | 0
   staring      | 1.2
   striking     | 3
-  sated        | 4.5
+  sated        | 6
 }
 
 // `at` is where its eyes are, and `post` is the place that it roams around. `timer` has the seconds
@@ -111,10 +114,10 @@ pub fn Hunter.threat(self) -> Threat {
   Threat { at: @at, alarm: 0.3 + smoothstep(4, 22, @velocity.length()) }
 }
 
-// A hunter has no lamp, so it shades whatever it swims over.
+// A hunter has no lamp, so it shades whatever it swims over, and most of all under its middle.
 pub fn Hunter.shadow(self) -> List<Belly> {
-  List.filled_by(8, k => Belly {
-    cell: cell_of(@at + vec2(@facing * (1 - F32(k)), 2)),
-    contrast: -700,
+  List.filled_by(shade.size, k => Belly {
+    cell: cell_of(@at + vec2(@facing * (1 - F32(k)), 1)),
+    contrast: shade[k],
   })
 }

@@ -1,5 +1,3 @@
-import ../rules/light { Contrast }
-
 fn squid_at(x: F32, y: F32, contrast: Contrast) -> Squid {
   Squid { at: vec2(x, y), velocity: Vec2.zero(), nerve: 0, quirk: 0, contrast }
 }
@@ -48,6 +46,6 @@ test "after a meal it lets even a stark error be for a while" {
   var hunter = Hunter(vec2(100, 60))
   swarm = [squid_at(100, 50, 900)]
   expect hunt(edit hunter, swarm, 3) == 0
-  expect hunt(edit hunter, swarm, 5) is none
+  expect hunt(edit hunter, swarm, 6) is none
   expect hunt(edit hunter, swarm, 3) == 0
 }

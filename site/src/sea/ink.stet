@@ -18,8 +18,8 @@ pub fn spread(edit puffs: List<Puff>) {
 
 pub fn Puff.glow(self) -> List<Belly> {
   contrast = ((1 - @age) * light.brightest_contrast).to_int_clamped(0, light.brightest_contrast)
-  List.filled_by(7, k => Belly {
-    cell: cell_of(@at + vec2(F32(k - 3) / 4 * @radius(), 0)),
+  List.filled_by(9, k => Belly {
+    cell: cell_of(@at + vec2(F32(k - 4) / 5 * @radius(), 0)),
     contrast,
   })
 }
