@@ -1,7 +1,41 @@
 @import "stet/look";
 @palette { color: #4fc3d9 }
 
+:root {
+  --font-size: 14px;
+  --font-heading: "Iowan Old Style", Palatino, Georgia, serif;
+  --edge: clamp(12px, 2vw, 28px);
+  --inset-size: clamp(128px, min(19vw, 32vh), 340px);
+  --soft: #9db8cc;
+}
+
 html, body { height: 100%; overflow: hidden; background: #02040c; }
+main { color: #e4f1f8; }
 
 .sea { position: fixed; inset: 0; width: 100%; height: 100%; touch-action: none; }
 .alert { position: fixed; top: 40%; left: 50%; translate: -50%; }
+
+/* The words lie over the water, and let the pointer through to it. */
+.title, .inset { position: fixed; bottom: var(--edge); margin: 0; pointer-events: none; text-shadow: 0 0 3px #02040c, 0 0 10px #02040c; }
+
+.title::before, .inset figcaption::before { content: ""; position: absolute; inset: -14px; z-index: -1; background: #02040cb8; filter: blur(18px); }
+
+.title { left: var(--edge); display: grid; gap: 6px; max-width: 25rem; }
+.title h1 { margin: 0; font-size: 1.8rem; font-weight: 400; line-height: 1.1; }
+.title p { margin: 0; color: var(--soft); }
+
+.counts { display: flex; gap: 0 14px; margin: 0; padding: 0; list-style: none; color: var(--soft); white-space: nowrap; font-variant-numeric: tabular-nums; }
+.counts li { margin: 0; }
+.counts b { color: #e4f1f8; font-weight: 600; }
+.counts li::before { content: ""; display: inline-block; width: 9px; height: 9px; margin-right: 6px; border-radius: 50%; box-sizing: border-box; }
+.matched::before { background: #56cdf2; }
+.too-dark::before { background: #14020f; border: 1.5px solid #d63a9c; }
+.too-bright::before { background: #ffc25c; box-shadow: 0 0 6px #ff9d2e; }
+
+.inset { right: var(--edge); display: flex; flex-direction: row-reverse; align-items: end; gap: 14px; }
+.inset canvas { width: var(--inset-size); height: var(--inset-size); max-width: none; border-radius: 50%; box-shadow: 0 0 0 1.5px #86e89199, 0 0 0 6px #02040ccc, 0 0 40px 10px #02040c; }
+.inset figcaption { position: relative; color: var(--soft); font-size: var(--font-size); text-align: right; }
+.inset h2 { margin: 0; color: #e4f1f8; font: 1.2rem/1.4 var(--font-heading); }
+.inset p { margin: 0; }
+.inset .doing { color: #9af0a4; }
+.inset .counts { flex-direction: column; }

@@ -46,11 +46,35 @@ test "each hunter is drawn with its green eyes on top, and watches a wedge of wa
   tab = open_sea()
   look(tab)
 
-  for (x, y) in [(96.0, 63.0), (46.0, 58.0), (150.0, 54.0)] {
+  for (x, y) in [(96.0, 63.0), (46.0, 58.0), (140.0, 50.0)] {
     expect visit.colors_across(tab, x - 1.5, y - 0.5, 7).any(visit.is_hunter_green)
     expect not visit.colors_across(tab, x - 1.5, y + 2.0, 7).any(visit.is_hunter_green)
   }
 
   (inside, outside) = (water_at(tab, 96.0, 58.0), water_at(tab, 104.0, 58.0))
   expect inside.r > outside.r + 5
+}
+
+test "the inset shows dark squid against the water, and a ring around the target" {
+  set_time_limit(2m)
+  tab = open_sea()
+  wait(600ms)
+  look(tab)
+
+  // The nearest unlit squid is just below the middle, and the target is a small one higher up.
+  through_nearest = visit.inset_colors(tab, 0.54)
+  expect through_nearest.any(color => brightness(color) < 100)
+  expect through_nearest.count(color => color.b > 110 and color.b > color.r + 40) > 25
+  expect visit.inset_colors(tab, 0.275).any(visit.is_hunter_green)
+
+  // The target has a ring around it in the sea.
+  expect visit.colors_across(tab, 86.0, 32.8, 16).any(visit.is_hunter_green)
+  expect tab.texts(css(".doing")) == ["Staring at one 90% too dark"]
+}
+
+test "the captions count the 25 squid that start with no energy" {
+  tab = open_tab("/")
+  expect tab.texts(css(".title li")) == ["3,175 hidden", "25 too dark", "0 too bright"]
+  expect tab.texts(css(".inset li")) == ["0 hidden", "0 too dark", "0 too bright"]
+  expect tab.texts(css(".meals")) == ["0 caught"]
 }

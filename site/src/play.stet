@@ -3,7 +3,9 @@ import browser
 import gpu
 import graphics
 import ./draw/camera
+import ./draw/inset
 import ./draw/picture
+import ./report { Report }
 import ./sea/extent { tick_seconds }
 import ./sea/world { World }
 
@@ -11,12 +13,23 @@ import ./sea/world { World }
 const longest_frame_seconds: F32 = 0.1
 
 pub var has_gpu: Bool? = none
+pub var report = Report {}
 var screen: HTMLCanvasElement? = none
+var inset_screen: HTMLCanvasElement? = none
 
 // The world lives on the CPU, so it's still there after the GPU has been lost.
 var world = World()
 
 pub fn show_on(canvas: HTMLCanvasElement) { @screen = canvas }
+pub fn show_inset_on(canvas: HTMLCanvasElement) { @inset_screen = canvas }
+
+// The numbers change at every tick, which is too fast to read.
+task keep_count {
+  loop {
+    @report = Report.of(@world)
+    await sleep(250ms)
+  }
+}
 
 // A browser may take its GPU away, as after a long sleep, and then have none for a while.
 task find_gpu {
@@ -32,7 +45,7 @@ task find_gpu {
 }
 
 task animate {
-  run while @has_gpu == true and @screen is some(canvas)
+  run while @has_gpu == true
 
   // The world is kept up to one tick ahead of the clock, by `lag` seconds.
   var last_frame = await Window.next_frame(), lag: F32 = 0
@@ -45,6 +58,12 @@ task animate {
       lag += tick_seconds
     }
 
+    draw(lag)
+  }
+}
+
+fn draw(lag: F32) {
+  if @screen is some(canvas) {
     graphics.resize_to_display(canvas)
     picture.draw(
       canvas,
@@ -52,5 +71,10 @@ task animate {
       camera.whole_sea(F32(canvas.width) / F32(max(canvas.height, 1))),
       lag,
     )
+  }
+
+  if @inset_screen is some(canvas) {
+    graphics.resize_to_display(canvas)
+    inset.draw(canvas, @world, lag)
   }
 }

@@ -52,3 +52,18 @@ pub fn is_plankton(color: TestColor) -> Bool { color.g > color.b + 3 and color.g
 pub fn is_hunter_green(color: TestColor) -> Bool {
   color.g > 150 and color.g > color.b + 30 and color.g > color.r + 20
 }
+
+// The colors along a line across the inset. `down` is a share of its height.
+pub fn inset_colors(tab: BrowserTab, down: F64) -> List<TestColor> {
+  size = tab.bounding_box(css(".inset canvas")).width
+  List.filled_by(
+    40,
+    k => tab.color_at(css(".inset canvas"), size * (0.15 + F64(k) * 0.0175), size * down),
+  )
+}
+
+// The three numbers of a caption: hidden, too dark and too bright.
+pub fn counts(tab: BrowserTab, panel: Str) -> List<Int> {
+  tab.texts(css("{panel} .counts b"))
+    .map(text => text.replace(",", "").to_int() else panic("not a number"))
+}

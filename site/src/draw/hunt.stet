@@ -2,7 +2,7 @@
 // that a catch leaves.
 import gpu
 import graphics { Fragment, RenderPass }
-import shading { Quad, Rgb, Rgba, Vec2, abs, exp, saturate, sin, smoothstep, vec2 }
+import shading { Quad, Rgb, Rgba, Vec2, abs, exp, rgb, saturate, sin, smoothstep, vec2 }
 import ../sea/hunter { Hunter, half_view, range }
 import ../sea/ink { Puff }
 import ../sea/world { World }
@@ -37,7 +37,7 @@ fn Wedge.color_at(self, at: Vec2, scene: Scene) -> Rgba {
   edge = scene.coverage(abs(outside) - 0.05) * 0.07
   haze = scene.coverage(outside) * (0.008 + exp(min(outside, 0) * 0.5) * 0.014)
   ends = smoothstep(0, 5, rise) * smoothstep(range, range * 0.6, rise) * smoothstep(0, 4, at.y)
-  hunter_green.with_alpha((edge + haze) * ends * @strength)
+  rgb(0.1, 0.9, 0.65).with_alpha((edge + haze) * ends * @strength)
 }
 
 // A ring closes on its target as the hunter stares, and is tight by the time it strikes.

@@ -21,7 +21,7 @@ const shade: [Contrast; _] = [-300, -600, -750, -750, -650, -450, -200]
 // before it strikes, which is a squid's chance to mend its lamp.
 pub table Move | seconds: F32 {
   watching     | 0
-  staring      | 1.2
+  staring      | 1.6
   striking     | 3
   sated        | 6
 }

@@ -35,10 +35,10 @@ test "it sees only what's in the wedge above it" {
 
 test "a squid that mends its lamp in the middle of a strike is spared" {
   var hunter = Hunter(vec2(100, 60))
-  expect hunt(edit hunter, [squid_at(100, 20, 900)], 2) is none
+  expect hunt(edit hunter, [squid_at(100, 16, 900)], 2) is none
   expect hunter.move == :striking
 
-  expect hunt(edit hunter, [squid_at(100, 20, 0)], 8) is none
+  expect hunt(edit hunter, [squid_at(100, 16, 0)], 8) is none
   expect hunter.move == :watching and hunter.at.y > 55
 }
 

@@ -43,10 +43,16 @@ fn settler(id: SquidId, school: School) -> Squid {
   }
 }
 
-// The night is already old when the viewer arrives, so each squid has eaten and has lit its lamp.
+// The night is already old when the viewer arrives, so each squid has eaten and has lit its lamp,
+// but for a few that have run out of energy.
 fn Swarm.settle(edit self, id: SquidId, sky: Sky) {
   water = sky.water_light(@squid[id].at)
   @squid[id].seen = water
+  if id % 131 == 0 {
+    @squid[id].contrast = light.contrast(0, water)
+    return
+  }
+
   @ledger.hatch(id, 7000 + id * 37 % 3000)
   for _ in 0..300 {
     if @ledger.squid[id].lamp != water { @ledger.shine(id, water) }

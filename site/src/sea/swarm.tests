@@ -2,6 +2,7 @@
 fn pair(sky: Sky) -> Swarm {
   var swarm = Swarm(sky)
   for edit squid in swarm.squid { squid.at = vec2(5, 70) }
+  swarm.ledger.hatch(0, energy.full_reserve)
   swarm.squid[0].at = vec2(100.5, 40.5)
   swarm.squid[1].at = vec2(100.5, 43.5)
   for _ in 0..200 { swarm.shine(sky, []) }

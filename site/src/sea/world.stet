@@ -22,7 +22,7 @@ pub fn World.new() -> World {
   World {
     sky,
     swarm: Swarm(sky),
-    hunters: [Hunter(vec2(96, 63)), Hunter(vec2(46, 58)), Hunter(vec2(150, 54))],
+    hunters: [Hunter(vec2(96, 63)), Hunter(vec2(46, 58)), Hunter(vec2(140, 50))],
   }
 }
 

@@ -1,0 +1,98 @@
+// The inset: the view straight up from the viewer's hunter. A squid is drawn only as far as it
+// differs from the water, so a perfect match leaves no mark at all.
+import browser
+import gpu
+import graphics { Fragment, Frame, Grid, RenderPass }
+import shading {
+  Camera2d, Quad, Rgb, Rgba, Vec2, abs, black, direction, exp, mix, noise, random, rgb, sin,
+  smoothstep, sqrt, vec2,
+}
+import ../rules/energy { SquidId }
+import ../sea/hunter { Hunter, half_view }
+import ../sea/squid { Squid }
+import ../sea/world { World }
+import ./hunt { Ring }
+import ./palette { hunter_green, plainness, too_bright, too_dark }
+import ./picture { develop }
+import ./scene { Scene, grid_of, surface_light }
+import ./squid as side_view
+
+// The view is a disk of radius 1.
+const camera = Camera2d { top_left: vec2(-1, -1), size: vec2(2, 2) }
+
+// `forward` reaches from a squid's middle to its tip, and `error` is from palette.plainness.
+data Spot { at: Vec2, forward: Vec2, error: F32, stroke: F32 }
+
+pub fn draw(canvas: HTMLCanvasElement, world: World, lag: F32) {
+  frame = Frame.new(canvas)
+  scene = Scene.new(world, camera, frame.height, lag)
+  hunter = world.hunters[0]
+  surface = grid_of(world.sky.surface, world.sky.surface.size)
+  eyes_x = hunter.at.x
+  frame.render_to_screen(black, (edit pass) => {
+    pass.camera = camera
+    pass.fill(pixel => develop(water_overhead(scene, surface, eyes_x, pixel.position_2d())))
+    pass.draw_quads(
+      gpu.Buffer.of(spots(hunter, world.swarm.squid, scene)),
+      :alpha,
+      spot => Quad {
+        center: spot.at,
+        across: spot.forward * 1.3,
+        down: spot.forward.perpendicular() * 0.8,
+      },
+      (pixel, spot) => spot.color_at((pixel.uv * 2 - 1) * vec2(1.3, 0.8), scene),
+    )
+
+    if hunter.target is some(target) {
+      spot = spot_of(target.squid, world.swarm.squid[target.squid], hunter, scene)
+      radius = spot.forward.length() * 1.3 * hunt.ring_size(hunter)
+      hunt.draw_rings(edit pass, scene, [Ring { at: spot.at, radius, color: hunter_green }])
+    }
+  })
+}
+
+// The squid that show at all, from far to near.
+fn spots(hunter: Hunter, swarm: [Squid], scene: Scene) -> List<Spot> {
+  hunter.in_view
+    .filter(seen => seen.contrast != 0)
+    .map(seen => spot_of(seen.squid, swarm[seen.squid], hunter, scene))
+    .sorted_by(spot => spot.forward.length_squared())
+}
+
+// The sea is flat, so only a spot's x and its size mean anything. Each squid is given a lane of its
+// own down the disk, which keeps them from all being drawn in one line.
+fn spot_of(id: SquidId, squid: Squid, hunter: Hunter, scene: Scene) -> Spot {
+  offset = squid.at - hunter.at - (squid.velocity - hunter.velocity) * scene.lag
+  half_width = half_view(max(-offset.y, 0))
+  x = offset.x / half_width
+  lane = (random(id) * 2 - 1) * 0.9
+  heading = vec2(squid.velocity.x, sin(squid.quirk + scene.time * 0.4) * 1.3).normalize_or_zero()
+  Spot {
+    at: vec2(x, lane * sqrt(max(1 - x * x, 0))) * 0.94,
+    forward: heading * min(1.15 / half_width, 0.3),
+    error: plainness(squid.contrast),
+    stroke: scene.time * 5 + squid.quirk,
+  }
+}
+
+fn Spot.color_at(self, at: Vec2, scene: Scene) -> Rgba {
+  body = scene.coverage(side_view.outline(at, @stroke) * @forward.length())
+  if @error < 0 { return (too_dark * 0.03).with_alpha(body * -@error) }
+
+  halo = smoothstep(1, 0, (at / vec2(1.3, 0.8)).length()).powi(2) * 0.7
+  develop(too_bright * (2.4 + body * 2.6)).with_alpha(max(body, halo) * @error)
+}
+
+// The moonlit surface, far overhead. The hunter's eyes adapt, so it's never very dark or very
+// bright.
+fn water_overhead(scene: Scene, surface: Grid<F32>, eyes_x: F32, at: Vec2) -> Rgb {
+  x = eyes_x + at.x * half_view(hunter.range)
+  light = sqrt(surface_light(surface, x))
+  on_surface = vec2(x * 0.16, at.y * 3.3) * (1 + at.length_squared() * 0.05)
+  drift = vec2(0.22, 0.15) * scene.time
+  ripples =
+    (1 - abs(noise(on_surface + drift) - noise(on_surface.rotate(vec2(0.9, 1)) - drift))).powi(7)
+  falloff = exp(-at.length_squared() * 1.5)
+  rgb(0.006, 0.09, 0.3).mix(rgb(0.035, 0.27, 0.44), falloff)
+    * ((0.2 + light) * (0.2 + falloff) * (0.85 + ripples * 0.22))
+}

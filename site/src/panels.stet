@@ -1,0 +1,39 @@
+// The panels that lie over the sea.
+import browser
+import ./play
+import ./sea/census { Census }
+
+pub view Inset() {
+  <figure class="inset">
+    <canvas
+      role="img"
+      aria-label="The hunter's view upward"
+      on.mount={play.show_inset_on(element)}
+    ></canvas>
+    <figcaption>
+      <h2>"What your hunter sees"</h2>
+      <p class="doing">{play.report.hunter}</p>
+      <Counts census={play.report.overhead}/>
+      <p class="meals">"{play.report.meals} caught"</p>
+    </figcaption>
+  </figure>
+}
+
+// The counts are also the key to the squid's colors.
+pub view Counts(census: Census) {
+  <ul class="counts">
+    <li class="matched"><b>{census.hidden.with_commas()}</b>" hidden"</li>
+    <li class="too-dark"><b>{census.dark.with_commas()}</b>" too dark"</li>
+    <li class="too-bright"><b>{census.bright.with_commas()}</b>" too bright"</li>
+  </ul>
+}
+
+pub view Title() {
+  <header class="title">
+    <h1>"Hiding in the Light"</h1>
+    <p>
+      "From below, a squid vanishes if its belly shines exactly as brightly as the water above it."
+    </p>
+    <Counts census={play.report.swarm}/>
+  </header>
+}
