@@ -12,11 +12,12 @@
 html, body { height: 100%; overflow: hidden; background: #02040c; }
 main { color: #e4f1f8; }
 
-.sea { position: fixed; inset: 0; width: 100%; height: 100%; touch-action: none; }
+.sea { position: fixed; inset: 0; width: 100%; height: 100%; touch-action: none; cursor: grab; }
+.sea:active { cursor: grabbing; }
 .alert { position: fixed; top: 40%; left: 50%; translate: -50%; }
 
 /* The words lie over the water, and let the pointer through to it. */
-.title, .inset { position: fixed; bottom: var(--edge); margin: 0; pointer-events: none; text-shadow: 0 0 3px #02040c, 0 0 10px #02040c; }
+.title, .inset { user-select: none; position: fixed; bottom: var(--edge); margin: 0; pointer-events: none; text-shadow: 0 0 3px #02040c, 0 0 10px #02040c; }
 
 .title::before, .inset figcaption::before { content: ""; position: absolute; inset: -14px; z-index: -1; background: #02040cb8; filter: blur(18px); }
 
@@ -39,3 +40,5 @@ main { color: #e4f1f8; }
 .inset p { margin: 0; }
 .inset .doing { color: #9af0a4; }
 .inset .counts { flex-direction: column; }
+
+.hint { position: fixed; top: 17.5%; left: 50%; translate: -50%; margin: 0; padding: 3px 14px; border-radius: 1rem; background: #02040c88; white-space: nowrap; pointer-events: none; }

@@ -1,6 +1,6 @@
 // The page: the sea fills the window.
 import browser
-import ./panels { Inset, Title }
+import ./panels { Hint, Inset, Title }
 import ./play
 
 view Page() {
@@ -8,9 +8,14 @@ view Page() {
     <canvas
       class="sea"
       role="img"
-      aria-label="The sea at night, under a moon and drifting clouds."
+      aria-label="The sea at night, with thousands of glowing squid. Drag in the sky to slide a cloud, or in the water to lead a hunter."
       on.mount={play.show_on(element)}
+      on.pointerdown={play.press(event)}
+      on.pointermove={play.drag(event)}
+      on.pointerup={play.release(event)}
+      on.pointercancel={play.release(event)}
     ></canvas>
+    <Hint/>
     <Title/>
     <Inset/>
     if play.has_gpu == false {

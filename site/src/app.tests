@@ -1,4 +1,4 @@
-import test_tabs { css, open_tab, role, wait }
+import test_tabs { becomes_true, css, open_tab, role, wait }
 import ./visit { brightness, color_at, look, open_sea, water_at }
 
 with test_tabs
@@ -77,4 +77,53 @@ test "the captions count the 25 squid that start with no energy" {
   expect tab.texts(css(".title li")) == ["3,175 hidden", "25 too dark", "0 too bright"]
   expect tab.texts(css(".inset li")) == ["0 hidden", "0 too dark", "0 too bright"]
   expect tab.texts(css(".meals")) == ["0 caught"]
+}
+
+test "a cloud that's dragged over the moon hides it, and turns the squid gold in both pictures" {
+  set_time_limit(2m)
+  tab = open_sea()
+  expect tab.texts(css(".hint")) == ["Drag a cloud across the moon"]
+  visit.drag(tab, (73.0, -15.0), (100.0, -15.0))
+  wait(600ms)
+  look(tab)
+
+  expect brightness(color_at(tab, 101.0, -15.0)) < 450
+  expect visit.colors_across(tab, 100.0, 30.0, 30).any(visit.is_gold)
+  expect visit.inset_colors(tab, 0.5).any(visit.is_gold)
+  expect visit.counts(tab, ".title")[2] > 1600 and visit.counts(tab, ".inset")[2] > 100
+  expect visit.counts(tab, ".title").sum() == 3200 and visit.counts(tab, ".inset").sum() < 600
+
+  // Their glare tints the empty water below them.
+  plume = water_at(tab, 112.0, 62.0)
+  expect plume.r > plume.b
+}
+
+test "squid that a cloud's shadow has just left are drawn as wine-dark shapes" {
+  set_time_limit(2m)
+  tab = open_sea()
+  visit.drag(tab, (73.0, -15.0), (30.0, -15.0))
+  wait(600ms)
+  look(tab)
+
+  expect visit.colors_across(tab, 50.0, 33.0, 30).any(visit.is_wine)
+  expect not visit.colors_across(tab, 50.0, 33.0, 30).any(visit.is_gold)
+}
+
+test "one finger can hold a cloud while another leads the hunter" {
+  set_time_limit(2m)
+  tab = open_sea()
+  visit.touch(tab, 95.0, -15.0, finger: 1)
+  expect tab.texts(css(".hint")) == ["Now drag your hunter under the squid, and let go"]
+  visit.touch(tab, 70.0, 40.0, finger: 2)
+  wait(3s)
+  look(tab)
+
+  expect tab.count(css(".hint")) == 0
+  expect brightness(color_at(tab, 100.0, -14.0)) < 450
+  expect visit.colors_across(tab, 68.5, 39.5, 7).any(visit.is_hunter_green)
+  expect not visit.colors_across(tab, 94.5, 62.5, 7).any(visit.is_hunter_green)
+  expect tab.texts(css(".meals")) == ["0 caught"]
+
+  tab.finger_up(finger: 2)
+  expect becomes_true(15s, () => tab.texts(css(".meals")) == ["1 caught"])
 }

@@ -37,3 +37,11 @@ pub view Title() {
     <Counts census={play.report.swarm}/>
   </header>
 }
+
+pub view Hint() {
+  if not play.has_moved_cloud {
+    <p class="hint">"Drag a cloud across the moon"</p>
+  } else if not play.has_moved_hunter {
+    <p class="hint">"Now drag your hunter under the squid, and let go"</p>
+  }
+}

@@ -2,12 +2,13 @@
 import browser
 import gpu
 import graphics
+import shading { Vec2, vec2 }
 import ./draw/camera
 import ./draw/inset
 import ./draw/picture
 import ./report { Report }
 import ./sea/extent { tick_seconds }
-import ./sea/world { World }
+import ./sea/world { Grip, World }
 
 // A hidden tab gets no frames, and a slow device gets few, so no frame makes up more than this.
 const longest_frame_seconds: F32 = 0.1
@@ -19,6 +20,17 @@ var inset_screen: HTMLCanvasElement? = none
 
 // The world lives on the CPU, so it's still there after the GPU has been lost.
 var world = World()
+
+// The part of the sea that was last drawn.
+var shown = camera.whole_sea(1.6)
+
+// Each pointer that's down has its own grip, so one finger can hold a cloud while another leads the
+// hunter.
+var grips = Map<Int, Grip>()
+
+// The page gives a hint for each of these until the viewer has done it.
+pub var has_moved_cloud = false
+pub var has_moved_hunter = false
 
 pub fn show_on(canvas: HTMLCanvasElement) { @screen = canvas }
 pub fn show_inset_on(canvas: HTMLCanvasElement) { @inset_screen = canvas }
@@ -65,16 +77,35 @@ task animate {
 fn draw(lag: F32) {
   if @screen is some(canvas) {
     graphics.resize_to_display(canvas)
-    picture.draw(
-      canvas,
-      @world,
-      camera.whole_sea(F32(canvas.width) / F32(max(canvas.height, 1))),
-      lag,
-    )
+    @shown = camera.whole_sea(F32(canvas.width) / F32(max(canvas.height, 1)))
+    picture.draw(canvas, @world, @shown, lag)
   }
 
   if @inset_screen is some(canvas) {
     graphics.resize_to_display(canvas)
     inset.draw(canvas, @world, lag)
   }
+}
+
+// ## The pointer
+
+fn place_of(event: PointerEvent) -> Vec2 {
+  share = vec2(F32(event.x / max(event.width, 1.0)), F32(event.y / max(event.height, 1.0)))
+  @shown.top_left + share * @shown.size
+}
+
+pub fn press(event: PointerEvent) {
+  if event.button != 0 { return }
+  grip = @world.grip_at(place_of(event))
+  @grips[event.id] = grip
+  if grip is :hunter { @has_moved_hunter = true } else { @has_moved_cloud = true }
+  drag(event)
+}
+
+pub fn drag(event: PointerEvent) {
+  if @grips.get(event.id) is some(grip) { @world.drag(grip, place_of(event)) }
+}
+
+pub fn release(event: PointerEvent) {
+  if @grips.swap_remove(event.id) is some(grip) { @world.release(grip) }
 }

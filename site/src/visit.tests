@@ -11,6 +11,7 @@ fn to_pixels(x: F64, y: F64) -> (F64, F64) { ((x - 20.0) * 6.0, (y + 25.0) * 6.0
 pub fn open_sea() -> BrowserTab {
   tab = open_blank_tab()
   tab.add_gpu()
+  tab.add_touch_screen()
   tab.resize(window_width, window_height)
   tab.set_frame_rate(10)
   tab.visit("/")
@@ -66,4 +67,27 @@ pub fn inset_colors(tab: BrowserTab, down: F64) -> List<TestColor> {
 pub fn counts(tab: BrowserTab, panel: Str) -> List<Int> {
   tab.texts(css("{panel} .counts b"))
     .map(text => text.replace(",", "").to_int() else panic("not a number"))
+}
+
+pub fn point_at(tab: BrowserTab, x: F64, y: F64) {
+  (left, top) = to_pixels(x, y)
+  tab.point_at(css(".sea"), left, top)
+}
+
+// Presses at one place in the sea, moves to another, and keeps the pointer down.
+pub fn drag(tab: BrowserTab, from: (F64, F64), to: (F64, F64)) {
+  point_at(tab, from.0, from.1)
+  tab.pointer_down()
+  point_at(tab, to.0, to.1)
+}
+
+pub fn touch(tab: BrowserTab, x: F64, y: F64, finger: Int) {
+  (left, top) = to_pixels(x, y)
+  tab.finger_down(css(".sea"), left, top, finger)
+}
+
+pub fn is_gold(color: TestColor) -> Bool { color.r > 170 and color.r > color.b + 50 }
+
+pub fn is_wine(color: TestColor) -> Bool {
+  color.r > 70 and color.r > color.g + 25 and color.b > color.g
 }

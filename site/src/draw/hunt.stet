@@ -54,7 +54,7 @@ pub fn draw_targets(edit pass: RenderPass, scene: Scene, world: World) {
     prey = world.swarm.squid[(try hunter.target).squid]
     Ring {
       at: prey.at - prey.velocity * scene.lag,
-      radius: 1.7 * ring_size(hunter),
+      radius: 1.4 * ring_size(hunter),
       color: hunter_green,
     }
   })

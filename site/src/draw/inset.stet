@@ -69,18 +69,21 @@ fn spot_of(id: SquidId, squid: Squid, hunter: Hunter, scene: Scene) -> Spot {
   heading = vec2(squid.velocity.x, sin(squid.quirk + scene.time * 0.4) * 1.3).normalize_or_zero()
   Spot {
     at: vec2(x, lane * sqrt(max(1 - x * x, 0))) * 0.94,
-    forward: heading * min(1.15 / half_width, 0.3),
+    forward: heading * min(1.05 / half_width, 0.24),
     error: plainness(squid.contrast),
     stroke: scene.time * 5 + squid.quirk,
   }
 }
 
 fn Spot.color_at(self, at: Vec2, scene: Scene) -> Rgba {
-  body = scene.coverage(side_view.outline(at, @stroke) * @forward.length())
+  outside = side_view.outline(at, @stroke)
+  body = scene.coverage(outside * @forward.length())
   if @error < 0 { return (too_dark * 0.03).with_alpha(body * -@error) }
 
-  halo = smoothstep(1, 0, (at / vec2(1.3, 0.8)).length()).powi(2) * 0.7
-  develop(too_bright * (2.4 + body * 2.6)).with_alpha(max(body, halo) * @error)
+  // A bright squid is hottest along its middle, which keeps a crowd of them from running together.
+  core = smoothstep(0, -0.18, outside)
+  halo = smoothstep(1, 0, (at / vec2(1.3, 0.8)).length()).powi(2) * 0.35
+  develop(too_bright * (0.75 + core * 2.2) + core * core * 0.5).with_alpha(max(body, halo) * @error)
 }
 
 // The moonlit surface, far overhead. The hunter's eyes adapt, so it's never very dark or very

@@ -67,7 +67,7 @@ fn Figure.color_at(self, pixel: Fragment, scene: Scene) -> Rgba {
   ambient = tint(@lamp)
   skin = (ambient * 1.7 + rgb(0.03, 0.06, 0.1) * (0.25 + sqrt(@lamp)))
     .mix(too_dark * (0.015 + rim * 0.3), shadow)
-    .mix(too_bright * 0.55, glare)
+    .mix(too_bright * (0.16 + rim * 0.3), glare)
   eye = scene.coverage((at - vec2(-0.25, -0.02)).length() - 0.055)
   opacity = body * mix(0.7, 0.95, abs(@error))
 

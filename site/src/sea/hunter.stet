@@ -13,6 +13,7 @@ pub const range: F32 = 46
 
 const reach: F32 = 1.7
 const striking_speed: F32 = 27
+const led_speed: F32 = 55
 const swimming_speed: F32 = 9
 
 const shade: [Contrast; _] = [-300, -600, -750, -750, -650, -450, -200]
@@ -39,9 +40,21 @@ pub type Hunter {
   pub readonly meals: Size = 0,
   post: Vec2,
   roaming: F32 = 0,
+  is_led: Bool = false,
 }
 
 pub fn Hunter.new(post: Vec2) -> Hunter { Hunter { at: post, post } }
+
+// While it's led, it looks and picks targets but doesn't strike.
+pub fn Hunter.lead(edit self, to: Vec2) {
+  @post = extent.inside(to)
+  @roaming = 0
+  @is_led = true
+  if @move == :striking { @begin(:staring) }
+}
+
+// It stays where it was left for a while, and then begins to roam around there.
+pub fn Hunter.release(edit self) { @is_led = false }
 
 // Half the width of its view, at this height above its eyes.
 pub fn half_view(rise: F32) -> F32 { 2 + rise * 0.4 }
@@ -83,22 +96,24 @@ fn Hunter.look(edit self, swarm: [Squid]) {
     @begin(:watching)
   } else if @target?.squid != before {
     @begin(:staring)
-  } else if @timer <= 0 {
+  } else if @timer <= 0 and not @is_led {
     @begin(if @move == :staring { :striking } else { :staring })
   }
 }
 
 fn Hunter.swim(edit self, prey: Vec2?, time: F32) {
-  @roaming = min(@roaming + tick_seconds / 30, 1)
+  if not @is_led { @roaming = min(@roaming + tick_seconds / 30, 1) }
   phase = time * 0.11 + @post.x
   haunt = @post + vec2(sin(phase) * 20, sin(phase * 2.3) * 3) * smoothstep(0.3, 1, @roaming)
   wanted = match (@move, prey) {
+    _ if @is_led => toward((@post - @at) * 2.5, led_speed)
     (:striking, some(place)) => ((place - @at) * vec2(2, 1)).normalize_or_zero() * striking_speed
     (:staring, some(place)) => toward(vec2(place.x - @at.x, 0), swimming_speed / 2)
     else => toward(haunt - @at, swimming_speed)
   }
 
-  @velocity = @velocity.mix(wanted, tick_seconds * (if @move == :striking { 6 } else { 3.5 }))
+  eagerness: F32 = if @is_led or @move == :striking { 9 } else { 3.5 }
+  @velocity = @velocity.mix(wanted, tick_seconds * eagerness)
   @at = extent.inside(@at + @velocity * tick_seconds)
   @facing =
     mix(@facing, sign(if abs(@velocity.x) > 0.7 { @velocity.x } else { @facing }), tick_seconds * 5)

@@ -15,11 +15,14 @@ pub const fan: F32 = 1.6
 
 const waxing_seconds: F32 = 150
 const cloud_count = 6
+const top_speed: F32 = 110
 
 // A cloud that drifts this far past one side of the sea comes back on the other.
 const margin: F32 = 45
 
-pub data Cloud { at: Vec2, half_width: F32, wind: F32, speed: F32, shape: F32 }
+// `wind` is the speed that a cloud settles to, and `goal` is the x that the viewer is pulling it
+// to.
+pub data Cloud { at: Vec2, half_width: F32, wind: F32, speed: F32, shape: F32, goal: F32? = none }
 
 // `fullness` runs from 0 for a thin crescent to 1 for a full moon. `surface` has the light that
 // reaches the water at each whole x.
@@ -34,7 +37,7 @@ pub fn Sky.new() -> Sky {
   clouds = List.filled_by(cloud_count, k => {
     wind = 0.9 + random(k) * 0.9
     Cloud {
-      at: moon_at + vec2(F32(k) * 48 - 123, F32(k % 3) * 1.3 - 0.6),
+      at: moon_at + vec2(F32(k) * 48 - 123, 0.4 - F32(k % 3) * 0.6),
       half_width: 11.5 + random(k + 10) * 4,
       wind,
       speed: wind,
@@ -54,7 +57,11 @@ pub fn Sky.step(edit self) {
 }
 
 fn Cloud.drift(edit self) {
-  @speed = mix(@speed, @wind, tick_seconds * 1.5)
+  @speed = match @goal {
+    some(goal) => clamp((goal - @at.x) * 10, -top_speed, top_speed)
+    none => mix(@speed, @wind, tick_seconds * 1.5)
+  }
+
   @at.x = modulo(@at.x + @speed * tick_seconds + margin, extent.width + 2 * margin) - margin
 }
 
@@ -63,6 +70,21 @@ fn Sky.turn_moon(edit self) {
   @fullness = saturate(if @is_waxing { @fullness + change } else { @fullness - change })
   if @fullness == 1 or @fullness == 0 { @is_waxing = @fullness == 0 }
 }
+
+// ## The viewer's hand
+
+pub fn Sky.nearest_cloud(self, x: F32) -> Size {
+  List.filled_by(@clouds.size, k => k).min_by(k => abs(@clouds[k].at.x - x))
+    else panic("there are no clouds")
+}
+
+// The goal stops short of the margin, where the cloud would jump to the other side.
+pub fn Sky.pull_cloud(edit self, cloud: Size, x: F32) {
+  @clouds[cloud].goal = clamp(x, 1 - margin, extent.width + margin - 1)
+}
+
+// A cloud that's let go of while it's moving glides on for a while.
+pub fn Sky.release_cloud(edit self, cloud: Size) { @clouds[cloud].goal = none }
 
 // ## Light
 

@@ -1,5 +1,5 @@
 // The whole sea, and the order in which things happen in each tick.
-import shading { vec2 }
+import shading { Vec2, abs, vec2 }
 import ./extent
 import ./hunter { Hunter }
 import ./ink { Puff }
@@ -9,6 +9,7 @@ import ./swarm { Swarm }
 // An F32 can't count the seconds of a long visit finely enough, so `time` starts over each hour.
 const ticks_per_lap = 3600 * extent.ticks_per_second
 
+// The first of the hunters is the viewer's.
 pub type World {
   pub sky: Sky,
   pub readonly swarm: Swarm,
@@ -45,5 +46,34 @@ fn World.hunt(edit self) {
     prey = hunter.step(@swarm.squid, time) else continue
     @ink.push(Puff { at: @swarm.squid[prey].at })
     @swarm.replace_eaten(prey, @sky)
+  }
+}
+
+// ## The viewer's hand
+
+// What a pointer has taken hold of. `offset` is from the pointer to the cloud's middle.
+pub type Grip = cloud(number: Size, offset: F32) | hunter
+
+// A press in the water takes the hunter. One in the sky takes the nearest cloud, which comes to the
+// pointer if it isn't already under it.
+pub fn World.grip_at(self, at: Vec2) -> Grip {
+  if at.y >= 0 { return :hunter }
+
+  number = @sky.nearest_cloud(at.x)
+  offset = @sky.clouds[number].at.x - at.x
+  :cloud(number, if abs(offset) < @sky.clouds[number].half_width { offset } else { 0 })
+}
+
+pub fn World.drag(edit self, grip: Grip, to: Vec2) {
+  match grip {
+    :cloud(number, offset) => @sky.pull_cloud(number, to.x + offset)
+    :hunter => @hunters[0].lead(to)
+  }
+}
+
+pub fn World.release(edit self, grip: Grip) {
+  match grip {
+    :cloud(number, _) => @sky.release_cloud(number)
+    :hunter => @hunters[0].release()
   }
 }

@@ -76,3 +76,67 @@ test "hunters only ever aim at a squid whose lamp is wrong, and each catch leave
 
   expect catches >= 5
 }
+
+// Takes the cloud that starts at x = 73, and puts it over the moon.
+fn cover_moon(edit world: World) -> Grip {
+  grip = world.grip_at(vec2(76, -15))
+  world.drag(grip, vec2(103, -15))
+  grip
+}
+
+fn count_showing(world: World, sign: Int) -> Int {
+  world.swarm.squid.count(squid => gaze.stands_out(squid.contrast) and squid.contrast * sign > 0)
+}
+
+test "a cloud that's slid over the moon leaves most squid too bright, until they dim their lamps" {
+  var world = World()
+  _ = cover_moon(edit world)
+  for _ in 0..20 { world.step() }
+  expect count_showing(world, 1) > squid_count / 2
+
+  run_for(edit world, 7)
+  expect abs(world.sky.clouds[2].at.x - 100) < 0.1
+  expect count_showing(world, 1) < squid_count / 10
+}
+
+test "pulling the cloud away again leaves most of them too dark" {
+  var world = World()
+  grip = cover_moon(edit world)
+  run_for(edit world, 8)
+  world.drag(grip, vec2(30, -15))
+  run_for(edit world, 1)
+  expect count_showing(world, -1) > squid_count / 2
+}
+
+test "a cloud that's thrown glides on, and then goes back to drifting" {
+  var world = World()
+  grip = cover_moon(edit world)
+  world.step()
+  world.release(grip)
+  run_for(edit world, 6)
+
+  cloud = world.sky.clouds[2]
+  expect cloud.at.x > 130 and abs(cloud.speed - cloud.wind) < 0.1
+}
+
+test "the viewer's hunter follows the pointer, and only strikes once it's let go" {
+  var world = World()
+  grip = world.grip_at(vec2(70, 60))
+  world.drag(grip, vec2(70, 60))
+  run_for(edit world, 8)
+  expect (world.hunters[0].at - vec2(70, 60)).length() < 0.1 and world.hunters[0].meals == 0
+
+  world.release(grip)
+  run_for(edit world, 12)
+  expect world.hunters[0].meals > 0
+}
+
+test "nothing can be dragged out of the world" {
+  var world = World()
+  far = each(F32(-100_000), 100_000)
+  world.drag(:hunter, vec2(far, far))
+  world.drag(:cloud(2, 0), vec2(far, far))
+  run_for(edit world, 5)
+  expect world.hunters[0].at == extent.inside(world.hunters[0].at)
+  expect abs(world.sky.clouds[2].at.x - (if far < 0 { -44 } else { 244 })) < 0.1
+}
