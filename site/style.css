@@ -42,3 +42,13 @@ main { color: #e4f1f8; }
 .inset .counts { flex-direction: column; }
 
 .hint { position: fixed; top: 17.5%; left: 50%; translate: -50%; margin: 0; padding: 3px 14px; border-radius: 1rem; background: #02040c88; white-space: nowrap; pointer-events: none; }
+
+.tools { position: fixed; top: 6px; right: 10px; display: flex; align-items: center; gap: 2px; }
+.tools button { color: #c5d9e8; }
+.tools button:hover { background: #ffffff1c; }
+.tools .moon { display: flex; align-items: center; gap: 8px; margin: 0 8px; color: #c5d9e8; }
+.tools .moon input { width: 6.5rem; }
+
+dialog { background: #061226; border-color: #1c3550; color: #e4f1f8; }
+dialog h2 { font-size: 1.5rem; font-weight: 400; }
+dialog p { color: #bcd2e2; }

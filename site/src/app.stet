@@ -1,10 +1,11 @@
 // The page: the sea fills the window.
 import browser
+import ./controls
 import ./panels { Hint, Inset, Title }
 import ./play
 
 view Page() {
-  <main class="dark">
+  <main class="dark" on.keydown={controls.press_key(event)}>
     <canvas
       class="sea"
       role="img"
@@ -18,6 +19,7 @@ view Page() {
     <Hint/>
     <Title/>
     <Inset/>
+    <controls.Toolbar/>
     if play.has_gpu == false {
       <p class="alert" role="alert">"This page needs a browser that has WebGPU."</p>
     }

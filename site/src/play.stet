@@ -13,7 +13,10 @@ import ./sea/world { Grip, World }
 // A hidden tab gets no frames, and a slow device gets few, so no frame makes up more than this.
 const longest_frame_seconds: F32 = 0.1
 
+const nudge_distance: F32 = 10
+
 pub var has_gpu: Bool? = none
+pub var is_paused = false
 pub var report = Report {}
 var screen: HTMLCanvasElement? = none
 var inset_screen: HTMLCanvasElement? = none
@@ -63,7 +66,10 @@ task animate {
   var last_frame = await Window.next_frame(), lag: F32 = 0
   loop {
     now = await Window.next_frame()
-    lag -= min(F32(now - last_frame) / 1000, longest_frame_seconds)
+    if not @is_paused {
+      lag -= min(F32(now - last_frame) / 1000, longest_frame_seconds)
+    }
+
     last_frame = now
     while lag < 0 {
       @world.step()
@@ -108,4 +114,31 @@ pub fn drag(event: PointerEvent) {
 
 pub fn release(event: PointerEvent) {
   if @grips.swap_remove(event.id) is some(grip) { @world.release(grip) }
+}
+
+// ## The buttons and keys
+
+pub fn toggle_pause() { @is_paused = not @is_paused }
+
+pub fn strike_lightning() { @world.sky.strike_lightning() }
+
+pub fn set_moon(percent: Int) {
+  @world.sky.set_fullness(F32(percent) / 100)
+  @report.moon_percent = percent
+}
+
+pub fn blow(direction: F32) {
+  @world.sky.blow(direction)
+  @has_moved_cloud = true
+}
+
+// A key leads the hunter as a short drag would, and never out of the window.
+pub action nudge_hunter(direction: Vec2) {
+  restart if running
+
+  goal = @world.hunters[0].at + direction * nudge_distance
+  @world.drag(:hunter, goal.max(@shown.top_left).min(@shown.top_left + @shown.size))
+  @has_moved_hunter = true
+  await sleep(500ms)
+  @world.release(:hunter)
 }

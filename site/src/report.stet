@@ -10,6 +10,7 @@ pub data Report {
   overhead: Census = Census {},
   hunter: Text = "",
   meals: Size = 0,
+  moon_percent: Int = 0,
 }
 
 pub fn Report.of(world: World) -> Report {
@@ -19,6 +20,7 @@ pub fn Report.of(world: World) -> Report {
     overhead: Census.of(hunter.in_view.map(seen => seen.contrast)),
     hunter: describe_hunter(hunter.move, hunter.target?.contrast),
     meals: hunter.meals,
+    moon_percent: (world.sky.fullness * 100).round().to_int_clamped(0, 100),
   }
 }
 

@@ -69,7 +69,7 @@ fn Figure.quad(self) -> Quad {
 fn Figure.color_at(self, place: Vec2, scene: Scene) -> Rgba {
   // A wave runs down the body, and grows toward the tail.
   at = place + vec2(0, sin(@stroke + place.x * 0.45) * min(place.x, 0).powi(2) * 0.006 * @effort)
-  glow = tint(@light) * 2.2 + rgb(0.035, 0.085, 0.15)
+  glow = tint(min(@light, 0.3)) * 1.2 + rgb(0.035, 0.085, 0.15)
   behind = over(
     fin(at, vec2(-8, 1.2), 3.14, vec2(3.7, 0.62), scene),
     fin(at, vec2(-4.6, 0.3), -2.35, vec2(2.9, 0.42), scene),

@@ -15,7 +15,20 @@ pub fn backdrop(scene: Scene, surface: Grid<F32>, at: Vec2) -> Rgb {
   air = rgb(0.002, 0.004, 0.016).mix(rgb(0.012, 0.028, 0.07), exp(at.y / 11))
   from_moon = (at - moon_at).length()
   halo = exp(-from_moon / 4.5) * 0.7 + exp(-from_moon / 20) * 0.09
-  air + moonlight * (halo * scene.moonshine + beams(scene, surface, at) + stars(scene, at))
+  air + moonlight * (
+    halo * scene.moonshine + beams(scene, surface, at) + stars(scene, at) + lightning(scene, at)
+  )
+}
+
+// A forked bolt far out to sea, and the glow that it leaves in the air.
+fn lightning(scene: Scene, at: Vec2) -> F32 {
+  if scene.flash == 0 { return 0 }
+
+  trunk = moon_at.x - 14 + billows(vec2(at.y * 0.35, 4.2)) * 9 + at.y * 0.3
+  fork = trunk + max(at.y + 11, 0) * (0.3 + billows(vec2(at.y * 0.6, 9.1)) * 0.7)
+  distance = min(abs(at.x - trunk), abs(at.x - fork) + 0.15)
+  (exp(-distance * 5) * 7 + exp(-distance * 0.25) * 0.3) * scene.flash.powi(6)
+    + scene.flash.powi(2) * 0.12
 }
 
 // Each beam is as bright as the water where it lands, so the shadows can be traced to their clouds.
@@ -23,7 +36,7 @@ fn beams(scene: Scene, surface: Grid<F32>, at: Vec2) -> F32 {
   descent = saturate(1 - at.y / moon_at.y)
   landing = moon_at.x + (at.x - moon_at.x) * sky.fan / mix(1, sky.fan, descent)
   streaks = 0.6 + noise(vec2(landing * 0.3, scene.time * 0.15)) * 0.6
-  surface_light(surface, landing).powi(2) * streaks * smoothstep(0, 0.9, descent) * 0.055
+  min(surface_light(surface, landing), 1).powi(2) * streaks * smoothstep(0, 0.9, descent) * 0.055
 }
 
 // Each square of the sky has one star, and most are too faint to notice.
@@ -88,7 +101,8 @@ fn cloud_color(scene: Scene, pixel: Fragment, cloud: Cloud) -> Rgba? {
   facing = saturate((here - thickness(scene, cloud, offset + toward_light)) * 2.3 + 0.25)
   lining = exp(-here * 5.5) * exp(-to_moon.length() / 9) * 4
   nearness = 0.1 + exp(-to_moon.length() / 30) * 0.42
-  color = rgb(0.014, 0.023, 0.05)
-    + moonlight * ((facing * facing * nearness + lining) * (0.2 + scene.moonshine * 0.8))
+  color = rgb(0.014, 0.023, 0.05) + moonlight * (
+    (facing * facing * nearness + lining) * (0.2 + scene.moonshine * 0.8 + scene.flash.powi(2) * 2)
+  )
   color.with_alpha(smoothstep(0, 0.24, here) * 0.99)
 }

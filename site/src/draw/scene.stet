@@ -7,7 +7,7 @@ import ../sea/world { World }
 
 // `pixel` is the size of a pixel in the sea's units. `lag` is how many seconds the frame is behind
 // the latest tick, so that moving things can be drawn on their way there.
-pub data Scene { time: F32, lag: F32, pixel: F32, moonshine: F32 }
+pub data Scene { time: F32, lag: F32, pixel: F32, moonshine: F32, flash: F32 = 0 }
 
 pub fn Scene.new(world: World, camera: Camera2d, height: Int, lag: F32) -> Scene {
   Scene {
@@ -15,6 +15,7 @@ pub fn Scene.new(world: World, camera: Camera2d, height: Int, lag: F32) -> Scene
     lag,
     pixel: camera.size.y / F32(height),
     moonshine: world.sky.moonshine(),
+    flash: world.sky.flash,
   }
 }
 

@@ -53,8 +53,12 @@ pub fn Hunter.lead(edit self, to: Vec2) {
   if @move == :striking { @begin(:staring) }
 }
 
-// It stays where it was left for a while, and then begins to roam around there.
-pub fn Hunter.release(edit self) { @is_led = false }
+// It stares afresh before it strikes, so it doesn't dart off between two presses of a key. It stays
+// where it was left for a while, and then begins to roam around there.
+pub fn Hunter.release(edit self) {
+  @is_led = false
+  if @move == :staring { @begin(:staring) }
+}
 
 // Half the width of its view, at this height above its eyes.
 pub fn half_view(rise: F32) -> F32 { 2 + rise * 0.4 }

@@ -13,6 +13,8 @@ const fading_depth: F32 = 18
 // Moonbeams fan out, so a cloud's shadow is this many times as wide, and as far from the middle.
 pub const fan: F32 = 1.6
 
+const lightning_light: F32 = 6000
+const flash_seconds: F32 = 1.8
 const waxing_seconds: F32 = 150
 const cloud_count = 6
 const top_speed: F32 = 110
@@ -24,12 +26,13 @@ const margin: F32 = 45
 // to.
 pub data Cloud { at: Vec2, half_width: F32, wind: F32, speed: F32, shape: F32, goal: F32? = none }
 
-// `fullness` runs from 0 for a thin crescent to 1 for a full moon. `surface` has the light that
-// reaches the water at each whole x.
+// `fullness` runs from 0 for a thin crescent to 1 for a full moon. `flash` fades from 1 after
+// lightning. `surface` has the light that reaches the water at each whole x.
 pub type Sky {
   pub readonly clouds: List<Cloud>,
   pub readonly fullness: F32 = 0.7,
   pub readonly is_waxing: Bool = true,
+  pub readonly flash: F32 = 0,
   pub readonly surface: List<F32> = [],
 }
 
@@ -53,6 +56,7 @@ pub fn Sky.new() -> Sky {
 pub fn Sky.step(edit self) {
   for edit cloud in @clouds { cloud.drift() }
   @turn_moon()
+  @flash = max(@flash - tick_seconds / flash_seconds, 0)
   @light_the_surface()
 }
 
@@ -86,6 +90,19 @@ pub fn Sky.pull_cloud(edit self, cloud: Size, x: F32) {
 // A cloud that's let go of while it's moving glides on for a while.
 pub fn Sky.release_cloud(edit self, cloud: Size) { @clouds[cloud].goal = none }
 
+// A gust that carries every cloud some way. `direction` is -1 for left, and 1 for right.
+pub fn Sky.blow(edit self, direction: F32) {
+  for edit cloud in @clouds { cloud.speed = direction * 24 }
+}
+
+// The moon goes on waxing or waning from there.
+pub fn Sky.set_fullness(edit self, fullness: F32) { @fullness = saturate(fullness) }
+
+// There's no second flash until the first has faded, so a held key can't make the screen strobe.
+pub fn Sky.strike_lightning(edit self) {
+  if @flash == 0 { @flash = 1 }
+}
+
 // ## Light
 
 // How much of the sky is open at this x, from 0 behind a cloud to 1.
@@ -106,6 +123,7 @@ fn Sky.light_the_surface(edit self) {
   moonlight = full_moonlight * @moonshine()
   @surface = List.filled_by(extent.width.to_int_clamped() + 1, x => {
     moonlight * mix(0.3, 1, @openness(moon_at.x + (F32(x) - moon_at.x) / fan))
+      + lightning_light * @flash * @flash
   })
 }
 

@@ -32,3 +32,17 @@ test "the moon waxes and wanes, and the wind never carries the clouds off for go
   expect abs(sky.fullness - 0.7) < 0.01
   expect sky.clouds.count(cloud => 0 < cloud.at.x < extent.width) >= 3
 }
+
+test "lightning lights the whole sea, and can't strike again until it has faded" {
+  var sky = sky_with_cloud_at(125)
+  sky.strike_lightning()
+  sky.step()
+  expect sky.water_light(vec2(140, 0)) > 6000
+
+  for _ in 0..45 {
+    sky.strike_lightning()
+    sky.step()
+  }
+
+  expect sky.water_light(vec2(140, 0)) < 1400
+}

@@ -1,0 +1,94 @@
+// The buttons and keys, and the dialog that explains the world.
+import icons { Icon }
+import shading { vec2 }
+import widgets/dialog
+import widgets/shortcuts { Command }
+import ./play
+
+type Order = left | right | up | down | wind_left | wind_right | lightning | pause | help
+
+const commands: List<Command<Order>> = [
+  Command { id: :left, label: "Lead the hunter left", keys: "left" },
+  Command { id: :right, label: "Lead the hunter right", keys: "right" },
+  Command { id: :up, label: "Lead the hunter up", keys: "up" },
+  Command { id: :down, label: "Lead the hunter down", keys: "down" },
+  Command { id: :wind_left, label: "Blow the clouds left", keys: "a" },
+  Command { id: :wind_right, label: "Blow the clouds right", keys: "d" },
+  Command { id: :lightning, label: "Lightning", keys: "l" },
+  Command { id: :pause, label: "Pause or play", keys: "p" },
+  Command { id: :help, label: "How it works", keys: "?" },
+]
+
+var listener = shortcuts.Listener()
+var shows_help = false
+
+pub fn press_key(event: KeyEvent) {
+  order = @listener.press(event, commands) else return
+  match order {
+    :left => play.nudge_hunter(vec2(-1, 0))
+    :right => play.nudge_hunter(vec2(1, 0))
+    :up => play.nudge_hunter(vec2(0, -1))
+    :down => play.nudge_hunter(vec2(0, 1))
+    :wind_left => play.blow(-1)
+    :wind_right => play.blow(1)
+    :lightning => play.strike_lightning()
+    :pause => play.toggle_pause()
+    :help => @shows_help = true
+  }
+}
+
+pub view Toolbar() {
+  <div class="tools" role="group" aria-label="Controls">
+    <MoonSlider/>
+    <button class="ghost" aria-label="Lightning" on.click={play.strike_lightning()}>
+      <Icon name={icons.zap}/>
+      <span class="wide-only">"Lightning"</span>
+    </button>
+    <button
+      class="ghost icon"
+      aria-label={if play.is_paused { "Play" } else { "Pause" }}
+      on.click={play.toggle_pause()}
+    >
+      if play.is_paused { <Icon name={icons.play}/> } else { <Icon name={icons.pause}/> }
+    </button>
+    <button class="ghost icon" aria-label="How it works" on.click={@shows_help = true}>
+      <Icon name={icons.info}/>
+    </button>
+  </div>
+  if @shows_help { <Help/> }
+}
+
+// While the slider has the focus, the arrow keys are its own and not the hunter's.
+view MoonSlider() {
+  <label class="moon">
+    <Icon name={icons.moon}/>
+    <input
+      type="range"
+      aria-label="Fullness of the moon"
+      min="0"
+      max="100"
+      value={play.report.moon_percent}
+      on.input={play.set_moon(value)}
+      on.keydown={if event.key.starts_with("Arrow") { event.stop_propagation() }}
+    />
+  </label>
+}
+
+view Help() {
+  <dialog.Dialog class="dark" aria-label="How it works" on.close={@shows_help = false}>
+    <h2>"How it works"</h2>
+    <p>
+      "Each squid has a lamp on its belly, and tries to match the light that reaches its eyes. "
+      "Bright water costs more to match, so the squid rise to the plankton for as long as they can "
+      "afford to, and then sink to digest."
+    </p>
+    <p>
+      "A lamp takes a moment to change, and goes out when its energy does. A squid that's too bright "
+      "shows gold, and one that's too dark shows purple. The squid below it see its mistake, take it "
+      "for moonlight, and copy it."
+    </p>
+    <p>"Hunters go for the starkest error overhead. A perfect match is invisible to them."</p>
+    <shortcuts.Sheet commands={commands}/>
+    <footer><button on.click={@shows_help = false}>"Close"</button></footer>
+  </dialog.Dialog>
+}
