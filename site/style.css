@@ -33,6 +33,19 @@ main { color: #e4f1f8; }
 .too-dark::before { background: #14020f; border: 1.5px solid #d63a9c; }
 .too-bright::before { background: #ffc25c; box-shadow: 0 0 6px #ff9d2e; }
 
+.diary { width: 21rem; padding: 12px 16px; border: 1px solid #1c3550; border-radius: 12px; background: #030a18dd; font-variant-numeric: tabular-nums; }
+.diary::before { content: none; }
+.diary h2 { margin: 0; font: 1.2rem/1.4 var(--font-heading); }
+.diary dl { display: block; margin: 0; --bar: #56cdf2; }
+.diary dl.energy { --bar: #b6dc7a; }
+.diary .verdict { color: #e4f1f8; }
+.gauge { display: grid; grid-template-columns: 4.4rem 1fr 3rem; align-items: center; gap: 8px; }
+.gauge dt, .gauge dd { margin: 0; font-weight: 400; }
+.gauge dt { color: var(--soft); }
+.gauge .amount { text-align: right; }
+.gauge .bar { height: 5px; border-radius: 3px; background: #ffffff18; }
+.gauge .bar span { display: block; height: 100%; border-radius: 3px; background: var(--bar); transition: width 250ms linear; }
+
 .inset { right: var(--edge); display: flex; flex-direction: row-reverse; align-items: end; gap: 14px; }
 .inset canvas { width: var(--inset-size); height: var(--inset-size); max-width: none; border-radius: 50%; box-shadow: 0 0 0 1.5px #86e89199, 0 0 0 6px #02040ccc, 0 0 40px 10px #02040c; }
 .inset figcaption { position: relative; color: var(--soft); font-size: var(--font-size); text-align: right; }
@@ -45,10 +58,13 @@ main { color: #e4f1f8; }
 
 .tools { position: fixed; top: 6px; right: 10px; display: flex; align-items: center; gap: 2px; }
 .tools button { color: #c5d9e8; }
-.tools button:hover { background: #ffffff1c; }
+.tools button:hover, .tools button[aria-pressed=true] { background: #ffffff1c; }
 .tools .moon { display: flex; align-items: center; gap: 8px; margin: 0 8px; color: #c5d9e8; }
 .tools .moon input { width: 6.5rem; }
 
 dialog { background: #061226; border-color: #1c3550; color: #e4f1f8; }
 dialog h2 { font-size: 1.5rem; font-weight: 400; }
 dialog p { color: #bcd2e2; }
+
+.toasts { --toasts-inset: 3.5rem 1rem auto auto; }
+.toast { background: #061226; border-color: #1c3550; }

@@ -1,5 +1,7 @@
 // The page: the sea fills the window.
 import browser
+import widgets/toasts
+import ./card { Card }
 import ./controls
 import ./panels { Hint, Inset, Title }
 import ./play
@@ -16,10 +18,15 @@ view Page() {
       on.pointerup={play.release(event)}
       on.pointercancel={play.release(event)}
     ></canvas>
-    <Hint/>
-    <Title/>
+    if play.diary is some(diary) {
+      <Card diary={diary}/>
+    } else {
+      <Hint/>
+      <Title/>
+    }
     <Inset/>
     <controls.Toolbar/>
+    <toasts.ToastList/>
     if play.has_gpu == false {
       <p class="alert" role="alert">"This page needs a browser that has WebGPU."</p>
     }

@@ -5,7 +5,7 @@ import widgets/dialog
 import widgets/shortcuts { Command }
 import ./play
 
-type Order = left | right | up | down | wind_left | wind_right | lightning | pause | help
+type Order = left | right | up | down | wind_left | wind_right | lightning | follow | pause | help
 
 const commands: List<Command<Order>> = [
   Command { id: :left, label: "Lead the hunter left", keys: "left" },
@@ -15,6 +15,7 @@ const commands: List<Command<Order>> = [
   Command { id: :wind_left, label: "Blow the clouds left", keys: "a" },
   Command { id: :wind_right, label: "Blow the clouds right", keys: "d" },
   Command { id: :lightning, label: "Lightning", keys: "l" },
+  Command { id: :follow, label: "Follow the squid nearest the hunter, or stop", keys: "f" },
   Command { id: :pause, label: "Pause or play", keys: "p" },
   Command { id: :help, label: "How it works", keys: "?" },
 ]
@@ -32,6 +33,7 @@ pub fn press_key(event: KeyEvent) {
     :wind_left => play.blow(-1)
     :wind_right => play.blow(1)
     :lightning => play.strike_lightning()
+    :follow => play.toggle_following()
     :pause => play.toggle_pause()
     :help => @shows_help = true
   }
@@ -43,6 +45,15 @@ pub view Toolbar() {
     <button class="ghost" aria-label="Lightning" on.click={play.strike_lightning()}>
       <Icon name={icons.zap}/>
       <span class="wide-only">"Lightning"</span>
+    </button>
+    <button
+      class="ghost"
+      aria-label="Follow a squid"
+      aria-pressed={play.diary is not none}
+      on.click={play.toggle_following()}
+    >
+      <Icon name={icons.search}/>
+      <span class="wide-only">"Follow a squid"</span>
     </button>
     <button
       class="ghost icon"
@@ -88,6 +99,9 @@ view Help() {
       "for moonlight, and copy it."
     </p>
     <p>"Hunters go for the starkest error overhead. A perfect match is invisible to them."</p>
+    <p>
+      "Drag in the sky to slide a cloud, and in the water to lead your hunter. Shift-click a squid to follow it."
+    </p>
     <shortcuts.Sheet commands={commands}/>
     <footer><button on.click={@shows_help = false}>"Close"</button></footer>
   </dialog.Dialog>

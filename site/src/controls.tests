@@ -1,4 +1,4 @@
-import test_tabs { css, open_tab, role, wait }
+import test_tabs { becomes_true, css, open_tab, role, wait }
 import ./visit { brightness, color_at, look, open_sea, water_at }
 
 with test_tabs
@@ -74,4 +74,45 @@ test "a dialog explains the world and lists the keys" {
   expect tab.texts(css("dialog dt")).has("Blow the clouds left")
   tab.click("Close")
   expect tab.count(role(:dialog)) == 0
+}
+
+test "following a squid closes in on it, and shows what it sees and spends" {
+  set_time_limit(2m)
+  tab = open_sea()
+  tab.click("Follow a squid")
+  wait(500ms)
+  expect tab.texts(css(".diary h2")) == ["Going as high as it can afford"]
+  expect tab.texts(css(".diary dt")) == ["The water", "Its eyes", "Its lamp", "Reserve", "Gut"]
+  expect tab.texts(css(".diary .amount")) == ["122", "118", "90", "9,407", "4,455"]
+  expect tab.texts(css(".diary p"))
+    == ["Its lamp burns 3 units a tick", "21% too dark: its lamp is catching up"]
+
+  // Once it's still, its white ring is in the middle of the window, and the moon is out of sight.
+  tab.click("Pause")
+  wait(3s)
+  look(tab)
+  expect (any x in 500..512 { brightness(tab.color_at(css(".sea"), F64(x), 315.0)) > 550 })
+  expect brightness(tab.color_at(css(".sea"), 486.0, 60.0)) < 400
+
+  tab.click("Follow a squid")
+  wait(2s)
+  look(tab)
+  expect tab.count(css(".diary")) == 0 and tab.is_visible("Hiding in the Light")
+  expect brightness(tab.color_at(css(".sea"), 486.0, 60.0)) > 550
+}
+
+test "a shift-click follows the squid under it, until that one is eaten" {
+  tab = open_sea()
+  wait(800ms)
+
+  // This is where the hunter's first target is.
+  visit.point_at(tab, 90.7, 32.9)
+  tab.key_down("shift")
+  tab.pointer_down()
+  expect tab.texts(css(".diary h2")) == ["Starving, and going up regardless"]
+  expect tab.has_text(css(".verdict"), "too dark: it's out of energy")
+
+  expect becomes_true(4s, () => tab.count(css(".diary")) == 0)
+  expect tab.texts(css(".meals")) == ["1 caught"]
+  expect tab.is_visible("Your squid stood out, and was eaten.")
 }

@@ -3,10 +3,13 @@ import browser
 import gpu
 import graphics
 import shading { Vec2, vec2 }
-import ./draw/camera
+import widgets/toasts
+import ./diary { Diary }
+import ./draw/camera { Lens }
 import ./draw/inset
 import ./draw/picture
 import ./report { Report }
+import ./rules/energy { SquidId }
 import ./sea/extent { tick_seconds }
 import ./sea/world { Grip, World }
 
@@ -25,7 +28,11 @@ var inset_screen: HTMLCanvasElement? = none
 var world = World()
 
 // The part of the sea that was last drawn.
-var shown = camera.whole_sea(1.6)
+var shown = Lens().camera(1.6)
+var lens = Lens()
+
+var followed: SquidId? = none
+pub var diary: Diary? = none
 
 // Each pointer that's down has its own grip, so one finger can hold a cloud while another leads the
 // hunter.
@@ -38,10 +45,15 @@ pub var has_moved_hunter = false
 pub fn show_on(canvas: HTMLCanvasElement) { @screen = canvas }
 pub fn show_inset_on(canvas: HTMLCanvasElement) { @inset_screen = canvas }
 
+fn take_readings() {
+  @report = Report.of(@world)
+  @diary = @followed.map(id => Diary.of(@world, id))
+}
+
 // The numbers change at every tick, which is too fast to read.
 task keep_count {
   loop {
-    @report = Report.of(@world)
+    take_readings()
     await sleep(250ms)
   }
 }
@@ -66,25 +78,33 @@ task animate {
   var last_frame = await Window.next_frame(), lag: F32 = 0
   loop {
     now = await Window.next_frame()
-    if not @is_paused {
-      lag -= min(F32(now - last_frame) / 1000, longest_frame_seconds)
-    }
-
+    seconds = min(F32(now - last_frame) / 1000, longest_frame_seconds)
     last_frame = now
+    if not @is_paused { lag -= seconds }
     while lag < 0 {
-      @world.step()
+      step()
       lag += tick_seconds
     }
 
+    subject = @followed.map(id => @world.swarm.squid[id].at - @world.swarm.squid[id].velocity * lag)
+    @lens.track(subject, seconds)
     draw(lag)
+  }
+}
+
+fn step() {
+  @world.step()
+  if @followed is some(id) and @world.just_eaten.has(id) {
+    follow(none)
+    toasts.show("Your squid stood out, and was eaten.")
   }
 }
 
 fn draw(lag: F32) {
   if @screen is some(canvas) {
     graphics.resize_to_display(canvas)
-    @shown = camera.whole_sea(F32(canvas.width) / F32(max(canvas.height, 1)))
-    picture.draw(canvas, @world, @shown, lag)
+    @shown = @lens.camera(F32(canvas.width) / F32(max(canvas.height, 1)))
+    picture.draw(canvas, @world, @shown, @followed, lag)
   }
 
   if @inset_screen is some(canvas) {
@@ -102,6 +122,8 @@ fn place_of(event: PointerEvent) -> Vec2 {
 
 pub fn press(event: PointerEvent) {
   if event.button != 0 { return }
+  if event.shift { return follow(@world.swarm.nearest(place_of(event))) }
+
   grip = @world.grip_at(place_of(event))
   @grips[event.id] = grip
   if grip is :hunter { @has_moved_hunter = true } else { @has_moved_cloud = true }
@@ -125,6 +147,15 @@ pub fn strike_lightning() { @world.sky.strike_lightning() }
 pub fn set_moon(percent: Int) {
   @world.sky.set_fullness(F32(percent) / 100)
   @report.moon_percent = percent
+}
+
+pub fn toggle_following() {
+  follow(if @followed is none { @world.swarm.nearest(@world.hunters[0].at) } else { none })
+}
+
+fn follow(squid: SquidId?) {
+  @followed = squid
+  take_readings()
 }
 
 pub fn blow(direction: F32) {

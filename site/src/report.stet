@@ -33,7 +33,7 @@ fn describe_hunter(move: Move, target: Contrast?) -> Text {
   }
 }
 
-fn describe_error(contrast: Contrast) -> Text {
+pub fn describe_error(contrast: Contrast) -> Text {
   "{contrast.abs() / 10}% too {if contrast < 0 { "dark" } else { "bright" }}"
 }
 

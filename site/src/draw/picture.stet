@@ -2,7 +2,9 @@
 import browser
 import graphics { Fragment, Frame, RenderPass, Texture }
 import shading { Camera2d, Rgb, Vec2, black, direction, exp, fract, transparent, vec2 }
+import ../rules/energy { SquidId }
 import ../rules/glare
+import ../sea/squid as animal { Squid }
 import ../sea/world { World }
 import ./barreleye
 import ./hunt
@@ -18,12 +20,19 @@ const glow_samples = 24
 // Turning by this much each time spreads samples evenly around a point.
 const golden_angle: F32 = 2.4
 
-pub fn draw(canvas: HTMLCanvasElement, world: World, camera: Camera2d, lag: F32) {
+pub fn draw(
+  canvas: HTMLCanvasElement,
+  world: World,
+  camera: Camera2d,
+  followed: SquidId?,
+  lag: F32,
+) {
   var frame = Frame.new(canvas)
   scene = Scene.new(world, camera, frame.height, lag)
   sharp = frame.render_to_texture(frame.width, frame.height, transparent, (edit pass) => {
     pass.camera = camera
     draw_sea(edit pass, scene, world)
+    if followed is some(id) { mark(edit pass, scene, world.swarm.squid[id]) }
   })
 
   // The first blur gathers the bright things, and the second smooths and widens the first.
@@ -50,6 +59,16 @@ fn draw_sea(edit pass: RenderPass, scene: Scene, world: World) {
   barreleye.draw(edit pass, scene, world.hunters, world.sky)
   hunt.draw_ink(edit pass, world.ink)
   hunt.draw_targets(edit pass, scene, world)
+}
+
+fn mark(edit pass: RenderPass, scene: Scene, followed: Squid) {
+  ring = hunt.Ring {
+    at: followed.at - followed.velocity * scene.lag,
+    radius: 1.25,
+    color: shading.gray(0.9),
+  }
+
+  hunt.draw_rings(edit pass, scene, [ring])
 }
 
 // A small, blurred copy of whatever is brighter than `threshold`. The radius is a share of the

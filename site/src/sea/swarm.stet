@@ -128,3 +128,8 @@ pub fn Swarm.replace_eaten(edit self, id: SquidId, sky: Sky) {
   squid.seen = 0
   squid.contrast = light.contrast(0, sky.water_light(squid.at))
 }
+
+pub fn Swarm.nearest(self, place: Vec2) -> SquidId {
+  List.filled_by(squid_count, id => id).min_by(id => (@squid[id].at - place).length())
+    else panic("there are no squid")
+}

@@ -1,5 +1,6 @@
 // The whole sea, and the order in which things happen in each tick.
 import shading { Vec2, abs, vec2 }
+import ../rules/energy { SquidId }
 import ./extent
 import ./hunter { Hunter }
 import ./ink { Puff }
@@ -15,6 +16,7 @@ pub type World {
   pub readonly swarm: Swarm,
   pub readonly hunters: [Hunter; 3],
   pub readonly ink: List<Puff> = [],
+  pub readonly just_eaten: List<SquidId> = [],
   ticks: Int = 0,
 }
 
@@ -42,9 +44,11 @@ pub fn World.step(edit self) {
 
 fn World.hunt(edit self) {
   time = @time()
+  @just_eaten.clear()
   for edit hunter in @hunters {
     prey = hunter.step(@swarm.squid, time) else continue
     @ink.push(Puff { at: @swarm.squid[prey].at })
+    @just_eaten.push(prey)
     @swarm.replace_eaten(prey, @sky)
   }
 }

@@ -7,10 +7,6 @@ fn run_for(edit world: World, seconds: Size) {
   for _ in 0..seconds * extent.ticks_per_second { world.step() }
 }
 
-fn has_just_hatched(world: World, id: energy.SquidId) -> Bool {
-  world.swarm.squid[id].at.y == extent.depth and world.swarm.ledger.squid[id].lamp == 0
-}
-
 test "in each tick, every lamp is set once from what its own squid sees, and is paid for" {
   var world = World()
   run_for(edit world, 20)
@@ -20,7 +16,7 @@ test "in each tick, every lamp is set once from what its own squid sees, and is 
     for id in 0..squid_count {
       (was, now, squid) = (before[id], world.swarm.ledger.squid[id], world.swarm.squid[id])
       expect squid.contrast == light.contrast(now.lamp, world.sky.water_light(squid.at))
-      if has_just_hatched(world, id) { continue }
+      if world.just_eaten.has(id) { continue }
 
       expect now.lamp == lamp.adjust(was.lamp, squid.seen, was.reserve)
       expect 0 <= now.reserve - (was.reserve - lamp.cost(now.lamp)) <= squid.mood.digestion
@@ -61,14 +57,15 @@ test "hunters only ever aim at a squid whose lamp is wrong, and each catch leave
     before = copy world.hunters
     world.step()
     for k, hunter in world.hunters {
-      if hunter.target is some(target) and not has_just_hatched(world, target.squid) {
+      if hunter.target is some(target) and not world.just_eaten.has(target.squid) {
         water = world.sky.water_light(world.swarm.squid[target.squid].at)
         expect (world.swarm.ledger.squid[target.squid].lamp - water).abs() * 6 > water
       }
 
       if hunter.meals > before[k].meals {
         catches += 1
-        expect before[k].target is some(prey) and has_just_hatched(world, prey.squid)
+        prey = before[k].target?.squid else panic("it had no target")
+        expect world.just_eaten.has(prey) and world.swarm.squid[prey].at.y == extent.depth
         expect world.ink.any(puff => puff.age == 0 and (puff.at - hunter.at).length() < 2)
       }
     }

@@ -1,0 +1,34 @@
+// The card that shows what the followed squid sees, shines and has left to spend.
+import ./diary { Diary, describe_mood }
+import ./rules/energy { full_gut, full_reserve }
+import ./rules/lamp
+
+pub view Card(diary: Diary) {
+  // The three lights share a scale, so that a mismatch shows as bars of different lengths.
+  brightest = max(max(diary.water, diary.seen), max(diary.account.lamp, 1))
+
+  <section class="title diary" aria-label="Your squid">
+    <h2>{describe_mood(diary.mood)}</h2>
+    <dl>
+      <Gauge label="The water" amount={diary.water} most={brightest}/>
+      <Gauge label="Its eyes" amount={diary.seen} most={brightest}/>
+      <Gauge label="Its lamp" amount={diary.account.lamp} most={brightest}/>
+    </dl>
+    <dl class="energy">
+      <Gauge label="Reserve" amount={diary.account.reserve} most={full_reserve}/>
+      <Gauge label="Gut" amount={diary.account.gut} most={full_gut}/>
+    </dl>
+    <p class="price">
+      "Its lamp burns {lamp.cost(diary.account.lamp).with_noun("unit", "units")} a tick"
+    </p>
+    <p class="verdict">{diary.verdict()}</p>
+  </section>
+}
+
+view Gauge(label: Str, amount: Int, most: Int) {
+  <div class="gauge">
+    <dt>{label}</dt>
+    <dd class="bar" aria-hidden="true"><span style.width="{amount * 100 / most}%"></span></dd>
+    <dd class="amount">{amount.with_commas()}</dd>
+  </div>
+}
