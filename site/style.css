@@ -56,7 +56,7 @@ main { color: #e4f1f8; }
 
 .hint { position: fixed; top: 17.5%; left: 50%; translate: -50%; margin: 0; padding: 3px 14px; border-radius: 1rem; background: #02040c88; white-space: nowrap; pointer-events: none; }
 
-.tools { position: fixed; top: 6px; right: 10px; display: flex; align-items: center; gap: 2px; }
+.tools { position: fixed; top: 6px; right: 10px; display: flex; align-items: center; gap: 2px; padding: 0 4px; border-radius: 10px; background: #030a1899; }
 .tools button { color: #c5d9e8; }
 .tools button:hover, .tools button[aria-pressed=true] { background: #ffffff1c; }
 .tools .moon { display: flex; align-items: center; gap: 8px; margin: 0 8px; color: #c5d9e8; }
@@ -68,3 +68,20 @@ dialog p { color: #bcd2e2; }
 
 .toasts { --toasts-inset: 3.5rem 1rem auto auto; }
 .toast { background: #061226; border-color: #1c3550; }
+
+/* In a narrow window the inset and its caption sit above the title. */
+@media (max-width: 860px) and (orientation: portrait) {
+  .title { right: var(--edge); max-width: none; }
+  .title h1 { font-size: 1.4rem; }
+  .inset { bottom: calc(var(--edge) + 7.5rem); }
+  .inset .counts, .inset .meals { display: none; }
+  .hint { top: 21%; }
+  .diary { width: auto; gap: 2px; }
+  .diary ~ .inset { bottom: calc(var(--edge) + 14.5rem); }
+}
+
+@media (max-height: 520px) and (orientation: landscape) {
+  .title h1 { font-size: 1.2rem; }
+  .title:not(.diary) p, .inset .counts, .inset .meals { display: none; }
+  .diary { gap: 0; }
+}

@@ -127,3 +127,18 @@ test "one finger can hold a cloud while another leads the hunter" {
   tab.finger_up(finger: 2)
   expect becomes_true(15s, () => tab.texts(css(".meals")) == ["1 caught"])
 }
+
+test "on a phone, either way up, the panels fit the window and keep clear of each other" {
+  set_time_limit(2m)
+  (width, height) = each((360, 740), (740, 360))
+  tab = open_tab("/")
+  tab.resize(width, height)
+  if each(false, true) { tab.click("Follow a squid") }
+
+  panels = [".title", ".inset", ".tools"].map(name => tab.bounding_box(css(name)))
+  for k, panel in panels {
+    expect panel.x >= 0.0 and panel.x + panel.width <= F64(width)
+    expect panel.y >= 0.0 and panel.y + panel.height <= F64(height)
+    expect not panels[..k].any(other => other.overlaps(panel))
+  }
+}

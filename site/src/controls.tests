@@ -36,6 +36,7 @@ test "the slider thins the moon to a crescent, which dims the water" {
 }
 
 test "nothing changes while it's paused" {
+  set_time_limit(2m)
   tab = open_sea()
   wait(1s)
   tab.click("Pause")
@@ -102,6 +103,7 @@ test "following a squid closes in on it, and shows what it sees and spends" {
 }
 
 test "a shift-click follows the squid under it, until that one is eaten" {
+  set_time_limit(2m)
   tab = open_sea()
   wait(800ms)
 

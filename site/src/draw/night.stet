@@ -104,5 +104,7 @@ fn cloud_color(scene: Scene, pixel: Fragment, cloud: Cloud) -> Rgba? {
   color = rgb(0.014, 0.023, 0.05) + moonlight * (
     (facing * facing * nearness + lining) * (0.2 + scene.moonshine * 0.8 + scene.flash.powi(2) * 2)
   )
-  color.with_alpha(smoothstep(0, 0.24, here) * 0.99)
+
+  // In a very wide window, a cloud fades out before it jumps to the other side.
+  color.with_alpha(smoothstep(0, 0.24, here) * smoothstep(130, 115, abs(to_moon.x)) * 0.99)
 }

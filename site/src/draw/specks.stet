@@ -1,7 +1,7 @@
 // The plankton near the surface, and the marine snow that sinks through the dark.
 import gpu
 import graphics { Fragment, Grid, RenderPass }
-import shading { Quad, Rgb, Vec2, cos, mix, modulo, random, rgb, sin, smoothstep, vec2 }
+import shading { Quad, Rgb, Vec2, abs, cos, mix, modulo, random, rgb, sin, smoothstep, vec2 }
 import ../rules/energy { Ledger, full_patch }
 import ../sea/extent
 import ../sea/plankton
@@ -42,8 +42,9 @@ fn plankter(k: Int, scene: Scene, surface: Grid<F32>, food: Grid<F32>) -> Speck 
   twinkle = 0.25 + sin(phase * 2).powi(6)
   Speck {
     at,
-    radius: max(0.15, scene.pixel * 1.2) * shown,
-    color: rgb(0.42, 1, 0.36) * (light * twinkle * smoothstep(1, 0.5, home.y)),
+    radius: max(0.06 + rank * 0.05, scene.pixel * 1.2) * shown,
+    color: rgb(0.42, 1, 0.36)
+      * (light * twinkle * smoothstep(1, 0.5, home.y) * smoothstep(0.5, 0.43, abs(home.x - 0.5))),
   }
 }
 

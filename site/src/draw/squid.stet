@@ -43,43 +43,59 @@ pub fn draw(edit pass: RenderPass, scene: Scene, swarm: Swarm) {
 // The distance from a squid's outline, which is negative inside. The tip of its mantle is near
 // x = 1, its arms trail to near x = -1, and its belly is toward a positive y.
 pub fn outline(at: Vec2, stroke: F32) -> F32 {
-  along = saturate((at.x + 0.15) / 1.1)
-  girth = (0.19 + sin(stroke) * 0.015) * sqrt(max(1 - along * along, 0))
-  mantle = max(abs(at.y) - girth, max(-0.15 - at.x, at.x - 0.95))
-  fins = (abs(at.x - 0.66) + abs(at.y) * (0.95 + sin(stroke * 1.7) * 0.2) - 0.31) * 0.7
-  head = (at - vec2(-0.25, 0)).length() - 0.145
+  min(trunk(at, stroke), min(fins(at, stroke), arms(at, stroke)))
+}
 
-  // The arms open and close, and a wave runs down them.
+fn trunk(at: Vec2, stroke: F32) -> F32 {
+  along = (at.x - 0.05) / 0.97
+  girth = (0.185 + sin(stroke) * 0.012) * (1 - along * along)
+  mantle = max(abs(at.y) - girth, -0.17 - at.x + at.y * at.y)
+  head = ((at - vec2(-0.27, 0)) * vec2(0.85, 1)).length() - 0.135
+  min(mantle, head)
+}
+
+// A heart-shaped pair of fins, which flap at the tip of the mantle.
+fn fins(at: Vec2, stroke: F32) -> F32 {
+  spread = abs(at.y) * (1 + sin(stroke * 1.7) * 0.18)
+  (vec2((at.x - 0.77 + spread * 0.6) * 1.15, spread).length() - 0.27) * 0.7
+}
+
+// The arms open and close, and a wave runs down them.
+fn arms(at: Vec2, stroke: F32) -> F32 {
   reach = saturate((-0.3 - at.x) / 0.72)
   aside = abs(at.y + sin(reach * 4 - stroke) * reach * 0.06)
   gap = 0.075 + reach * (0.04 + cos(stroke) * 0.06)
-  arms = max(min(aside, abs(aside - gap)) - 0.045 * (1 - reach), max(at.x + 0.3, -1.02 - at.x))
-  min(min(mantle, fins), min(head, arms))
+  max(min(aside, abs(aside - gap)) - 0.045 * (1 - reach), max(at.x + 0.3, -1.02 - at.x))
 }
 
 fn Figure.color_at(self, pixel: Fragment, scene: Scene) -> Rgba {
   at = (pixel.uv * 2 - 1) * vec2(1.1, 0.66)
   (glare, shadow) = (saturate(@error), saturate(-@error))
-  outside = outline(at, @stroke) * @forward.length()
-  (body, rim) = (scene.coverage(outside), smoothstep(-0.09, 0.02, outside))
+  solid = min(trunk(at, @stroke), arms(at, @stroke))
+  shape = max(scene.coverage(solid), scene.coverage(fins(at, @stroke)) * 0.5)
+  opacity = shape * mix(0.75, 0.95, abs(@error))
 
-  // The skin is see-through, until a failing lamp leaves it as a silhouette.
-  ambient = tint(@lamp)
-  skin = (ambient * 1.7 + rgb(0.03, 0.06, 0.1) * (0.25 + sqrt(@lamp)))
-    .mix(too_dark * (0.015 + rim * 0.3), shadow)
-    .mix(too_bright * (0.16 + rim * 0.3), glare)
-  eye = scene.coverage((at - vec2(-0.25, -0.02)).length() - 0.055)
-  opacity = body * mix(0.7, 0.95, abs(@error))
+  // The skin is like glass, and catches the light at its edges.
+  rim = smoothstep(-0.09, 0.02, solid)
+  glass = tint(@lamp) * 0.8 + rgb(0.05, 0.13, 0.22) * ((0.25 + sqrt(@lamp)) * (0.2 + rim * 1.5))
+  skin =
+    glass.mix(too_dark * (0.015 + rim * 0.34), shadow).mix(too_bright * (0.16 + rim * 0.4), glare)
 
   lamp =
     matched.mix(too_bright * 2, glare).mix(too_dark * 0.25, shadow) * (0.14 + @lamp.pow(0.6) * 1.5)
-  (skin * (opacity * (1 - eye * 0.9)) + lamp * lamplight(at, scene)).with_alpha(opacity)
+  (skin * (opacity * eye(at, scene)) + lamp * lamplight(at, scene)).with_alpha(opacity)
+}
+
+// What to multiply the skin by, for a black pupil in a silver ring.
+fn eye(at: Vec2, scene: Scene) -> F32 {
+  from_middle = (at - vec2(-0.28, -0.02)).length()
+  mix(1, 5, scene.coverage(from_middle - 0.085)) * (1 - scene.coverage(from_middle - 0.055))
 }
 
 // A row of photophores along the belly, and the haze that they make below it.
 fn lamplight(at: Vec2, scene: Scene) -> F32 {
-  nearest = clamp(shading.round(at.x / 0.17), -1, 3) * 0.17
-  photophore = vec2(nearest, 0.15 - max(nearest, 0).powi(2) * 0.25)
-  haze = smoothstep(1, 0, ((at - vec2(0.15, 0.22)) / vec2(0.9, 0.44)).length())
-  scene.coverage((at - photophore).length() - 0.04) * 1.3 + haze * haze * 0.4
+  nearest = clamp(shading.round(at.x / 0.15), 0, 4) * 0.15
+  photophore = vec2(nearest, 0.135 - nearest * nearest * 0.17)
+  haze = smoothstep(1, 0, ((at - vec2(0.2, 0.22)) / vec2(0.85, 0.44)).length())
+  scene.coverage((at - photophore).length() - 0.035) * 2.1 + haze * haze * 0.28
 }
