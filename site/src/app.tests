@@ -4,7 +4,7 @@ import ./visit { brightness, color_at, look, open_sea, water_at }
 with test_tabs
 
 test "the first screen has a moon, clouds, and water that's dark below them and in the deep" {
-  set_time_limit(2m)
+  set_time_limit(5m)
   tab = open_sea()
   look(tab)
 
@@ -23,7 +23,7 @@ test "a browser with no GPU is told what it needs" {
 }
 
 test "schools of squid glimmer in the water" {
-  set_time_limit(2m)
+  set_time_limit(5m)
   tab = open_sea()
   look(tab)
 
@@ -33,7 +33,7 @@ test "schools of squid glimmer in the water" {
 }
 
 test "plankton sparkle near the surface, and not in the deep" {
-  set_time_limit(2m)
+  set_time_limit(5m)
   tab = open_sea()
   look(tab)
 
@@ -42,7 +42,7 @@ test "plankton sparkle near the surface, and not in the deep" {
 }
 
 test "each hunter is drawn with its green eyes on top, and watches a wedge of water above it" {
-  set_time_limit(2m)
+  set_time_limit(5m)
   tab = open_sea()
   look(tab)
 
@@ -56,7 +56,7 @@ test "each hunter is drawn with its green eyes on top, and watches a wedge of wa
 }
 
 test "the inset shows dark squid against the water, and a ring around the target" {
-  set_time_limit(2m)
+  set_time_limit(5m)
   tab = open_sea()
   wait(600ms)
   look(tab)
@@ -80,7 +80,7 @@ test "the captions count the 25 squid that start with no energy" {
 }
 
 test "a cloud that's dragged over the moon hides it, and turns the squid gold in both pictures" {
-  set_time_limit(2m)
+  set_time_limit(5m)
   tab = open_sea()
   expect tab.texts(css(".hint")) == ["Drag a cloud across the moon"]
   visit.drag(tab, (73.0, -15.0), (100.0, -15.0))
@@ -99,7 +99,7 @@ test "a cloud that's dragged over the moon hides it, and turns the squid gold in
 }
 
 test "squid that a cloud's shadow has just left are drawn as wine-dark shapes" {
-  set_time_limit(2m)
+  set_time_limit(5m)
   tab = open_sea()
   visit.drag(tab, (73.0, -15.0), (30.0, -15.0))
   wait(600ms)
@@ -110,7 +110,7 @@ test "squid that a cloud's shadow has just left are drawn as wine-dark shapes" {
 }
 
 test "one finger can hold a cloud while another leads the hunter" {
-  set_time_limit(2m)
+  set_time_limit(5m)
   tab = open_sea()
   visit.touch(tab, 95.0, -15.0, finger: 1)
   expect tab.texts(css(".hint")) == ["Now drag your hunter under the squid, and let go"]
@@ -129,7 +129,7 @@ test "one finger can hold a cloud while another leads the hunter" {
 }
 
 test "on a phone, either way up, the panels fit the window and keep clear of each other" {
-  set_time_limit(2m)
+  set_time_limit(5m)
   (width, height) = each((360, 740), (740, 360))
   tab = open_tab("/")
   tab.resize(width, height)

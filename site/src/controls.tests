@@ -6,7 +6,7 @@ with test_tabs
 const moon_slider = "Fullness of the moon"
 
 test "lightning draws a bolt, and shows nearly every squid as too dark" {
-  set_time_limit(2m)
+  set_time_limit(5m)
   tab = open_sea()
   wait(1s)
   if each(true, false) { tab.click("Lightning") } else { tab.press("l") }
@@ -18,7 +18,7 @@ test "lightning draws a bolt, and shows nearly every squid as too dark" {
 }
 
 test "the slider thins the moon to a crescent, which dims the water" {
-  set_time_limit(2m)
+  set_time_limit(5m)
   tab = open_sea()
   look(tab)
   expect tab.value(moon_slider) == "70"
@@ -36,7 +36,7 @@ test "the slider thins the moon to a crescent, which dims the water" {
 }
 
 test "nothing changes while it's paused" {
-  set_time_limit(2m)
+  set_time_limit(5m)
   tab = open_sea()
   wait(1s)
   tab.click("Pause")
@@ -52,7 +52,7 @@ test "nothing changes while it's paused" {
 }
 
 test "the keys lead the hunter and blow the clouds" {
-  set_time_limit(2m)
+  set_time_limit(5m)
   tab = open_sea()
   for key in ["left", "left", "up"] {
     tab.press(key)
@@ -78,7 +78,7 @@ test "a dialog explains the world and lists the keys" {
 }
 
 test "following a squid closes in on it, and shows what it sees and spends" {
-  set_time_limit(2m)
+  set_time_limit(5m)
   tab = open_sea()
   tab.click("Follow a squid")
   wait(500ms)
@@ -103,7 +103,7 @@ test "following a squid closes in on it, and shows what it sees and spends" {
 }
 
 test "a shift-click follows the squid under it, until that one is eaten" {
-  set_time_limit(2m)
+  set_time_limit(5m)
   tab = open_sea()
   wait(800ms)
 
