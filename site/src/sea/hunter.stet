@@ -70,6 +70,10 @@ fn Hunter.can_see(self, place: Vec2) -> Bool {
 
 // Returns the squid that it catches in this tick, if it catches one.
 pub fn Hunter.step(edit self, swarm: [Squid], time: F32) -> SquidId? {
+  // It only ever has its eye on a squid that stands out right now, and only catches one that does.
+  claim if @target is some(target) { gaze.stands_out(swarm[target.squid].contrast) }
+  claim if result is some(prey) { gaze.stands_out(swarm[prey].contrast) }
+
   @timer -= tick_seconds
   @swim(@target.map(target => swarm[target.squid].at), time)
   @look(swarm)
@@ -85,6 +89,10 @@ pub fn Hunter.step(edit self, swarm: [Squid], time: F32) -> SquidId? {
 fn Hunter.begin(edit self, move: Move) { (@move, @timer) = (move, move.seconds) }
 
 fn Hunter.look(edit self, swarm: [Squid]) {
+  claim if @target is some(target) {
+    target.squid < swarm.size and gaze.stands_out(swarm[target.squid].contrast)
+  }
+
   @in_view.clear()
   for id, squid in swarm {
     if @can_see(squid.at) {
@@ -92,9 +100,9 @@ fn Hunter.look(edit self, swarm: [Squid]) {
     }
   }
 
+  before = @target.take()?.squid
   if @move == :sated and @timer > 0 { return }
 
-  before = @target?.squid
   @target = gaze.aim(before, @in_view)
   if @target is none {
     @begin(:watching)

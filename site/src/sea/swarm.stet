@@ -3,6 +3,7 @@ import math { tau }
 import shading { Vec2, direction, random, sign, sqrt, vec2 }
 import ../rules/energy { Ledger, SquidId, squid_count }
 import ../rules/glare { Belly }
+import ../rules/lamp
 import ../rules/light { Contrast }
 import ./crowd { Crowd }
 import ./extent { cell_of }
@@ -19,7 +20,7 @@ pub type Swarm {
   pub readonly ledger: Ledger,
   pub readonly glare: List<Contrast>,
   schools: List<School>,
-}
+} where squid.size == squid_count
 
 pub fn Swarm.new(sky: Sky) -> Swarm {
   schools = List.filled_by(school.count, number => School(number))
@@ -94,6 +95,18 @@ fn Swarm.swim(edit self, threats: [Threat], time: F32) {
 // A squid's eyes get the water's light mixed with the mistakes of those above it, and that's all
 // that its lamp has to go by. But it's judged against the water alone.
 fn Swarm.shine(edit self, sky: Sky, others: [Belly]) {
+  claim every id in 0..squid_count {
+    (was, now) = ((old @ledger).squid[id], @ledger.squid[id])
+    now.lamp == lamp.adjust(was.lamp, @squid[id].seen, was.reserve)
+      and now.reserve == was.reserve - lamp.cost(now.lamp)
+  }
+
+  claim every id in 0..squid_count {
+    (squid, water) = (@squid[id], sky.water_light(@squid[id].at))
+    squid.seen == light.with_glare(water, @glare[cell_of(squid.at)])
+      and squid.contrast == light.contrast(@ledger.squid[id].lamp, water)
+  }
+
   var bellies = @squid.map(squid => Belly { cell: cell_of(squid.at), contrast: squid.contrast })
   bellies.extend(others)
   @glare = glare.cast(bellies)
