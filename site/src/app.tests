@@ -142,3 +142,28 @@ test "on a phone, either way up, the panels fit the window and keep clear of eac
     expect not panels[..k].any(other => other.overlaps(panel))
   }
 }
+
+test "a catch leaves a puff of glowing ink" {
+  set_time_limit(5m)
+  tab = open_sea()
+  wait(3600ms)
+  look(tab)
+
+  // The hunter catches its first squid at (85, 21).
+  expect tab.texts(css(".meals")) == ["1 caught"]
+  expect tab.texts(css(".doing")) == ["Swallowing its catch"]
+  expect visit.colors_across(tab, 84.0, 21.0, 5).all(color => color.r > 170 and color.r > color.b)
+}
+
+test "the same sea comes back after the GPU is lost" {
+  set_time_limit(5m)
+  tab = open_sea()
+  wait(4s)
+  tab.lose_gpu(missing_for: 3s)
+  expect becomes_true(3s, () => tab.count(role(:alert)) == 1)
+  expect becomes_true(5s, () => tab.count(role(:alert)) == 0)
+  look(tab)
+
+  expect brightness(color_at(tab, 101.0, -15.0)) > 550
+  expect tab.texts(css(".meals")) == ["1 caught"]
+}
