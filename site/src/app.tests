@@ -51,8 +51,9 @@ test "each hunter is drawn with its green eyes on top, and watches a wedge of wa
     expect not visit.colors_across(tab, x - 1.5, y + 2.0, 7).any(visit.is_hunter_green)
   }
 
-  (inside, outside) = (water_at(tab, 96.0, 58.0), water_at(tab, 104.0, 58.0))
-  expect inside.r > outside.r + 5
+  // The wedge is greener than the water beside it.
+  (inside, outside) = (water_at(tab, 96.0, 49.0), water_at(tab, 84.0, 49.0))
+  expect inside.b - inside.g < outside.b - outside.g - 6
 }
 
 test "the inset shows dark squid against the water, and a ring around the target" {
@@ -70,6 +71,7 @@ test "the inset shows dark squid against the water, and a ring around the target
   // The target has a ring around it in the sea.
   expect visit.colors_across(tab, 86.0, 32.8, 16).any(visit.is_hunter_green)
   expect tab.texts(css(".doing")) == ["Staring at one 90% too dark"]
+  expect tab.texts(css(".inset li")) == ["405 hidden", "11 too dark", "0 too bright"]
 }
 
 test "the captions count the 25 squid that start with no energy" {

@@ -15,7 +15,7 @@ const plankton_depth: F32 = F32(plankton.rows) * plankton.patch_size
 data Speck { at: Vec2, radius: F32, color: Rgb }
 
 pub fn draw(edit pass: RenderPass, scene: Scene, surface: Grid<F32>, ledger: Ledger) {
-  food = grid_of(ledger.patches.map(patch => F32(patch) / full_patch), plankton.columns)
+  food = food_in(ledger)
   specks = gpu.Buffer.filled_by(plankton_count + snow_count, k => {
     if k < plankton_count {
       plankter(k, scene, surface, food)
@@ -30,6 +30,10 @@ pub fn draw(edit pass: RenderPass, scene: Scene, surface: Grid<F32>, ledger: Led
     speck => Quad.square(speck.at, speck.radius),
     (pixel, speck) => speck.color.with_alpha(smoothstep(0.5, 0.1, (pixel.uv - 0.5).length())),
   )
+}
+
+fn food_in(ledger: Ledger) -> Grid<F32> {
+  grid_of(ledger.patches.map(patch => F32(patch) / full_patch), plankton.columns)
 }
 
 // Each speck only shows while its patch is full enough, so a school eats a hole in a bloom.

@@ -2,6 +2,7 @@ import ../rules/energy { squid_count }
 import ../rules/gaze
 import ../rules/lamp
 import ../rules/light
+import ./squid { Squid }
 
 fn run_for(edit world: World, seconds: Size) {
   for _ in 0..seconds * extent.ticks_per_second { world.step() }
@@ -136,4 +137,41 @@ test "nothing can be dragged out of the world" {
   run_for(edit world, 5)
   expect world.hunters[0].at == extent.inside(world.hunters[0].at)
   expect abs(world.sky.clouds[2].at.x - (if far < 0 { -44 } else { 244 })) < 0.1
+}
+
+// The squid in a column of water that's 4 wide and 12 deep, just below a place.
+fn squid_below(world: World, top: Vec2) -> List<Squid> {
+  world.swarm.squid.filter(squid => abs(squid.at.x - top.x) < 2 and 2 < squid.at.y - top.y < 14)
+}
+
+fn contrast_below(take world: World, top: Vec2) -> Int {
+  run_for(edit world, 1)
+  below = squid_below(world, top)
+  below.sum(squid => squid.contrast) / below.size
+}
+
+test "ink makes the squid below it too bright, and a hunter's shadow makes them too dark" {
+  top = vec2(85, 24)
+  var inked = World(), shaded = World()
+  inked.ink.push(Puff { at: top })
+  shaded.hunters[0] = Hunter(top + vec2(2, 0))
+  shaded.drag(:hunter, top + vec2(2, 0))
+
+  expect contrast_below(World(), top).abs() < 100
+  expect contrast_below(inked, top) > 300
+  expect contrast_below(shaded, top) < -200
+}
+
+test "squid make way for a hunter" {
+  place = vec2(85, 33)
+  var calm = World(), hunted = World()
+  hunted.drag(:hunter, place)
+  run_for(edit calm, 2)
+  run_for(edit hunted, 2)
+
+  expect count_near(hunted, place) < count_near(calm, place) / 2
+}
+
+fn count_near(world: World, place: Vec2) -> Int {
+  world.swarm.squid.count(squid => (squid.at - place).length() < 4)
 }
