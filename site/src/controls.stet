@@ -3,6 +3,7 @@ import icons { Icon }
 import shading { vec2 }
 import widgets/dialog
 import widgets/shortcuts { Command }
+import widgets/tooltips
 import ./play
 
 type Order = left | right | up | down | wind_left | wind_right | lightning | follow | pause | help
@@ -42,13 +43,19 @@ pub fn press_key(event: KeyEvent) {
 pub view Toolbar() {
   <div class="tools" role="group" aria-label="Controls">
     <MoonSlider/>
-    <button class="ghost" aria-label="Lightning" on.click={play.strike_lightning()}>
+    <button
+      class="ghost"
+      aria-label="Lightning"
+      data-tip="Too quick for any lamp"
+      on.click={play.strike_lightning()}
+    >
       <Icon name={icons.zap}/>
       <span class="wide-only">"Lightning"</span>
     </button>
     <button
       class="ghost"
       aria-label="Follow a squid"
+      data-tip="Or shift-click the one that you want"
       aria-pressed={play.diary is not none}
       on.click={play.toggle_following()}
     >
@@ -66,12 +73,13 @@ pub view Toolbar() {
       <Icon name={icons.info}/>
     </button>
   </div>
+  <tooltips.Tooltips/>
   if @shows_help { <Help/> }
 }
 
 // While the slider has the focus, the arrow keys are its own and not the hunter's.
 view MoonSlider() {
-  <label class="moon">
+  <label class="moon" data-tip="A fuller moon costs more to match">
     <Icon name={icons.moon}/>
     <input
       type="range"

@@ -118,3 +118,10 @@ test "a shift-click follows the squid under it, until that one is eaten" {
   expect tab.texts(css(".meals")) == ["1 caught"]
   expect tab.is_visible("Your squid stood out, and was eaten.")
 }
+
+test "resting the pointer on a control says what it's for" {
+  tab = open_tab("/")
+  tab.hover("Lightning")
+  wait(1s)
+  expect tab.texts(role(:tooltip)) == ["Too quick for any lamp"]
+}
