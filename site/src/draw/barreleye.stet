@@ -4,7 +4,7 @@ import gpu
 import graphics { RenderPass }
 import shading {
   Quad, Rgb, Rgba, Vec2, abs, clamp, direction, exp, fract, floor, mix, rgb, saturate, sin,
-  smoothstep, sqrt, transparent, vec2,
+  smoothstep, sqrt, vec2,
 }
 import ../sea/hunter { Hunter }
 import ../sea/sky { Sky }
@@ -70,21 +70,18 @@ fn Figure.color_at(self, place: Vec2, scene: Scene) -> Rgba {
   // A wave runs down the body, and grows toward the tail.
   at = place + vec2(0, sin(@stroke + place.x * 0.45) * min(place.x, 0).powi(2) * 0.006 * @effort)
   glow = tint(min(@light, 0.3)) * 1.2 + rgb(0.035, 0.085, 0.15)
-  behind = over(
-    fin(at, vec2(-8, 1.2), 3.14, vec2(3.7, 0.62), scene),
-    fin(at, vec2(-4.6, 0.3), -2.35, vec2(2.9, 0.42), scene),
-  )
-  below = over(
-    fin(at, vec2(-6, 1.9), 2.5, vec2(2.1, 0.36), scene),
-    fin(at, vec2(-3, 2.7), 2.4, vec2(3, 0.3), scene),
-  )
   pectoral = fin(at, vec2(-1.2, 1.7), 2.75 + sin(@stroke * 0.6) * 0.22, vec2(4.4, 0.3), scene)
+  flesh = over(pectoral, over(body(at, scene), far_fins(at, scene))) * glow.opaque()
+  (near_eye, far_eye) = (@eye(at - vec2(-0.35, 0.5), scene), @eye(at - vec2(0.6, 0.4), scene))
+  over(dome(at, glow, scene), over(near_eye, over(flesh, far_eye)))
+}
 
-  lit = over(pectoral, over(body(at, scene), over(behind, below))) * glow.opaque()
-  over(
-    dome(at, glow, scene),
-    over(@eye(at - vec2(-0.35, 0.5), scene), over(lit, @eye(at - vec2(0.6, 0.4), scene))),
-  )
+fn far_fins(at: Vec2, scene: Scene) -> Rgba {
+  tail = fin(at, vec2(-8, 1.2), 3.14, vec2(3.7, 0.62), scene)
+  dorsal = fin(at, vec2(-4.6, 0.3), -2.35, vec2(2.9, 0.42), scene)
+  anal = fin(at, vec2(-6, 1.9), 2.5, vec2(2.1, 0.36), scene)
+  pelvic = fin(at, vec2(-3, 2.7), 2.4, vec2(3, 0.3), scene)
+  over(over(tail, dorsal), over(anal, pelvic))
 }
 
 // Lays one premultiplied color over another.

@@ -16,6 +16,7 @@ const striking_speed: F32 = 27
 const led_speed: F32 = 55
 const swimming_speed: F32 = 9
 
+// How dark its underside is, from its snout to its tail.
 const shade: [Contrast; _] = [-300, -600, -750, -750, -650, -450, -200]
 
 // Each move lasts `seconds` at most, and then gives way to the next. A hunter stares for a moment

@@ -12,6 +12,7 @@ import ./school { School }
 import ./sky { Sky }
 import ./squid { Squid, Threat }
 
+// The energy that a hatchling starts with.
 const yolk = 6000
 
 // A squid's id is its place both in `squid` and in the ledger.
@@ -55,10 +56,13 @@ fn Swarm.settle(edit self, id: SquidId, sky: Sky) {
   }
 
   @ledger.hatch(id, 7000 + id * 37 % 3000)
+
+  // A lamp can only be lit by paying for it, so it's brought up to the water's light tick by tick.
   for _ in 0..300 {
     if @ledger.squid[id].lamp != water { @ledger.shine(id, water) }
   }
 
+  // Each school has eaten a different amount, so they don't all turn for the deep together.
   meal = 1500 + school.of_squid(id) * 2300 % 5000
   @ledger.bloom(0, meal)
   @ledger.graze(id, 0, meal)
