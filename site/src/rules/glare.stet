@@ -34,6 +34,8 @@ pub fn cast(bellies: [Belly]) -> List<Contrast> {
   var glare = List<Contrast>.filled(columns, 0)
   for row in 1..rows {
     invariant glare.size == row * columns
+
+    // The claim holds of the rows so far, and a clean row with no mistakes leaves the next clean.
     invariant every cell in 0..glare.size {
       glare[cell] == 0 or has_mistake_above(cell / columns, bellies)
     }
