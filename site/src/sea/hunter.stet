@@ -87,6 +87,15 @@ pub fn Hunter.step(edit self, swarm: [Squid], time: F32) -> SquidId? {
   prey
 }
 
+// An eaten squid's id goes to a hatchling, which a hunter mustn't take for the one that it saw.
+pub fn Hunter.lose(edit self, eaten: SquidId) {
+  @in_view.retain(seen => seen.squid != eaten)
+  if @target?.squid == eaten {
+    @target = none
+    @begin(:watching)
+  }
+}
+
 fn Hunter.begin(edit self, move: Move) { (@move, @timer) = (move, move.seconds) }
 
 fn Hunter.look(edit self, swarm: [Squid]) {

@@ -49,3 +49,13 @@ test "after a meal it lets even a stark error be for a while" {
   expect hunt(edit hunter, swarm, 6) is none
   expect hunt(edit hunter, swarm, 3) == 0
 }
+
+test "a hunter that loses its prey to another stares afresh at the hatchling that has its id" {
+  var hunter = Hunter(vec2(100, 80))
+  expect hunt(edit hunter, [squid_at(100, 36, 900)], 2) is none
+  expect hunter.move == :striking
+
+  hunter.lose(0)
+  expect hunter.step([squid_at(hunter.at.x, hunter.at.y - 1, -600)], 0) is none
+  expect hunter.move == :staring
+}

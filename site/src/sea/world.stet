@@ -45,11 +45,12 @@ pub fn World.step(edit self) {
 fn World.hunt(edit self) {
   time = @time()
   @just_eaten.clear()
-  for edit hunter in @hunters {
-    prey = hunter.step(@swarm.squid, time) else continue
+  for turn in 0..@hunters.size {
+    prey = @hunters[turn].step(@swarm.squid, time) else continue
     @ink.push(Puff { at: @swarm.squid[prey].at })
     @just_eaten.push(prey)
     @swarm.replace_eaten(prey, @sky)
+    for edit hunter in @hunters { hunter.lose(prey) }
   }
 }
 

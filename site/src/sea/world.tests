@@ -58,7 +58,7 @@ test "hunters only ever aim at a squid whose lamp is wrong, and each catch leave
     before = copy world.hunters
     world.step()
     for k, hunter in world.hunters {
-      if hunter.target is some(target) and not world.just_eaten.has(target.squid) {
+      if hunter.target is some(target) {
         water = world.sky.water_light(world.swarm.squid[target.squid].at)
         expect (world.swarm.ledger.squid[target.squid].lamp - water).abs() * 6 > water
       }
@@ -73,6 +73,31 @@ test "hunters only ever aim at a squid whose lamp is wrong, and each catch leave
   }
 
   expect catches >= 5
+}
+
+test "a hunter whose target another one eats doesn't go on to aim at the hatchling" {
+  // The hunters take turns, so the one that's held back is tried both before and after its rival.
+  (held, rival) = each((0, 1), (1, 0))
+  var world = World()
+  place = world.hunters[0].at
+  world.hunters[1] = Hunter(place)
+  world.hunters[held].lead(place)
+
+  var aimed_at: SquidId? = none
+  for _ in 0..5 * extent.ticks_per_second {
+    if world.hunters[rival].meals > 0 { break }
+    aimed_at = world.hunters[held].target?.squid
+    world.step()
+  }
+
+  [prey] = world.just_eaten else panic("there should be one catch")
+  expect aimed_at == prey
+  expect world.hunters[held].target?.squid != prey
+  expect world.hunters[held].in_view.all(seen => seen.squid != prey)
+
+  // It soon finds another.
+  world.step()
+  expect world.hunters[held].target is not none and world.hunters[held].move == :staring
 }
 
 // Takes the cloud that starts at x = 73, and puts it over the moon.
