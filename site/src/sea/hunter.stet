@@ -43,6 +43,8 @@ pub type Hunter {
   roaming: F32 = 0,
   is_led: Bool = false,
 }
+  claim if @move == :sated { @target is none }
+  claim if @is_led { @move != :striking }
 
 pub fn Hunter.new(post: Vec2) -> Hunter { Hunter { at: post, post } }
 
@@ -50,8 +52,8 @@ pub fn Hunter.new(post: Vec2) -> Hunter { Hunter { at: post, post } }
 pub fn Hunter.lead(edit self, to: Vec2) {
   @post = extent.inside(to)
   @roaming = 0
-  @is_led = true
   if @move == :striking { @begin(:staring) }
+  @is_led = true
 }
 
 // It stares afresh before it strikes, so it doesn't dart off between two presses of a key. It stays
@@ -64,13 +66,56 @@ pub fn Hunter.release(edit self) {
 // Half the width of its view, at this height above its eyes.
 pub fn half_view(rise: F32) -> F32 { 2 + rise * 0.4 }
 
-fn Hunter.can_see(self, place: Vec2) -> Bool {
+pub fn Hunter.can_see(self, place: Vec2) -> Bool {
   rise = @at.y - place.y
   -1 < rise < range and abs(place.x - @at.x) < half_view(rise)
 }
 
+pub spec fn Hunter.notices(self, squid: Squid) -> Bool {
+  @can_see(squid.at) and gaze.stands_out(squid.contrast)
+}
+
+// The sighting is of a squid that's in the wedge, and has that squid's contrast.
+pub spec fn Hunter.truly_sees(self, seen: Sighting, swarm: [Squid]) -> Bool {
+  seen.squid < swarm.size
+    and @can_see(swarm[seen.squid].at)
+    and seen.contrast == swarm[seen.squid].contrast
+}
+
+// Its view has every squid that's in the wedge, and nothing else.
+spec fn Hunter.sees_just_the_wedge(self, swarm: [Squid]) -> Bool {
+  (every seen in @in_view { @truly_sees(seen, swarm) }) and every id, squid in swarm {
+    if @can_see(squid.at) {
+      any seen in @in_view { seen.squid == id }
+    }
+  }
+}
+
+// It keeps the target that it had `before` while that stands out, and otherwise has the starkest
+// squid in the wedge. It goes without one only if none of them stands out.
+spec fn Hunter.aims_by_contrast(self, before: SquidId?, swarm: [Squid]) -> Bool {
+  if before is some(id) and id < swarm.size and @notices(swarm[id]) {
+    @target?.squid == id
+  } else if @target is some(target) {
+    every squid in swarm {
+      if @can_see(squid.at) { squid.contrast.abs() <= target.contrast.abs() }
+    }
+  } else {
+    every squid in swarm { not @notices(squid) }
+  }
+}
+
 // Returns the squid that it catches in this tick, if it catches one.
 pub fn Hunter.step(edit self, swarm: [Squid], time: F32) -> SquidId? {
+  claim @sees_just_the_wedge(swarm)
+  claim if @target is some(target) { @truly_sees(target, swarm) }
+  claim @move == :sated or @aims_by_contrast((old @target)?.squid, swarm)
+
+  // Only a meal makes it stop choosing, and it only catches a squid that it was already after.
+  claim if @move == :sated { old @move == :sated or result is not none }
+  claim if result is some(prey) { (old @target)?.squid == prey and @move == :sated }
+  claim if @is_led { result is none }
+
   // It only ever has its eye on a squid that stands out right now, and only catches one that does.
   claim if @target is some(target) { gaze.stands_out(swarm[target.squid].contrast) }
   claim if result is some(prey) { gaze.stands_out(swarm[prey].contrast) }
@@ -96,11 +141,23 @@ pub fn Hunter.lose(edit self, eaten: SquidId) {
   }
 }
 
-fn Hunter.begin(edit self, move: Move) { (@move, @timer) = (move, move.seconds) }
+fn Hunter.begin(edit self, move: Move) {
+  proved require if move == :sated { @target is none }
+  proved require if move == :striking { not @is_led }
+
+  (@move, @timer) = (move, move.seconds)
+}
 
 fn Hunter.look(edit self, swarm: [Squid]) {
   claim if @target is some(target) {
-    target.squid < swarm.size and gaze.stands_out(swarm[target.squid].contrast)
+    @truly_sees(target, swarm) and gaze.stands_out(swarm[target.squid].contrast)
+  }
+
+  claim @sees_just_the_wedge(swarm)
+  claim if old @move == :sated and old @timer > 0 {
+    @move == :sated
+  } else {
+    @move != :sated and @aims_by_contrast((old @target)?.squid, swarm)
   }
 
   @in_view.clear()
@@ -113,14 +170,16 @@ fn Hunter.look(edit self, swarm: [Squid]) {
   before = @target.take()?.squid
   if @move == :sated and @timer > 0 { return }
 
-  @target = gaze.aim(before, @in_view)
-  if @target is none {
+  target = gaze.aim(before, @in_view)
+  if target is none {
     @begin(:watching)
-  } else if @target?.squid != before {
+  } else if target?.squid != before {
     @begin(:staring)
   } else if @timer <= 0 and not @is_led {
     @begin(if @move == :staring { :striking } else { :staring })
   }
+
+  @target = target
 }
 
 fn Hunter.swim(edit self, prey: Vec2?, time: F32) {

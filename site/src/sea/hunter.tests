@@ -33,6 +33,30 @@ test "it sees only what's in the wedge above it" {
   expect hunter.in_view.map(seen => seen.squid) == [4]
 }
 
+test "the wedge reaches from just below its eyes to 46 above them, and widens on the way" {
+  hunter = Hunter(vec2(100, 60))
+  side = each(F32(-1), 1)
+  for (across, y) in [(F32(0), F32(60.9)), (1.9, 60), (9.9, 40), (19.9, 15), (0, 14.1)] {
+    expect hunter.can_see(vec2(100 + side * across, y))
+  }
+
+  for (across, y) in [(F32(0), F32(61.1)), (2.1, 60), (10.1, 40), (20.1, 15), (0, 13.9)] {
+    expect not hunter.can_see(vec2(100 + side * across, y))
+  }
+}
+
+test "among dark and bright errors it picks the starkest, and keeps that until it hides" {
+  sign = each(-1, 1)
+  var hunter = Hunter(vec2(100, 60))
+  var targets = List<SquidId?>()
+  for (first, second) in [(300, 900), (900, 180), (900, 179), (179, 0)] {
+    _ = hunter.step([squid_at(100, 50, sign * first), squid_at(100, 30, -sign * second)], 0)
+    targets.push(hunter.target?.squid)
+  }
+
+  expect targets == [1, 1, 0, none]
+}
+
 test "a squid that mends its lamp in the middle of a strike is spared" {
   var hunter = Hunter(vec2(100, 60))
   expect hunt(edit hunter, [squid_at(100, 16, 900)], 2) is none
