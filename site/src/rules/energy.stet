@@ -54,7 +54,8 @@ pub fn Ledger.shine(edit self, id: SquidId, seen: Light) {
 
   claim @squid[id].lamp == lamp.adjust(before.lamp, seen, before.reserve)
   claim @squid[id].reserve == before.reserve - lamp.cost(@squid[id].lamp)
-  claim same_but_for(id, old @squid, @squid)
+  claim @dissolved == old @dissolved + lamp.cost(@squid[id].lamp)
+  claim @squid[id].gut == before.gut and same_but_for(id, old @squid, @squid)
 
   // No light is free.
   claim if @squid[id].lamp > 0 { stored(@squid[id]) < stored(before) }
@@ -69,6 +70,7 @@ pub fn Ledger.shine(edit self, id: SquidId, seen: Light) {
 // Grows a patch of plankton by as much of `wanted` as the water has and the patch can hold.
 pub fn Ledger.bloom(edit self, patch: PatchId, wanted: Size) {
   claim @patches[patch] == min(old @patches[patch] + min(wanted, old @dissolved), full_patch)
+  claim @dissolved + @patches[patch] == old (@dissolved + @patches[patch])
   claim @squid == old @squid
 
   amount = min(min(wanted, @dissolved), full_patch - @patches[patch])
@@ -79,6 +81,8 @@ pub fn Ledger.bloom(edit self, patch: PatchId, wanted: Size) {
 // Feeds a squid as much of `wanted` as the patch has and its gut can hold.
 pub fn Ledger.graze(edit self, id: SquidId, patch: PatchId, wanted: Size) {
   claim @squid[id].gut == min(old @squid[id].gut + min(wanted, old @patches[patch]), full_gut)
+  claim @squid[id].gut + @patches[patch] == old (@squid[id].gut + @patches[patch])
+  claim @squid[id].reserve == old @squid[id].reserve
   claim same_but_for(id, old @squid, @squid) and same_lamps(old @squid, @squid)
 
   amount = min(min(wanted, @patches[patch]), full_gut - @squid[id].gut)
@@ -105,7 +109,7 @@ pub fn Ledger.digest(edit self, id: SquidId, wanted: Size) {
 pub fn Ledger.hatch(edit self, id: SquidId, yolk: Reserve) {
   claim @squid[id].lamp == 0 and @squid[id].gut == 0
   claim @squid[id].reserve == min(yolk, old @dissolved + stored(old @squid[id]))
-  claim same_but_for(id, old @squid, @squid)
+  claim same_but_for(id, old @squid, @squid) and @patches == old @patches
 
   available = @dissolved + stored(@squid[id])
   reserve = min(yolk, available)

@@ -1,6 +1,6 @@
 // How a hunter picks its prey. It's told nothing about a squid but its contrast.
 import ./energy { SquidId }
-import ./light { Contrast }
+import ./light { Contrast, Light }
 
 // The smallest contrast that a hunter can make out, whether it's dark or bright.
 pub const faintest = 180
@@ -11,6 +11,15 @@ pub fn stands_out(contrast: Contrast) -> Bool {
   claim result == (contrast <= -faintest or contrast >= faintest)
 
   contrast.abs() >= faintest
+}
+
+// In any water, a lamp that's within a sixth of it is safe. One that's out by half shows, unless
+// the water is nearly black.
+pub proof fn only_a_wrong_lamp_shows(lamp: Light, water: Light) {
+  spec shows = stands_out(light.contrast(lamp, water))
+
+  claim if (lamp - water).abs() * 6 <= water { not shows }
+  claim if (lamp - water).abs() * 2 >= water and water >= 17 { shows }
 }
 
 // The squid that stands out the most, if any stands out at all.

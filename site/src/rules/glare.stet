@@ -13,6 +13,9 @@ pub type Cell = Int where 0 <= it < cell_count
 pub data Belly { cell: Cell, contrast: Contrast }
 
 pub fn cell_at(column: Int, row: Int) -> Cell {
+  claim if 0 <= row < rows { result / columns == row }
+  claim if 0 <= column < columns { result % columns == column }
+
   row.clamp(0, rows - 1) * columns + column.clamp(0, columns - 1)
 }
 

@@ -22,6 +22,7 @@ pub fn adjust(lamp: Light, seen: Light, reserve: Size) -> Light {
   // A squid that can pay gets closer to what it sees at each tick, and then matches it exactly.
   claim if can_afford and lamp != seen { (result - seen).abs() < (lamp - seen).abs() }
   claim if cost(seen) <= reserve and (lamp - seen).abs() <= agility(lamp) { result == seen }
+  claim if can_afford { result >= min(lamp, seen) }
 
   // It never shines on credit, and never brightens beyond what it sees.
   claim cost(result) <= reserve

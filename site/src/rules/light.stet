@@ -19,6 +19,11 @@ pub fn contrast(lamp: Light, water: Light) -> Contrast {
   claim (result == 0) == (lamp == water)
   claim (result > 0) == (lamp > water)
 
+  // It's the least number of thousandths that covers the error, up to the brightest there is.
+  spec error = (lamp - water).abs() * 1000
+  claim (result.abs() - 1) * (water + eye_noise) < error
+  claim error <= result.abs() * (water + eye_noise) or result == brightest_contrast
+
   // Rounding away from zero keeps the smallest error from counting as a match.
   size = ((lamp - water).abs() * 1000).ceil_div(water + eye_noise)
   if lamp > water { min(size, brightest_contrast) } else { max(-size, darkest_contrast) }

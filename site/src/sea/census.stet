@@ -6,6 +6,8 @@ pub data Census { hidden: Size = 0, dark: Size = 0, bright: Size = 0 }
 
 pub fn Census.of(contrasts: [Contrast]) -> Census {
   claim result.total() == contrasts.size
+  claim result.dark == contrasts.count(contrast => contrast <= -gaze.faintest)
+  claim result.bright == contrasts.count(contrast => contrast >= gaze.faintest)
 
   var census = Census {}
   for contrast in contrasts {
