@@ -134,9 +134,25 @@ fn Swarm.feed(edit self, time: F32) {
   }
 }
 
+// The squid has just hatched: it's unlit and unfed, and lies on the bottom.
+pub spec fn Swarm.is_hatchling(self, id: SquidId) -> Bool {
+  @ledger.squid[id].lamp == 0
+    and @ledger.squid[id].gut == 0
+    and identical(@squid[id].at.y, extent.depth)
+    and (@ledger.squid[id].reserve == yolk or @ledger.dissolved == 0)
+}
+
 // A squid that's eaten is replaced by a hatchling, which swims up from the bottom to join its
 // school.
 pub fn Swarm.replace_eaten(edit self, id: SquidId, sky: Sky) {
+  claim @is_hatchling(id) and @ledger.squid[id].reserve <= yolk
+  claim @squid[id].contrast == light.contrast(0, sky.water_light(@squid[id].at))
+  claim every other in 0..squid_count {
+    other == id
+      or (identical(@squid[other], old @squid[other])
+        and @ledger.squid[other] == old @ledger.squid[other])
+  }
+
   @ledger.hatch(id, yolk)
   edit squid = @squid[id]
   squid.at = vec2(@schools[school.of_squid(id)].center.x, extent.depth)

@@ -35,3 +35,14 @@ test "a mistake below a squid doesn't reach its eyes" {
   expect swarm.squid[1].contrast < -800
   expect swarm.squid[0].contrast == 0
 }
+
+test "a hatchling starts unlit on the bottom with 6,000 units, and soon hides and swims up" {
+  sky = Sky()
+  var swarm = Swarm(sky)
+  swarm.replace_eaten(700, sky)
+  expect swarm.ledger.squid[700] == energy.Account { lamp: 0, gut: 0, reserve: 6000 }
+  expect swarm.squid[700].at.y == 80 and swarm.squid[700].contrast < -180
+
+  for _ in 0..3 * extent.ticks_per_second { swarm.step(sky, [], [], 0) }
+  expect swarm.squid[700].contrast.abs() < 180 and swarm.squid[700].at.y < 78
+}

@@ -67,6 +67,7 @@ test "hunters only ever aim at a squid whose lamp is wrong, and each catch leave
         catches += 1
         prey = before[k].target?.squid else panic("it had no target")
         expect world.just_eaten.has(prey) and world.swarm.squid[prey].at.y == extent.depth
+        expect world.swarm.ledger.squid[prey] == energy.Account { reserve: 6000 }
         expect world.ink.any(puff => puff.age == 0 and (puff.at - hunter.at).length() < 2)
       }
     }
