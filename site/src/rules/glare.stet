@@ -19,7 +19,7 @@ pub fn cell_at(column: Int, row: Int) -> Cell {
   row.clamp(0, rows - 1) * columns + column.clamp(0, columns - 1)
 }
 
-spec fn has_mistake_above(row: Int, bellies: [Belly]) -> Bool {
+pub spec fn has_mistake_above(row: Int, bellies: [Belly]) -> Bool {
   any belly in bellies { belly.contrast != 0 and belly.cell < row * columns }
 }
 

@@ -28,3 +28,41 @@ test "glare at one edge of the sea doesn't come in at the other" {
   expect glare[cell_at(columns - 1, 1)] > 1000
   expect every row in 0..rows { glare[cell_at(0, row)] == 0 }
 }
+
+// A few cells at each of the sea's corners, so that bellies often share one or shade each other.
+type Near = Int where 0 <= it < 4
+data Placed { across: Near, down: Near, is_right: Bool, is_deep: Bool, contrast: Contrast }
+
+// Works out the glare a cell at a time. Of two bellies that are equally stark, the later is seen.
+fn plain_cast(bellies: [Belly]) -> List<Int> {
+  var glare = List<Int>.filled(cell_count, 0)
+  for cell in columns..cell_count {
+    (row, column) = (cell / columns, cell % columns)
+    var sum = 0
+    for (step, weight) in [(-1, 3), (0, 56), (1, 3)] {
+      above = (row - 1) * columns + (column + step).clamp(0, columns - 1)
+      var shown: Int? = none
+      for other in bellies {
+        if other.cell == above and other.contrast.abs() >= (shown else 0).abs() {
+          shown = other.contrast
+        }
+      }
+
+      sum += weight * if shown is some(own) { (glare[above] + 3 * own) / 4 } else { glare[above] }
+    }
+
+    glare[cell] = sum / 64
+  }
+
+  glare
+}
+
+test "the glare of any bellies is the same as a plain version's" (placed: List<Placed>) {
+  bellies = placed.map(one => belly(
+    if one.is_right { columns - 1 - one.across } else { one.across },
+    if one.is_deep { rows - 1 - one.down } else { one.down },
+    one.contrast,
+  ))
+
+  expect cast(bellies).map(glare => Int(glare)) == plain_cast(bellies)
+}

@@ -10,10 +10,20 @@ pub const sky_height: F32 = 25
 pub const ticks_per_second = 30
 pub const tick_seconds: F32 = 1 / F32(ticks_per_second)
 
+// The row of glare's cells that's at this depth.
+pub spec fn row_at(y: F32) -> Int { y.to_int_clamped().clamp(0, glare.rows - 1) }
+
 // Each cell of glare is one unit square.
 pub fn cell_of(at: Vec2) -> glare.Cell {
+  claim result / glare.columns == row_at(at.y)
+
   glare.cell_at(at.x.to_int_clamped(), at.y.to_int_clamped())
 }
 
 // The nearest place that's under the waves and within the sea.
 pub fn inside(at: Vec2) -> Vec2 { at.max(vec2(0, 1)).min(vec2(width, depth)) }
+
+expect cell_of(vec2(0.9, 0.9)) == 0
+expect cell_of(vec2(3.5, 2)) == 403
+expect cell_of(vec2(-4, 1.5)) == 200
+expect cell_of(vec2(width, depth)) == glare.cell_count - 1

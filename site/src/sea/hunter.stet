@@ -212,6 +212,10 @@ pub fn Hunter.threat(self) -> Threat {
 
 // A hunter has no lamp, so it shades whatever it swims over, and most of all under its middle.
 pub fn Hunter.shadow(self) -> List<Belly> {
+  claim every belly in result {
+    belly.contrast < 0 and belly.cell / glare.columns == extent.row_at(@at.y + 1)
+  }
+
   List.filled_by(shade.size, k => Belly {
     cell: cell_of(@at + vec2(@facing * (1 - F32(k)), 1)),
     contrast: shade[k],

@@ -83,3 +83,13 @@ test "a hunter that loses its prey to another stares afresh at the hatchling tha
   expect hunter.step([squid_at(hunter.at.x, hunter.at.y - 1, -600)], 0) is none
   expect hunter.move == :staring
 }
+
+test "its shadow lies just under it, from its snout to its tail" {
+  var hunter = Hunter(vec2(100.5, 60.5))
+  expect hunter.shadow().map(belly => belly.cell)
+    == [101, 100, 99, 98, 97, 96, 95].map(column => glare.cell_at(column, 61))
+
+  hunter.facing = -1
+  expect hunter.shadow().map(belly => belly.cell)
+    == [99, 100, 101, 102, 103, 104, 105].map(column => glare.cell_at(column, 61))
+}

@@ -12,11 +12,19 @@ pub data Puff { at: Vec2, age: F32 = 0 }
 pub fn Puff.radius(self) -> F32 { 0.8 + sqrt(@age) * 3.2 }
 
 pub fn spread(edit puffs: List<Puff>) {
+  claim every puff in puffs {
+    any was in old puffs { identical(puff.at, was.at) }
+  }
+
   for edit puff in puffs { puff.age += tick_seconds / lifetime }
   puffs.retain(puff => puff.age < 1)
 }
 
 pub fn Puff.glow(self) -> List<Belly> {
+  claim every belly in result {
+    belly.contrast >= 0 and belly.cell / glare.columns == extent.row_at(@at.y)
+  }
+
   contrast = ((1 - @age) * light.brightest_contrast).to_int_clamped(0, light.brightest_contrast)
   List.filled_by(9, k => Belly {
     cell: cell_of(@at + vec2(F32(k - 4) / 5 * @radius(), 0)),

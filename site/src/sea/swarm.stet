@@ -22,6 +22,7 @@ pub type Swarm {
   pub readonly glare: List<Contrast>,
   schools: List<School>,
 } where squid.size == squid_count
+  claim @glare.size == glare.cell_count
 
 pub fn Swarm.new(sky: Sky) -> Swarm {
   schools = List.filled_by(school.count, number => School(number))
@@ -68,8 +69,18 @@ fn Swarm.settle(edit self, id: SquidId, sky: Sky) {
   @ledger.graze(id, 0, meal)
 }
 
+// The glare is that of the squid and the `others`, with none left out and none made up. Each squid
+// casts it from where it is now, with the contrast that it had `before` it set its lamp.
+pub spec fn Swarm.has_true_glare(self, before: Swarm, others: [Belly]) -> Bool {
+  own = range_list(0, squid_count)
+    .map(id => Belly { cell: cell_of(@squid[id].at), contrast: before.squid[id].contrast })
+  (own + others).size <= Size.max_items() and @glare == glare.cast(own + others)
+}
+
 // `others` are the things besides squid that shade the water or light it.
 pub fn Swarm.step(edit self, sky: Sky, threats: [Threat], others: [Belly], time: F32) {
+  claim @has_true_glare(old self, others)
+
   @gather_schools()
   @swim(threats, time)
   @shine(sky, others)
@@ -99,6 +110,7 @@ fn Swarm.swim(edit self, threats: [Threat], time: F32) {
 // A squid's eyes get the water's light mixed with the mistakes of those above it, and that's all
 // that its lamp has to go by. But it's judged against the water alone.
 fn Swarm.shine(edit self, sky: Sky, others: [Belly]) {
+  claim @has_true_glare(old self, others)
   claim every id in 0..squid_count {
     (was, now) = ((old @ledger).squid[id], @ledger.squid[id])
     now.lamp == lamp.adjust(was.lamp, @squid[id].seen, was.reserve)
@@ -146,6 +158,7 @@ pub spec fn Swarm.is_hatchling(self, id: SquidId) -> Bool {
 // school.
 pub fn Swarm.replace_eaten(edit self, id: SquidId, sky: Sky) {
   claim @is_hatchling(id) and @ledger.squid[id].reserve <= yolk
+  claim @glare == old @glare
   claim @squid[id].contrast == light.contrast(0, sky.water_light(@squid[id].at))
   claim every other in 0..squid_count {
     other == id

@@ -1,7 +1,8 @@
 // The whole sea, and the order in which things happen in each tick.
 import shading { Vec2, abs, vec2 }
-import ../rules/energy { SquidId }
-import ./extent
+import ../rules/energy { SquidId, squid_count }
+import ../rules/glare { Belly }
+import ./extent { row_at }
 import ./hunter { Hunter }
 import ./ink { Puff }
 import ./sky { Sky }
@@ -32,7 +33,41 @@ pub fn World.new() -> World {
 // The seconds that drive whatever wanders or sways.
 pub fn World.time(self) -> F32 { F32(@ticks % ticks_per_lap) * extent.tick_seconds }
 
+// The shadows of the hunters as they were `before` this tick, and the glow of the ink that's left
+// from then.
+spec fn World.shadows_and_glows(self, before: World) -> [Belly] {
+  older_ink = @ink[..max(@ink.size - @just_eaten.size, 0)]
+  before.hunters.flat_map(hunter => hunter.shadow()) + older_ink.flat_map(puff => puff.glow())
+}
+
+// The swarm is the same as `lit`, apart from the squid that were just eaten.
+spec fn World.is_left_of(self, lit: Swarm) -> Bool {
+  @swarm.glare == lit.glare and every id in 0..squid_count {
+    @just_eaten.has(id)
+      or (identical(@swarm.squid[id], lit.squid[id])
+        and @swarm.ledger.squid[id] == lit.ledger.squid[id])
+  }
+}
+
+// Above this row there's a squid whose lamp was wrong, a hunter or some ink. A squid that was just
+// eaten has left its ink where it was.
+spec fn World.has_mistake_above(self, row: Int, before: World) -> Bool {
+  (any id in 0..squid_count {
+    before.swarm.squid[id].contrast != 0 and row_at(@swarm.squid[id].at.y) < row
+  })
+    or (any hunter in before.hunters { row_at(hunter.at.y + 1) < row })
+    or (any puff in @ink { row_at(puff.at.y) < row })
+}
+
 pub fn World.step(edit self) {
+  claim every cell in 0..glare.cell_count {
+    @swarm.glare[cell] == 0 or @has_mistake_above(cell / glare.columns, old self)
+  }
+
+  claim any lit: Swarm {
+    @is_left_of(lit) and lit.has_true_glare(old @swarm, @shadows_and_glows(old self))
+  }
+
   @ticks += 1
   @sky.step()
   ink.spread(edit @ink)
@@ -43,6 +78,14 @@ pub fn World.step(edit self) {
 }
 
 fn World.hunt(edit self) {
+  claim @is_left_of(old @swarm)
+  claim every id in @just_eaten {
+    any puff in @ink { identical(puff.at, old @swarm.squid[id].at) }
+  }
+
+  claim @ink.size == old @ink.size + @just_eaten.size
+    and identical(@ink[..old @ink.size], old @ink[..])
+
   time = @time()
   @just_eaten.clear()
   for turn in 0..@hunters.size {
