@@ -58,11 +58,13 @@ fn plain_cast(bellies: [Belly]) -> List<Int> {
 }
 
 test "the glare of any bellies is the same as a plain version's" (placed: List<Placed>) {
-  bellies = placed.map(one => belly(
-    if one.is_right { columns - 1 - one.across } else { one.across },
-    if one.is_deep { rows - 1 - one.down } else { one.down },
-    one.contrast,
-  ))
+  bellies = placed.map(
+    one => belly(
+      if one.is_right { columns - 1 - one.across } else { one.across },
+      if one.is_deep { rows - 1 - one.down } else { one.down },
+      one.contrast,
+    )
+  )
 
   expect cast(bellies).map(glare => Int(glare)) == plain_cast(bellies)
 }

@@ -18,6 +18,8 @@ pub fn patch_at(at: Vec2) -> PatchId? {
 
 // Plankton grow best near the surface, in blooms that wander slowly.
 pub fn grow(edit ledger: Ledger, time: F32) {
+  claim ledger.squid == old ledger.squid
+
   most = F32(ledger.dissolved) * uptake
   for patch in 0..energy.patch_count {
     middle = (vec2(F32(patch % columns), F32(patch / columns)) + 0.5) * patch_size

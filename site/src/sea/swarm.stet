@@ -1,7 +1,7 @@
 // All the squid: how they move, see, shine and feed in each tick.
 import math { tau }
 import shading { Vec2, direction, random, sign, sqrt, vec2 }
-import ../rules/energy { Ledger, SquidId, squid_count }
+import ../rules/energy { Account, Ledger, SquidId, squid_count }
 import ../rules/glare { Belly }
 import ../rules/lamp
 import ../rules/light { Contrast }
@@ -77,9 +77,39 @@ pub spec fn Swarm.has_true_glare(self, before: Swarm, others: [Belly]) -> Bool {
   (own + others).size <= Size.max_items() and @glare == glare.cast(own + others)
 }
 
+// Its eyes get the open water's light, and the glare at its own place.
+pub spec fn Swarm.sees_its_own_light(self, id: SquidId, sky: Sky) -> Bool {
+  at = @squid[id].at
+  @squid[id].seen == light.with_glare(sky.water_light(at), @glare[cell_of(at)])
+}
+
+// Its contrast is that of its own lamp, against the open water where it is.
+pub spec fn Swarm.has_true_contrast(self, id: SquidId, sky: Sky) -> Bool {
+  @squid[id].contrast == light.contrast(@ledger.squid[id].lamp, sky.water_light(@squid[id].at))
+}
+
+// A squid that has paid `price` gets back only a little from its own gut, and its gut only fills
+// where there's plankton.
+spec fn has_only_fed(squid: Squid, was: Account, now: Account, price: Int) -> Bool {
+  digested = now.reserve - (was.reserve - price)
+  grazed = now.gut + digested - was.gut
+  0 <= digested <= squid.mood.digestion
+    and (grazed == 0 or (grazed > 0 and plankton.patch_at(squid.at) is not none))
+}
+
+// Since `before`, its lamp has been set once from what it sees, and paid for once.
+pub spec fn Swarm.has_shone_once(self, id: SquidId, before: Swarm) -> Bool {
+  (was, now) = (before.ledger.squid[id], @ledger.squid[id])
+  now.lamp == lamp.adjust(was.lamp, @squid[id].seen, was.reserve)
+    and has_only_fed(@squid[id], was, now, lamp.cost(now.lamp))
+}
+
 // `others` are the things besides squid that shade the water or light it.
 pub fn Swarm.step(edit self, sky: Sky, threats: [Threat], others: [Belly], time: F32) {
   claim @has_true_glare(old self, others)
+  claim every id in 0..squid_count {
+    @sees_its_own_light(id, sky) and @has_shone_once(id, old self) and @has_true_contrast(id, sky)
+  }
 
   @gather_schools()
   @swim(threats, time)
@@ -115,13 +145,10 @@ fn Swarm.shine(edit self, sky: Sky, others: [Belly]) {
     (was, now) = ((old @ledger).squid[id], @ledger.squid[id])
     now.lamp == lamp.adjust(was.lamp, @squid[id].seen, was.reserve)
       and now.reserve == was.reserve - lamp.cost(now.lamp)
+      and now.gut == was.gut
   }
 
-  claim every id in 0..squid_count {
-    (squid, water) = (@squid[id], sky.water_light(@squid[id].at))
-    squid.seen == light.with_glare(water, @glare[cell_of(squid.at)])
-      and squid.contrast == light.contrast(@ledger.squid[id].lamp, water)
-  }
+  claim every id in 0..squid_count { @sees_its_own_light(id, sky) and @has_true_contrast(id, sky) }
 
   var bellies = @squid.map(squid => Belly { cell: cell_of(squid.at), contrast: squid.contrast })
   bellies.extend(others)
@@ -136,6 +163,11 @@ fn Swarm.shine(edit self, sky: Sky, others: [Belly]) {
 }
 
 fn Swarm.feed(edit self, time: F32) {
+  claim every id in 0..squid_count {
+    (was, now) = ((old @ledger).squid[id], @ledger.squid[id])
+    now.lamp == was.lamp and has_only_fed(@squid[id], was, now, 0)
+  }
+
   plankton.grow(edit @ledger, time)
   for id in 0..squid_count {
     if plankton.patch_at(@squid[id].at) is some(patch) {
@@ -146,20 +178,22 @@ fn Swarm.feed(edit self, time: F32) {
   }
 }
 
-// The squid has just hatched: it's unlit and unfed, and lies on the bottom.
-pub spec fn Swarm.is_hatchling(self, id: SquidId) -> Bool {
+// The squid has just hatched: it's unlit and unfed, and lies on the bottom. It has its whole yolk,
+// unless the water has no more than `dregs` of energy left.
+pub spec fn Swarm.is_hatchling(self, id: SquidId, dregs: Int) -> Bool {
   @ledger.squid[id].lamp == 0
     and @ledger.squid[id].gut == 0
     and identical(@squid[id].at.y, extent.depth)
-    and (@ledger.squid[id].reserve == yolk or @ledger.dissolved == 0)
+    and @ledger.squid[id].reserve <= yolk
+    and (@ledger.squid[id].reserve == yolk or @ledger.dissolved <= dregs)
 }
 
 // A squid that's eaten is replaced by a hatchling, which swims up from the bottom to join its
 // school.
 pub fn Swarm.replace_eaten(edit self, id: SquidId, sky: Sky) {
-  claim @is_hatchling(id) and @ledger.squid[id].reserve <= yolk
+  claim @is_hatchling(id, 0)
   claim @glare == old @glare
-  claim @squid[id].contrast == light.contrast(0, sky.water_light(@squid[id].at))
+  claim @has_true_contrast(id, sky)
   claim every other in 0..squid_count {
     other == id
       or (identical(@squid[other], old @squid[other])

@@ -60,6 +60,15 @@ spec fn World.has_mistake_above(self, row: Int, before: World) -> Bool {
 }
 
 pub fn World.step(edit self) {
+  claim every id in 0..squid_count {
+    if @just_eaten.has(id) {
+      @swarm.is_hatchling(id, energy.supply / 1000)
+    } else {
+      @swarm.sees_its_own_light(id, @sky) and @swarm.has_shone_once(id, old @swarm)
+    }
+  }
+
+  claim every id in 0..squid_count { @swarm.has_true_contrast(id, @sky) }
   claim every cell in 0..glare.cell_count {
     @swarm.glare[cell] == 0 or @has_mistake_above(cell / glare.columns, old self)
   }
@@ -73,12 +82,28 @@ pub fn World.step(edit self) {
   ink.spread(edit @ink)
 
   others = @hunters.flat_map(hunter => hunter.shadow()) + @ink.flat_map(puff => puff.glow())
+  prove every belly in others {
+    (any hunter in @hunters { row_at(hunter.at.y + 1) == belly.cell / glare.columns })
+      or (any puff in @ink { row_at(puff.at.y) == belly.cell / glare.columns })
+  }
+
   @swarm.step(@sky, @hunters.map(hunter => hunter.threat()), others, @time())
+
+  // The claim about glare holds already, and the hunt leaves ink in place of each squid that it
+  // takes.
+  prove every cell in 0..glare.cell_count {
+    @swarm.glare[cell] == 0 or @has_mistake_above(cell / glare.columns, old self)
+  }
+
   @hunt()
 }
 
 fn World.hunt(edit self) {
   claim @is_left_of(old @swarm)
+  claim every id in @just_eaten {
+    @swarm.is_hatchling(id, energy.supply / 1000) and @swarm.has_true_contrast(id, @sky)
+  }
+
   claim every id in @just_eaten {
     any puff in @ink { identical(puff.at, old @swarm.squid[id].at) }
   }
@@ -89,6 +114,10 @@ fn World.hunt(edit self) {
   time = @time()
   @just_eaten.clear()
   for turn in 0..@hunters.size {
+    invariant every id in @just_eaten {
+      @swarm.is_hatchling(id, (turn - 1) * (energy.full_gut + energy.full_reserve))
+    }
+
     prey = @hunters[turn].step(@swarm.squid, time) else continue
     @ink.push(Puff { at: @swarm.squid[prey].at })
     @just_eaten.push(prey)

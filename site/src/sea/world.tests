@@ -39,6 +39,9 @@ test "through a whole cycle of the moon, the squid keep migrating and mostly kee
       lowest[id] = max(lowest[id], squid.at.y)
     }
 
+    // The water always has plenty for a hatchling's yolk.
+    expect world.swarm.ledger.dissolved > energy.supply / 100
+
     // No quarter of the sea is ever deserted.
     for quarter in 0..4 {
       expect swarm.count(squid => (squid.at.x / 50).to_int_clamped(0, 3) == quarter) > 200
