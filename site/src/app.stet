@@ -5,6 +5,12 @@ import ./card { Card }
 import ./controls
 import ./panels { Hint, Inset, Title }
 import ./play
+import ./rules/energy { Ledger }
+import ./sea/world { World }
+
+// The rules for a tick are the whole story, since no control can set a lamp or replace a squid.
+claim never uses Ledger.shine except [World.new, World.step]
+claim never uses Ledger.hatch except [World.new, World.step]
 
 view Page() {
   <main class="dark" on.keydown={controls.press_key(event)}>

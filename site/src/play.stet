@@ -142,10 +142,10 @@ pub fn release(event: PointerEvent) {
 
 pub fn toggle_pause() { @is_paused = not @is_paused }
 
-pub fn strike_lightning() { @world.sky.strike_lightning() }
+pub fn strike_lightning() { @world.strike_lightning() }
 
 pub fn set_moon(percent: Int) {
-  @world.sky.set_fullness(F32(percent) / 100)
+  @world.set_moon(F32(percent) / 100)
   @report.moon_percent = percent
 }
 
@@ -159,7 +159,7 @@ fn follow(squid: SquidId?) {
 }
 
 pub fn blow(direction: F32) {
-  @world.sky.blow(direction)
+  @world.blow(direction)
   @has_moved_cloud = true
 }
 

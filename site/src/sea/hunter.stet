@@ -71,45 +71,9 @@ pub fn Hunter.can_see(self, place: Vec2) -> Bool {
   -1 < rise < range and abs(place.x - @at.x) < half_view(rise)
 }
 
-pub spec fn Hunter.notices(self, squid: Squid) -> Bool {
-  @can_see(squid.at) and gaze.stands_out(squid.contrast)
-}
-
-// The sighting is of a squid that's in the wedge, and has that squid's contrast.
-pub spec fn Hunter.truly_sees(self, seen: Sighting, swarm: [Squid]) -> Bool {
-  seen.squid < swarm.size
-    and @can_see(swarm[seen.squid].at)
-    and seen.contrast == swarm[seen.squid].contrast
-}
-
-// Its view has every squid that's in the wedge, and nothing else.
-spec fn Hunter.sees_just_the_wedge(self, swarm: [Squid]) -> Bool {
-  (every seen in @in_view { @truly_sees(seen, swarm) }) and every id, squid in swarm {
-    if @can_see(squid.at) {
-      any seen in @in_view { seen.squid == id }
-    }
-  }
-}
-
-// It keeps the target that it had `before` while that stands out, and otherwise has the starkest
-// squid in the wedge. It goes without one only if none of them stands out.
-spec fn Hunter.aims_by_contrast(self, before: SquidId?, swarm: [Squid]) -> Bool {
-  if before is some(id) and id < swarm.size and @notices(swarm[id]) {
-    @target?.squid == id
-  } else if @target is some(target) {
-    every squid in swarm {
-      if @can_see(squid.at) { squid.contrast.abs() <= target.contrast.abs() }
-    }
-  } else {
-    every squid in swarm { not @notices(squid) }
-  }
-}
-
 // Returns the squid that it catches in this tick, if it catches one.
 pub fn Hunter.step(edit self, swarm: [Squid], time: F32) -> SquidId? {
-  claim @sees_just_the_wedge(swarm)
-  claim if @target is some(target) { @truly_sees(target, swarm) }
-  claim @move == :sated or @aims_by_contrast((old @target)?.squid, swarm)
+  claim @has_looked((old @target)?.squid, swarm, [])
 
   // Only a meal makes it stop choosing, and it only catches a squid that it was already after.
   claim if @move == :sated { old @move == :sated or result is not none }
@@ -134,6 +98,8 @@ pub fn Hunter.step(edit self, swarm: [Squid], time: F32) -> SquidId? {
 
 // An eaten squid's id goes to a hatchling, which a hunter mustn't take for the one that it saw.
 pub fn Hunter.lose(edit self, eaten: SquidId) {
+  claim @has_lost(old self, eaten)
+
   @in_view.retain(seen => seen.squid != eaten)
   if @target?.squid == eaten {
     @target = none
@@ -149,16 +115,8 @@ fn Hunter.begin(edit self, move: Move) {
 }
 
 fn Hunter.look(edit self, swarm: [Squid]) {
-  claim if @target is some(target) {
-    @truly_sees(target, swarm) and gaze.stands_out(swarm[target.squid].contrast)
-  }
-
-  claim @sees_just_the_wedge(swarm)
-  claim if old @move == :sated and old @timer > 0 {
-    @move == :sated
-  } else {
-    @move != :sated and @aims_by_contrast((old @target)?.squid, swarm)
-  }
+  claim @has_looked((old @target)?.squid, swarm, [])
+  claim (@move == :sated) == old (@move == :sated and @timer > 0)
 
   @in_view.clear()
   for id, squid in swarm {
@@ -220,4 +178,106 @@ pub fn Hunter.shadow(self) -> List<Belly> {
     cell: cell_of(@at + vec2(@facing * (1 - F32(k)), 1)),
     contrast: shade[k],
   })
+}
+
+// ## The words that the claims use
+
+pub spec fn Hunter.notices(self, squid: Squid) -> Bool {
+  @can_see(squid.at) and gaze.stands_out(squid.contrast)
+}
+
+// The sighting is of a squid that's in the wedge, and has that squid's contrast.
+pub spec fn Hunter.truly_sees(self, seen: Sighting, swarm: [Squid]) -> Bool {
+  seen.squid < swarm.size
+    and @can_see(swarm[seen.squid].at)
+    and seen.contrast == swarm[seen.squid].contrast
+}
+
+// All that it has in view is really there, and its target stands out.
+pub spec fn Hunter.is_not_fooled(self, swarm: [Squid]) -> Bool {
+  (every seen in @in_view { @truly_sees(seen, swarm) })
+    and if @target is some(target) {
+      @truly_sees(target, swarm) and gaze.stands_out(target.contrast)
+    }
+}
+
+// Its view has every squid that's in the wedge, unless that has just hatched.
+spec fn Hunter.misses_none(self, swarm: [Squid], hatched: [SquidId]) -> Bool {
+  every id, squid in swarm {
+    if @can_see(squid.at) {
+      (any other in hatched { other == id }) or any seen in @in_view { seen.squid == id }
+    }
+  }
+}
+
+// It keeps the target that it had `before` while that stands out, and otherwise has the starkest
+// squid in the wedge. It goes without one only if none stands out, or if there has just been a
+// catch, which may have been of its choice.
+spec fn Hunter.aims_by_contrast(
+  self,
+  before: SquidId?,
+  swarm: [Squid],
+  hatched: [SquidId],
+) -> Bool {
+  if before is some(id) and id < swarm.size and not hatched.has(id) and @notices(swarm[id]) {
+    @target?.squid == id
+  } else if @target is some(target) {
+    every id, squid in swarm {
+      if @can_see(squid.at) {
+        (any other in hatched { other == id }) or squid.contrast.abs() <= target.contrast.abs()
+      }
+    }
+  } else {
+    not hatched.is_empty() or every squid in swarm { not @notices(squid) }
+  }
+}
+
+// All the rules for what a hunter sees and chooses. `hatched` has the squid that have taken the
+// place of eaten ones in this tick, which it may not have seen yet.
+pub spec fn Hunter.has_looked(self, before: SquidId?, swarm: [Squid], hatched: [SquidId]) -> Bool {
+  opaque
+
+  @is_not_fooled(swarm)
+    and @misses_none(swarm, hatched)
+    and (@move == :sated or @aims_by_contrast(before, swarm, hatched))
+}
+
+// It's the same as it `was`, except that it neither sees nor aims at the eaten squid.
+pub spec fn Hunter.has_lost(self, was: Hunter, eaten: SquidId) -> Bool {
+  @in_view == was.in_view.filter(seen => seen.squid != eaten)
+    and @target == (if was.target?.squid == eaten { none } else { was.target })
+    and identical(@at, was.at)
+    and (@move == :sated) == (was.move == :sated)
+}
+
+// ## Proofs that the hunters' turns don't spoil each other
+
+// A hunter that takes its turn after some catches has looked as it should, if it lost its target to
+// them.
+pub proof fn looks_after_catches(
+  hunter: Hunter,
+  before: SquidId?,
+  kept: SquidId?,
+  swarm: [Squid],
+  hatched: [SquidId],
+) {
+  require hunter.has_looked(kept, swarm, [])
+  require kept == if before is some(id) and hatched.has(id) { none } else { before }
+  claim hunter.has_looked(before, swarm, hatched)
+}
+
+// A hunter that has had its turn only has to lose the prey of a later one.
+pub proof fn outlasts_a_catch(
+  was: Hunter,
+  now: Hunter,
+  before: SquidId?,
+  swarm: [Squid],
+  left: [Squid],
+  hatched: [SquidId],
+  prey: SquidId,
+) {
+  require was.has_looked(before, swarm, hatched) and now.has_lost(was, prey)
+  require left.size == swarm.size
+    and every id in 0..swarm.size { id == prey or identical(left[id], swarm[id]) }
+  claim now.has_looked(before, left, hatched + [prey])
 }

@@ -16,6 +16,7 @@ pub const fan: F32 = 1.6
 const lightning_light: F32 = 6000
 const flash_seconds: F32 = 1.8
 const waxing_seconds: F32 = 150
+const surface_points = extent.width.to_int_clamped() + 1
 const cloud_count = 6
 const top_speed: F32 = 110
 
@@ -33,8 +34,8 @@ pub type Sky {
   pub readonly fullness: F32 = 0.7,
   pub readonly is_waxing: Bool = true,
   pub readonly flash: F32 = 0,
-  pub readonly surface: List<F32> = [],
-}
+  pub readonly surface: List<F32> = List.filled(surface_points, 0),
+} where surface.size == surface_points
 
 pub fn Sky.new() -> Sky {
   clouds = List.filled_by(cloud_count, k => {
@@ -121,7 +122,7 @@ pub fn Sky.moonshine(self) -> F32 { mix(0.3, 1, @fullness) * mix(0.55, 1, @openn
 
 fn Sky.light_the_surface(edit self) {
   moonlight = full_moonlight * @moonshine()
-  @surface = List.filled_by(extent.width.to_int_clamped() + 1, x => {
+  @surface = List.filled_by(surface_points, x => {
     moonlight * mix(0.3, 1, @openness(moon_at.x + (F32(x) - moon_at.x) / fan))
       + lightning_light * @flash * @flash
   })
@@ -132,6 +133,8 @@ pub fn fading(y: F32) -> F32 { exp(-max(y, 0) / fading_depth) }
 
 // The light of the open water, which is what a squid has to match.
 pub fn Sky.water_light(self, at: Vec2) -> Light {
+  claim never panics
+
   left = at.x.to_int_clamped(0, @surface.size - 2)
   overhead = mix(@surface[left], @surface[left + 1], saturate(at.x - F32(left)))
   (overhead * fading(at.y)).to_int_clamped(0, light.brightest)

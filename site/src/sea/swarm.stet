@@ -25,6 +25,8 @@ pub type Swarm {
   claim @glare.size == glare.cell_count
 
 pub fn Swarm.new(sky: Sky) -> Swarm {
+  claim every id in 0..squid_count { result.has_true_contrast(id, sky) }
+
   schools = List.filled_by(school.count, number => School(number))
   squid = List.filled_by(squid_count, id => settler(id, schools[school.of_squid(id)]))
   var swarm = Swarm { squid, schools, ledger: Ledger(), glare: glare.cast([]) }
@@ -49,10 +51,13 @@ fn settler(id: SquidId, school: School) -> Squid {
 // The night is already old when the viewer arrives, so each squid has eaten and has lit its lamp,
 // but for a few that have run out of energy.
 fn Swarm.settle(edit self, id: SquidId, sky: Sky) {
+  claim @has_true_contrast(id, sky)
+  claim @is_same_but_for(old self, [id])
+
   water = sky.water_light(@squid[id].at)
   @squid[id].seen = water
   if id % 131 == 0 {
-    @squid[id].contrast = light.contrast(0, water)
+    @squid[id].contrast = light.contrast(@ledger.squid[id].lamp, water)
     return
   }
 
@@ -63,45 +68,12 @@ fn Swarm.settle(edit self, id: SquidId, sky: Sky) {
     if @ledger.squid[id].lamp != water { @ledger.shine(id, water) }
   }
 
+  @squid[id].contrast = light.contrast(@ledger.squid[id].lamp, water)
+
   // Each school has eaten a different amount, so they don't all turn for the deep together.
   meal = 1500 + school.of_squid(id) * 2300 % 5000
   @ledger.bloom(0, meal)
   @ledger.graze(id, 0, meal)
-}
-
-// The glare is that of the squid and the `others`, with none left out and none made up. Each squid
-// casts it from where it is now, with the contrast that it had `before` it set its lamp.
-pub spec fn Swarm.has_true_glare(self, before: Swarm, others: [Belly]) -> Bool {
-  own = range_list(0, squid_count)
-    .map(id => Belly { cell: cell_of(@squid[id].at), contrast: before.squid[id].contrast })
-  (own + others).size <= Size.max_items() and @glare == glare.cast(own + others)
-}
-
-// Its eyes get the open water's light, and the glare at its own place.
-pub spec fn Swarm.sees_its_own_light(self, id: SquidId, sky: Sky) -> Bool {
-  at = @squid[id].at
-  @squid[id].seen == light.with_glare(sky.water_light(at), @glare[cell_of(at)])
-}
-
-// Its contrast is that of its own lamp, against the open water where it is.
-pub spec fn Swarm.has_true_contrast(self, id: SquidId, sky: Sky) -> Bool {
-  @squid[id].contrast == light.contrast(@ledger.squid[id].lamp, sky.water_light(@squid[id].at))
-}
-
-// A squid that has paid `price` gets back only a little from its own gut, and its gut only fills
-// where there's plankton.
-spec fn has_only_fed(squid: Squid, was: Account, now: Account, price: Int) -> Bool {
-  digested = now.reserve - (was.reserve - price)
-  grazed = now.gut + digested - was.gut
-  0 <= digested <= squid.mood.digestion
-    and (grazed == 0 or (grazed > 0 and plankton.patch_at(squid.at) is not none))
-}
-
-// Since `before`, its lamp has been set once from what it sees, and paid for once.
-pub spec fn Swarm.has_shone_once(self, id: SquidId, before: Swarm) -> Bool {
-  (was, now) = (before.ledger.squid[id], @ledger.squid[id])
-  now.lamp == lamp.adjust(was.lamp, @squid[id].seen, was.reserve)
-    and has_only_fed(@squid[id], was, now, lamp.cost(now.lamp))
 }
 
 // `others` are the things besides squid that shade the water or light it.
@@ -178,27 +150,12 @@ fn Swarm.feed(edit self, time: F32) {
   }
 }
 
-// The squid has just hatched: it's unlit and unfed, and lies on the bottom. It has its whole yolk,
-// unless the water has no more than `dregs` of energy left.
-pub spec fn Swarm.is_hatchling(self, id: SquidId, dregs: Int) -> Bool {
-  @ledger.squid[id].lamp == 0
-    and @ledger.squid[id].gut == 0
-    and identical(@squid[id].at.y, extent.depth)
-    and @ledger.squid[id].reserve <= yolk
-    and (@ledger.squid[id].reserve == yolk or @ledger.dissolved <= dregs)
-}
-
 // A squid that's eaten is replaced by a hatchling, which swims up from the bottom to join its
 // school.
 pub fn Swarm.replace_eaten(edit self, id: SquidId, sky: Sky) {
   claim @is_hatchling(id, 0)
-  claim @glare == old @glare
   claim @has_true_contrast(id, sky)
-  claim every other in 0..squid_count {
-    other == id
-      or (identical(@squid[other], old @squid[other])
-        and @ledger.squid[other] == old @ledger.squid[other])
-  }
+  claim @is_same_but_for(old self, [id])
 
   @ledger.hatch(id, yolk)
   edit squid = @squid[id]
@@ -212,4 +169,59 @@ pub fn Swarm.replace_eaten(edit self, id: SquidId, sky: Sky) {
 pub fn Swarm.nearest(self, place: Vec2) -> SquidId {
   List.filled_by(squid_count, id => id).min_by(id => (@squid[id].at - place).length())
     else panic("there are no squid")
+}
+
+// ## The words that the claims use
+
+// The glare is that of the squid and the `others`, with none left out and none made up. Each squid
+// casts it from where it is now, with the contrast that it had `before` it set its lamp.
+pub spec fn Swarm.has_true_glare(self, before: Swarm, others: [Belly]) -> Bool {
+  own = range_list(0, squid_count)
+    .map(id => Belly { cell: cell_of(@squid[id].at), contrast: before.squid[id].contrast })
+  (own + others).size <= Size.max_items() and @glare == glare.cast(own + others)
+}
+
+// Its eyes get the open water's light, and the glare at its own place.
+pub spec fn Swarm.sees_its_own_light(self, id: SquidId, sky: Sky) -> Bool {
+  at = @squid[id].at
+  @squid[id].seen == light.with_glare(sky.water_light(at), @glare[cell_of(at)])
+}
+
+// Its contrast is that of its own lamp, against the open water where it is.
+pub spec fn Swarm.has_true_contrast(self, id: SquidId, sky: Sky) -> Bool {
+  @squid[id].contrast == light.contrast(@ledger.squid[id].lamp, sky.water_light(@squid[id].at))
+}
+
+// A squid that has paid `price` gets back only a little from its own gut, and its gut only fills
+// where there's plankton.
+spec fn has_only_fed(squid: Squid, was: Account, now: Account, price: Int) -> Bool {
+  digested = now.reserve - (was.reserve - price)
+  grazed = now.gut + digested - was.gut
+  0 <= digested <= squid.mood.digestion
+    and (grazed == 0 or (grazed > 0 and plankton.patch_at(squid.at) is not none))
+}
+
+// Since `before`, its lamp has been set once from what it sees, and paid for once.
+pub spec fn Swarm.has_shone_once(self, id: SquidId, before: Swarm) -> Bool {
+  (was, now) = (before.ledger.squid[id], @ledger.squid[id])
+  now.lamp == lamp.adjust(was.lamp, @squid[id].seen, was.reserve)
+    and has_only_fed(@squid[id], was, now, lamp.cost(now.lamp))
+}
+
+// The squid has just hatched: it's unlit and unfed, and lies on the bottom. It has its whole yolk,
+// unless the water has no more than `dregs` of energy left.
+pub spec fn Swarm.is_hatchling(self, id: SquidId, dregs: Int) -> Bool {
+  @ledger.squid[id].lamp == 0
+    and @ledger.squid[id].gut == 0
+    and identical(@squid[id].at.y, extent.depth)
+    and @ledger.squid[id].reserve <= yolk
+    and (@ledger.squid[id].reserve == yolk or @ledger.dissolved <= dregs)
+}
+
+// It's the same as it was `before`, apart from these squid.
+pub spec fn Swarm.is_same_but_for(self, before: Swarm, changed: [SquidId]) -> Bool {
+  @glare == before.glare and every id in 0..squid_count {
+    changed.has(id)
+      or (identical(@squid[id], before.squid[id]) and @ledger.squid[id] == before.ledger.squid[id])
+  }
 }

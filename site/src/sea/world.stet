@@ -1,6 +1,7 @@
 // The whole sea, and the order in which things happen in each tick.
 import shading { Vec2, abs, vec2 }
 import ../rules/energy { SquidId, squid_count }
+import ../rules/gaze
 import ../rules/glare { Belly }
 import ./extent { row_at }
 import ./hunter { Hunter }
@@ -13,13 +14,18 @@ const ticks_per_lap = 3600 * extent.ticks_per_second
 
 // The first of the hunters is the viewer's.
 pub type World {
-  pub sky: Sky,
+  pub readonly sky: Sky,
   pub readonly swarm: Swarm,
   pub readonly hunters: [Hunter; 3],
   pub readonly ink: List<Puff> = [],
   pub readonly just_eaten: List<SquidId> = [],
   ticks: Int = 0,
 }
+  // A squid's contrast is never out of date, so it's zero just when its lamp matches the water.
+  claim every id in 0..squid_count { @swarm.has_true_contrast(id, @sky) }
+
+  // A hunter is shown only what's there, and never aims at a squid that's hidden.
+  claim every hunter in @hunters { hunter.is_not_fooled(@swarm.squid) }
 
 pub fn World.new() -> World {
   sky = Sky()
@@ -33,33 +39,8 @@ pub fn World.new() -> World {
 // The seconds that drive whatever wanders or sways.
 pub fn World.time(self) -> F32 { F32(@ticks % ticks_per_lap) * extent.tick_seconds }
 
-// The shadows of the hunters as they were `before` this tick, and the glow of the ink that's left
-// from then.
-spec fn World.shadows_and_glows(self, before: World) -> [Belly] {
-  older_ink = @ink[..max(@ink.size - @just_eaten.size, 0)]
-  before.hunters.flat_map(hunter => hunter.shadow()) + older_ink.flat_map(puff => puff.glow())
-}
-
-// The swarm is the same as `lit`, apart from the squid that were just eaten.
-spec fn World.is_left_of(self, lit: Swarm) -> Bool {
-  @swarm.glare == lit.glare and every id in 0..squid_count {
-    @just_eaten.has(id)
-      or (identical(@swarm.squid[id], lit.squid[id])
-        and @swarm.ledger.squid[id] == lit.ledger.squid[id])
-  }
-}
-
-// Above this row there's a squid whose lamp was wrong, a hunter or some ink. A squid that was just
-// eaten has left its ink where it was.
-spec fn World.has_mistake_above(self, row: Int, before: World) -> Bool {
-  (any id in 0..squid_count {
-    before.swarm.squid[id].contrast != 0 and row_at(@swarm.squid[id].at.y) < row
-  })
-    or (any hunter in before.hunters { row_at(hunter.at.y + 1) < row })
-    or (any puff in @ink { row_at(puff.at.y) < row })
-}
-
 pub fn World.step(edit self) {
+  // Every lamp is set once, from its own squid's eyes, and is paid for.
   claim every id in 0..squid_count {
     if @just_eaten.has(id) {
       @swarm.is_hatchling(id, energy.supply / 1000)
@@ -68,16 +49,30 @@ pub fn World.step(edit self) {
     }
   }
 
-  claim every id in 0..squid_count { @swarm.has_true_contrast(id, @sky) }
+  // Only mistakes mislead.
   claim every cell in 0..glare.cell_count {
-    @swarm.glare[cell] == 0 or @has_mistake_above(cell / glare.columns, old self)
+    @swarm.glare[cell] == 0 or has_mistake_above(cell / glare.columns, old self, @swarm, @ink)
   }
 
+  // Hunters choose by contrast alone.
+  claim every k in 0..@hunters.size {
+    @hunters[k].has_looked((old @hunters)[k].target?.squid, @swarm.squid, @just_eaten)
+  }
+
+  // `lit` is the swarm as the hunters found it, which still has the squid that they ate.
   claim any lit: Swarm {
-    @is_left_of(lit) and lit.has_true_glare(old @swarm, @shadows_and_glows(old self))
+    @swarm.is_same_but_for(lit, @just_eaten)
+      and lit.has_true_glare(old @swarm, @shadows_and_glows(old self))
+      and @has_eaten_fairly(lit, old self)
+  }
+
+  // Ink only comes from a catch.
+  claim every puff in @older_ink() {
+    any was in old @ink { identical(puff.at, was.at) }
   }
 
   @ticks += 1
+  time = @time()
   @sky.step()
   ink.spread(edit @ink)
 
@@ -87,43 +82,73 @@ pub fn World.step(edit self) {
       or (any puff in @ink { row_at(puff.at.y) == belly.cell / glare.columns })
   }
 
-  @swarm.step(@sky, @hunters.map(hunter => hunter.threat()), others, @time())
+  @swarm.step(@sky, @hunters.map(hunter => hunter.threat()), others, time)
 
   // The claim about glare holds already, and the hunt leaves ink in place of each squid that it
   // takes.
   prove every cell in 0..glare.cell_count {
-    @swarm.glare[cell] == 0 or @has_mistake_above(cell / glare.columns, old self)
+    @swarm.glare[cell] == 0 or has_mistake_above(cell / glare.columns, old self, @swarm, @ink)
   }
 
-  @hunt()
+  @just_eaten = hunt(edit @hunters, edit @swarm, edit @ink, @sky, time)
 }
 
-fn World.hunt(edit self) {
-  claim @is_left_of(old @swarm)
-  claim every id in @just_eaten {
-    @swarm.is_hatchling(id, energy.supply / 1000) and @swarm.has_true_contrast(id, @sky)
+// Gives each hunter its turn, and returns the squid that were eaten.
+fn hunt(
+  edit hunters: [Hunter; 3],
+  edit swarm: Swarm,
+  edit puffs: List<Puff>,
+  sky: Sky,
+  time: F32,
+) -> List<SquidId> {
+  claim every k in 0..hunters.size {
+    hunters[k].has_looked((old hunters)[k].target?.squid, swarm.squid, result)
   }
 
-  claim every id in @just_eaten {
-    any puff in @ink { identical(puff.at, old @swarm.squid[id].at) }
+  claim every id in result { gaze.stands_out(old swarm.squid[id].contrast) }
+  claim swarm.is_same_but_for(old swarm, result)
+  claim every id in result {
+    swarm.is_hatchling(id, energy.supply / 1000) and swarm.has_true_contrast(id, sky)
   }
 
-  claim @ink.size == old @ink.size + @just_eaten.size
-    and identical(@ink[..old @ink.size], old @ink[..])
+  claim puffs.size == old puffs.size + result.size
+    and identical(puffs[..old puffs.size], old puffs[..])
+  claim every k, id in result {
+    identical(puffs[old puffs.size + k].at, old swarm.squid[id].at)
+  }
 
-  time = @time()
-  @just_eaten.clear()
-  for turn in 0..@hunters.size {
-    invariant every id in @just_eaten {
-      @swarm.is_hatchling(id, (turn - 1) * (energy.full_gut + energy.full_reserve))
+  var eaten = List<SquidId>()
+  spec aimed = (old hunters).map(one => one.target?.squid)
+  for turn in 0..hunters.size {
+    invariant every k in 0..turn { hunters[k].has_looked(aimed[k], swarm.squid, eaten) }
+    invariant every k in turn..hunters.size {
+      hunters[k].target?.squid
+        == if aimed[k] is some(id) and eaten.has(id) { none } else { aimed[k] }
     }
 
-    prey = @hunters[turn].step(@swarm.squid, time) else continue
-    @ink.push(Puff { at: @swarm.squid[prey].at })
-    @just_eaten.push(prey)
-    @swarm.replace_eaten(prey, @sky)
-    for edit hunter in @hunters { hunter.lose(prey) }
+    invariant swarm.is_same_but_for(old swarm, eaten)
+    invariant every id in eaten {
+      swarm.is_hatchling(id, (turn - 1) * (energy.full_gut + energy.full_reserve))
+        and swarm.has_true_contrast(id, sky)
+    }
+
+    spec kept = hunters[turn].target?.squid
+    caught = hunters[turn].step(swarm.squid, time)
+    proof hunter.looks_after_catches(hunters[turn], aimed[turn], kept, swarm.squid, eaten)
+    prey = caught else continue
+
+    spec (looked, whole, earlier) = (hunters, swarm.squid, eaten)
+    puffs.push(Puff { at: swarm.squid[prey].at })
+    eaten.push(prey)
+    swarm.replace_eaten(prey, sky)
+    for edit one in hunters { one.lose(prey) }
+    prove every k in 0..hunters.size { hunters[k].has_lost(looked[k], prey) }
+    prove every k in 0..=turn { hunters[k].has_looked(aimed[k], swarm.squid, eaten) } by {
+      hunter.outlasts_a_catch(looked[k], hunters[k], aimed[k], whole, swarm.squid, earlier, prey)
+    }
   }
+
+  eaten
 }
 
 // ## The viewer's hand
@@ -153,4 +178,40 @@ pub fn World.release(edit self, grip: Grip) {
     :cloud(number, _) => @sky.release_cloud(number)
     :hunter => @hunters[0].release()
   }
+}
+
+pub fn World.blow(edit self, direction: F32) { @sky.blow(direction) }
+pub fn World.set_moon(edit self, fullness: F32) { @sky.set_fullness(fullness) }
+pub fn World.strike_lightning(edit self) { @sky.strike_lightning() }
+
+// ## The words that the claims use
+
+// The ink that's left from before this tick.
+spec fn World.older_ink(self) -> [Puff] { @ink[..max(@ink.size - @just_eaten.size, 0)] }
+
+// Each squid that was just eaten had set its lamp as the others did, and stood out even so. Its ink
+// is where it was.
+spec fn World.has_eaten_fairly(self, lit: Swarm, before: World) -> Bool {
+  @just_eaten.size <= @ink.size and every k, id in @just_eaten {
+    lit.sees_its_own_light(id, @sky)
+      and lit.has_shone_once(id, before.swarm)
+      and lit.has_true_contrast(id, @sky)
+      and gaze.stands_out(lit.squid[id].contrast)
+      and identical(@ink[@ink.size - @just_eaten.size + k].at, lit.squid[id].at)
+  }
+}
+
+// The shadows of the hunters as they were `before` this tick, and the glow of the older ink.
+spec fn World.shadows_and_glows(self, before: World) -> [Belly] {
+  before.hunters.flat_map(hunter => hunter.shadow()) + @older_ink().flat_map(puff => puff.glow())
+}
+
+// Above this row there's a squid whose lamp was wrong, a hunter or some ink. A squid that was just
+// eaten has left its ink where it was.
+spec fn has_mistake_above(row: Int, before: World, swarm: Swarm, ink: [Puff]) -> Bool {
+  (any id in 0..squid_count {
+    before.swarm.squid[id].contrast != 0 and row_at(swarm.squid[id].at.y) < row
+  })
+    or (any hunter in before.hunters { row_at(hunter.at.y + 1) < row })
+    or (any puff in ink { row_at(puff.at.y) < row })
 }
