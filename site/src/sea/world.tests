@@ -204,3 +204,83 @@ test "squid make way for a hunter" {
 fn count_near(world: World, place: Vec2) -> Int {
   world.swarm.squid.count(squid => (squid.at - place).length() < 4)
 }
+
+// A pointer that's held down can be dragged well outside the window.
+type Across = Int where -100 <= it <= 300
+type Down = Int where -60 <= it <= 120
+type Percent = Int where 0 <= it <= 100
+
+type Deed =
+  | press(Across, Down)
+  | move(Across, Down)
+  | lift
+  | blow(is_rightward: Bool)
+  | set_moon(Percent)
+  | lightning
+
+type Deeds = List<Deed> where it.size <= 10
+
+// The ids in a hunter's wedge, worked out without its own code.
+fn ids_above(hunter: Hunter, swarm: [Squid]) -> List<Int> {
+  List.filled_by(squid_count, id => id).filter(id => {
+    rise = hunter.at.y - swarm[id].at.y
+    -1 < rise < 46 and abs(swarm[id].at.x - hunter.at.x) < 2 + rise * 0.4
+  })
+}
+
+fn is_in_sea(at: Vec2) -> Bool { 0 <= at.x <= 200 and 1 <= at.y <= 80 }
+
+test "whatever the viewer does, all stay in the sea, and hunters see each squid above them once" (
+  deeds: Deeds,
+) {
+  set_time_limit(2m)
+  var world = World(), grip: Grip? = none
+
+  // The hour's end, where `time` starts over, comes a second in.
+  world.ticks = ticks_per_lap - extent.ticks_per_second
+  for deed in deeds {
+    match deed {
+      :press(x, y) => {
+        grip = world.grip_at(vec2(F32(x), F32(y)))
+        if grip is some(held) { world.drag(held, vec2(F32(x), F32(y))) }
+      }
+      :move(x, y) => if grip is some(held) { world.drag(held, vec2(F32(x), F32(y))) }
+      :lift => if grip.take() is some(held) { world.release(held) }
+      :blow(is_rightward) => world.blow(if is_rightward { 1 } else { -1 })
+      :set_moon(percent) => world.set_moon(F32(percent) / 100)
+      :lightning => world.strike_lightning()
+    }
+
+    for _ in 0..20 {
+      world.step()
+      expect world.swarm.squid.all(squid => is_in_sea(squid.at) and squid.velocity.length() < 50)
+      for hunter in world.hunters {
+        expect is_in_sea(hunter.at)
+        expect hunter.in_view
+            .map(seen => Int(seen.squid))
+            .filter(id => not world.just_eaten.has(id))
+          == ids_above(hunter, world.swarm.squid).filter(id => not world.just_eaten.has(id))
+      }
+    }
+  }
+}
+
+test "three hunters in one place catch a squid once between them, and each catch is a meal" {
+  set_time_limit(2m)
+  var world = World(), catches = 0
+  for edit hunter in world.hunters { hunter = Hunter(vec2(96, 63)) }
+  for _ in 0..60 * extent.ticks_per_second {
+    world.step()
+    catches += world.just_eaten.size
+    expect Set.of(world.just_eaten).size == world.just_eaten.size
+    expect world.hunters.sum(hunter => hunter.meals) == catches
+    for hunter in world.hunters {
+      if hunter.target is some(target) {
+        expect target.contrast == world.swarm.squid[target.squid].contrast
+        expect target.contrast.abs() >= 180
+      }
+    }
+  }
+
+  expect catches >= 3
+}
