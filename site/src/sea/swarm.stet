@@ -126,6 +126,9 @@ fn Swarm.shine(edit self, sky: Sky, others: [Belly]) {
   bellies.extend(others)
   @glare = glare.cast(bellies)
   for id in 0..squid_count {
+    // Each squid's account is as it was until its own turn.
+    invariant every later in id..squid_count { @ledger.squid[later] == (old @ledger).squid[later] }
+
     edit squid = @squid[id]
     water = sky.water_light(squid.at)
     squid.seen = light.with_glare(water, @glare[cell_of(squid.at)])
