@@ -191,6 +191,25 @@ test "ink makes the squid below it too bright, and a hunter's shadow makes them 
   expect contrast_below(shaded, top) < -200
 }
 
+test "under any moon, the glare is that of the squid, the hunters and the ink, and nothing else" {
+  var world = World()
+  world.set_moon(each(F32(0), 0.4, 1))
+  world.ink.push(Puff { at: vec2(85, 24) })
+  for _ in 0..20 {
+    before = copy world
+    world.step()
+
+    var bellies = List.filled_by(squid_count, id => Belly {
+      cell: extent.cell_of(world.swarm.squid[id].at),
+      contrast: before.swarm.squid[id].contrast,
+    })
+
+    for hunter in before.hunters { bellies.extend(hunter.shadow()) }
+    bellies.extend(world.ink[0].glow())
+    expect world.swarm.glare == glare.cast(bellies)
+  }
+}
+
 test "squid make way for a hunter" {
   place = vec2(85, 33)
   var calm = World(), hunted = World()
