@@ -167,6 +167,8 @@ pub fn World.grip_at(self, at: Vec2) -> Grip {
 }
 
 pub fn World.drag(edit self, grip: Grip, to: Vec2) {
+  claim @is_undisturbed(old self)
+
   match grip {
     :cloud(number, offset) => @sky.pull_cloud(number, to.x + offset)
     :hunter => @hunters[0].lead(to)
@@ -174,15 +176,31 @@ pub fn World.drag(edit self, grip: Grip, to: Vec2) {
 }
 
 pub fn World.release(edit self, grip: Grip) {
+  claim @is_undisturbed(old self)
+
   match grip {
     :cloud(number, _) => @sky.release_cloud(number)
     :hunter => @hunters[0].release()
   }
 }
 
-pub fn World.blow(edit self, direction: F32) { @sky.blow(direction) }
-pub fn World.set_moon(edit self, fullness: F32) { @sky.set_fullness(fullness) }
-pub fn World.strike_lightning(edit self) { @sky.strike_lightning() }
+pub fn World.blow(edit self, direction: F32) {
+  claim @is_undisturbed(old self)
+
+  @sky.blow(direction)
+}
+
+pub fn World.set_moon(edit self, fullness: F32) {
+  claim @is_undisturbed(old self)
+
+  @sky.set_fullness(fullness)
+}
+
+pub fn World.strike_lightning(edit self) {
+  claim @is_undisturbed(old self)
+
+  @sky.strike_lightning()
+}
 
 // ## The words that the claims use
 
@@ -214,4 +232,15 @@ spec fn has_mistake_above(row: Int, before: World, swarm: Swarm, ink: [Puff]) ->
   })
     or (any hunter in before.hunters { row_at(hunter.at.y + 1) < row })
     or (any puff in ink { row_at(puff.at.y) < row })
+}
+
+// The viewer changes no squid, no ink and no hunter's choice directly, but only what later ticks
+// do.
+spec fn World.is_undisturbed(self, before: World) -> Bool {
+  identical(@swarm, before.swarm) and identical(@ink, before.ink) and every k, hunter in @hunters {
+    was = before.hunters[k]
+    hunter.target == was.target
+      and hunter.in_view == was.in_view
+      and (hunter.move == :sated) == (was.move == :sated)
+  }
 }
