@@ -79,7 +79,7 @@ test "hunters only ever aim at a squid whose lamp is wrong, and each catch leave
   expect catches >= 5
 }
 
-test "a hunter whose target another one eats doesn't go on to aim at the hatchling" {
+test "a hunter whose target another one eats turns at once to another squid, and not the hatchling" {
   // The hunters take turns, so the one that's held back is tried both before and after its rival.
   (held, rival) = each((0, 1), (1, 0))
   var world = World()
@@ -99,8 +99,8 @@ test "a hunter whose target another one eats doesn't go on to aim at the hatchli
   expect world.hunters[held].target?.squid != prey
   expect world.hunters[held].in_view.all(seen => seen.squid != prey)
 
-  // It soon finds another.
-  world.step()
+  // Other squid stand out above it, so it's already staring at one of those.
+  expect world.hunters[held].in_view.any(seen => seen.contrast.abs() >= 180)
   expect world.hunters[held].target is not none and world.hunters[held].move == :staring
 }
 
