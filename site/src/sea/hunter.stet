@@ -186,6 +186,11 @@ pub spec fn Hunter.notices(self, squid: Squid) -> Bool {
   @can_see(squid.at) and gaze.stands_out(squid.contrast)
 }
 
+// The squid that it's after, unless that's one of the `eaten`.
+pub spec fn Hunter.target_unless(self, eaten: [SquidId]) -> SquidId? {
+  if @target is some(target) and not eaten.has(target.squid) { target.squid } else { none }
+}
+
 // The sighting is of a squid that's in the wedge, and has that squid's contrast.
 pub spec fn Hunter.truly_sees(self, seen: Sighting, swarm: [Squid]) -> Bool {
   seen.squid < swarm.size

@@ -54,9 +54,9 @@ pub fn World.step(edit self) {
     @swarm.glare[cell] == 0 or has_mistake_above(cell / glare.columns, old self, @swarm, @ink)
   }
 
-  // Hunters choose by contrast alone.
+  // Hunters choose by contrast alone, from the squid as this tick leaves them.
   claim every k in 0..@hunters.size {
-    @hunters[k].has_looked((old @hunters)[k].target?.squid, @swarm.squid, @just_eaten)
+    @hunters[k].has_looked((old @hunters)[k].target_unless(@just_eaten), @swarm.squid, [])
   }
 
   // `lit` is the swarm as the hunters found it, which still has the squid that they ate.
