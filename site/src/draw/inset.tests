@@ -6,7 +6,7 @@ fn squid_at(x: F32, y: F32, contrast: Contrast) -> Squid {
 
 fn spots_of(swarm: [Squid]) -> List<Spot> {
   var hunter = Hunter(vec2(100, 60))
-  _ = hunter.step(swarm, 0)
+  hunter.look(swarm)
   spots(hunter, swarm, Scene { time: 0, lag: 0, pixel: 0.01, moonshine: 1 })
 }
 

@@ -71,36 +71,37 @@ pub fn Hunter.can_see(self, place: Vec2) -> Bool {
   -1 < rise < range and abs(place.x - @at.x) < half_view(rise)
 }
 
-// Returns the squid that it catches in this tick, if it catches one.
-pub fn Hunter.step(edit self, swarm: [Squid], time: F32) -> SquidId? {
-  claim @has_looked((old @target)?.squid, swarm, [])
-
+// Swims for one tick, and returns the squid that it catches, if it catches one.
+pub fn Hunter.chase(edit self, swarm: [Squid], time: F32) -> SquidId? {
   // Only a meal makes it stop choosing, and it only catches a squid that it was already after.
   claim if @move == :sated { old @move == :sated or result is not none }
   claim if result is some(prey) { (old @target)?.squid == prey and @move == :sated }
+  claim if result is none { @target == old @target }
   claim if @is_led { result is none }
 
-  // It only ever has its eye on a squid that stands out right now, and only catches one that does.
-  claim if @target is some(target) { gaze.stands_out(swarm[target.squid].contrast) }
-  claim if result is some(prey) { gaze.stands_out(swarm[prey].contrast) }
+  // It only catches a squid that stands out right now.
+  claim if result is some(prey) { @notices(swarm[prey]) }
 
   @timer -= tick_seconds
   @swim(@target.map(target => swarm[target.squid].at), time)
-  @look(swarm)
 
   prey = (try @target).squid
-  if @move != :striking or (swarm[prey].at - @at).length() > reach { return none }
+  if @move != :striking or not @can_bite(swarm[prey]) { return none }
   @meals += 1
   @target = none
   @begin(:sated)
   prey
 }
 
-// An eaten squid's id goes to a hatchling, which a hunter mustn't take for the one that it saw.
-pub fn Hunter.lose(edit self, eaten: SquidId) {
-  claim @has_lost(old self, eaten)
+fn Hunter.can_bite(self, squid: Squid) -> Bool {
+  @can_see(squid.at) and gaze.stands_out(squid.contrast) and (squid.at - @at).length() <= reach
+}
 
-  @in_view.retain(seen => seen.squid != eaten)
+// An eaten squid's id goes to a hatchling, which a hunter mustn't take for the one that it was
+// after.
+pub fn Hunter.lose(edit self, eaten: SquidId) {
+  claim @target?.squid == (old self).target_unless([eaten])
+
   if @target?.squid == eaten {
     @target = none
     @begin(:watching)
@@ -114,8 +115,9 @@ fn Hunter.begin(edit self, move: Move) {
   (@move, @timer) = (move, move.seconds)
 }
 
-fn Hunter.look(edit self, swarm: [Squid]) {
-  claim @has_looked((old @target)?.squid, swarm, [])
+// Takes in the squid above it, and keeps its target or picks another.
+pub fn Hunter.look(edit self, swarm: [Squid]) {
+  claim @has_looked((old @target)?.squid, swarm)
   claim (@move == :sated) == old (@move == :sated and @timer > 0)
 
   @in_view.clear()
@@ -206,83 +208,34 @@ pub spec fn Hunter.is_not_fooled(self, swarm: [Squid]) -> Bool {
     }
 }
 
-// Its view has every squid that's in the wedge, unless that has just hatched.
-spec fn Hunter.misses_none(self, swarm: [Squid], hatched: [SquidId]) -> Bool {
+// Its view has every squid that's in the wedge.
+spec fn Hunter.misses_none(self, swarm: [Squid]) -> Bool {
   every id, squid in swarm {
     if @can_see(squid.at) {
-      (any other in hatched { other == id }) or any seen in @in_view { seen.squid == id }
+      any seen in @in_view { seen.squid == id }
     }
   }
 }
 
 // It keeps the target that it had `before` while that stands out, and otherwise has the starkest
-// squid in the wedge. It goes without one only if none stands out, or if there has just been a
-// catch, which may have been of its choice.
-spec fn Hunter.aims_by_contrast(
-  self,
-  before: SquidId?,
-  swarm: [Squid],
-  hatched: [SquidId],
-) -> Bool {
-  if before is some(id) and id < swarm.size and not hatched.has(id) and @notices(swarm[id]) {
+// squid in the wedge. It goes without one only if none stands out.
+spec fn Hunter.aims_by_contrast(self, before: SquidId?, swarm: [Squid]) -> Bool {
+  if before is some(id) and id < swarm.size and @notices(swarm[id]) {
     @target?.squid == id
   } else if @target is some(target) {
-    every id, squid in swarm {
-      if @can_see(squid.at) {
-        (any other in hatched { other == id }) or squid.contrast.abs() <= target.contrast.abs()
-      }
+    every squid in swarm {
+      if @can_see(squid.at) { squid.contrast.abs() <= target.contrast.abs() }
     }
   } else {
-    not hatched.is_empty() or every squid in swarm { not @notices(squid) }
+    every squid in swarm { not @notices(squid) }
   }
 }
 
-// All the rules for what a hunter sees and chooses. `hatched` has the squid that have taken the
-// place of eaten ones in this tick, which it may not have seen yet.
-pub spec fn Hunter.has_looked(self, before: SquidId?, swarm: [Squid], hatched: [SquidId]) -> Bool {
+// All the rules for what a hunter sees and chooses.
+pub spec fn Hunter.has_looked(self, before: SquidId?, swarm: [Squid]) -> Bool {
   opaque
 
   @is_not_fooled(swarm)
-    and @misses_none(swarm, hatched)
-    and (@move == :sated or @aims_by_contrast(before, swarm, hatched))
-}
-
-// It's the same as it `was`, except that it neither sees nor aims at the eaten squid.
-pub spec fn Hunter.has_lost(self, was: Hunter, eaten: SquidId) -> Bool {
-  @in_view == was.in_view.filter(seen => seen.squid != eaten)
-    and @target == (if was.target?.squid == eaten { none } else { was.target })
-    and identical(@at, was.at)
-    and (@move == :sated) == (was.move == :sated)
-}
-
-// ## Proofs that the hunters' turns don't spoil each other
-
-// A hunter that takes its turn after some catches has looked as it should, if it lost its target to
-// them.
-pub proof fn looks_after_catches(
-  hunter: Hunter,
-  before: SquidId?,
-  kept: SquidId?,
-  swarm: [Squid],
-  hatched: [SquidId],
-) {
-  require hunter.has_looked(kept, swarm, [])
-  require kept == if before is some(id) and hatched.has(id) { none } else { before }
-  claim hunter.has_looked(before, swarm, hatched)
-}
-
-// A hunter that has had its turn only has to lose the prey of a later one.
-pub proof fn outlasts_a_catch(
-  was: Hunter,
-  now: Hunter,
-  before: SquidId?,
-  swarm: [Squid],
-  left: [Squid],
-  hatched: [SquidId],
-  prey: SquidId,
-) {
-  require was.has_looked(before, swarm, hatched) and now.has_lost(was, prey)
-  require left.size == swarm.size
-    and every id in 0..swarm.size { id == prey or identical(left[id], swarm[id]) }
-  claim now.has_looked(before, left, hatched + [prey])
+    and @misses_none(swarm)
+    and (@move == :sated or @aims_by_contrast(before, swarm))
 }

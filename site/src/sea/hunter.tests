@@ -5,7 +5,8 @@ fn squid_at(x: F32, y: F32, contrast: Contrast) -> Squid {
 // The squid that it catches first, if it catches any in time.
 fn hunt(edit hunter: Hunter, swarm: [Squid], seconds: Size) -> SquidId? {
   for _ in 0..seconds * extent.ticks_per_second {
-    if hunter.step(swarm, 0) is some(prey) { return prey }
+    if hunter.chase(swarm, 0) is some(prey) { return prey }
+    hunter.look(swarm)
   }
 
   none
@@ -50,7 +51,7 @@ test "among dark and bright errors it picks the starkest, and keeps that until i
   var hunter = Hunter(vec2(100, 60))
   var targets = List<SquidId?>()
   for (first, second) in [(300, 900), (900, 180), (900, 179), (179, 0)] {
-    _ = hunter.step([squid_at(100, 50, sign * first), squid_at(100, 30, -sign * second)], 0)
+    hunter.look([squid_at(100, 50, sign * first), squid_at(100, 30, -sign * second)])
     targets.push(hunter.target?.squid)
   }
 
@@ -80,7 +81,9 @@ test "a hunter that loses its prey to another stares afresh at the hatchling tha
   expect hunter.move == :striking
 
   hunter.lose(0)
-  expect hunter.step([squid_at(hunter.at.x, hunter.at.y - 1, -600)], 0) is none
+  hatchling = squid_at(hunter.at.x, hunter.at.y - 1, -600)
+  expect hunter.chase([hatchling], 0) is none
+  hunter.look([hatchling])
   expect hunter.move == :staring
 }
 

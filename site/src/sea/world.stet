@@ -56,7 +56,7 @@ pub fn World.step(edit self) {
 
   // Hunters choose by contrast alone, from the squid as this tick leaves them.
   claim every k in 0..@hunters.size {
-    @hunters[k].has_looked((old @hunters)[k].target_unless(@just_eaten), @swarm.squid, [])
+    @hunters[k].has_looked((old @hunters)[k].target_unless(@just_eaten), @swarm.squid)
   }
 
   // `lit` is the swarm as the hunters found it, which still has the squid that they ate.
@@ -93,7 +93,8 @@ pub fn World.step(edit self) {
   @just_eaten = hunt(edit @hunters, edit @swarm, edit @ink, @sky, time)
 }
 
-// Gives each hunter its turn, and returns the squid that were eaten.
+// Gives each hunter its turn, and returns the squid that were eaten. The hunters only look once all
+// the catches are made, so none is left watching a squid that has gone.
 fn hunt(
   edit hunters: [Hunter; 3],
   edit swarm: Swarm,
@@ -102,7 +103,7 @@ fn hunt(
   time: F32,
 ) -> List<SquidId> {
   claim every k in 0..hunters.size {
-    hunters[k].has_looked((old hunters)[k].target?.squid, swarm.squid, result)
+    hunters[k].has_looked((old hunters)[k].target_unless(result), swarm.squid)
   }
 
   claim every id in result { gaze.stands_out(old swarm.squid[id].contrast) }
@@ -118,12 +119,9 @@ fn hunt(
   }
 
   var eaten = List<SquidId>()
-  spec aimed = (old hunters).map(one => one.target?.squid)
   for turn in 0..hunters.size {
-    invariant every k in 0..turn { hunters[k].has_looked(aimed[k], swarm.squid, eaten) }
-    invariant every k in turn..hunters.size {
-      hunters[k].target?.squid
-        == if aimed[k] is some(id) and eaten.has(id) { none } else { aimed[k] }
+    invariant every k in 0..hunters.size {
+      hunters[k].target?.squid == (old hunters)[k].target_unless(eaten)
     }
 
     invariant swarm.is_same_but_for(old swarm, eaten)
@@ -132,21 +130,14 @@ fn hunt(
         and swarm.has_true_contrast(id, sky)
     }
 
-    spec kept = hunters[turn].target?.squid
-    caught = hunters[turn].step(swarm.squid, time)
-    proof hunter.looks_after_catches(hunters[turn], aimed[turn], kept, swarm.squid, eaten)
-    prey = caught else continue
-
-    spec (looked, whole, earlier) = (hunters, swarm.squid, eaten)
+    prey = hunters[turn].chase(swarm.squid, time) else continue
     puffs.push(Puff { at: swarm.squid[prey].at })
     eaten.push(prey)
     swarm.replace_eaten(prey, sky)
-    for edit one in hunters { one.lose(prey) }
-    prove every k in 0..hunters.size { hunters[k].has_lost(looked[k], prey) }
-    prove every k in 0..=turn { hunters[k].has_looked(aimed[k], swarm.squid, eaten) } by {
-      hunter.outlasts_a_catch(looked[k], hunters[k], aimed[k], whole, swarm.squid, earlier, prey)
-    }
+    for edit hunter in hunters { hunter.lose(prey) }
   }
+
+  for edit hunter in hunters { hunter.look(swarm.squid) }
 
   eaten
 }

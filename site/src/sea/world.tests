@@ -275,10 +275,7 @@ test "whatever the viewer does, all stay in the sea, and hunters see each squid 
       expect world.swarm.squid.all(squid => is_in_sea(squid.at) and squid.velocity.length() < 50)
       for hunter in world.hunters {
         expect is_in_sea(hunter.at)
-        expect hunter.in_view
-            .map(seen => Int(seen.squid))
-            .filter(id => not world.just_eaten.has(id))
-          == ids_above(hunter, world.swarm.squid).filter(id => not world.just_eaten.has(id))
+        expect hunter.in_view.map(seen => Int(seen.squid)) == ids_above(hunter, world.swarm.squid)
       }
     }
   }
