@@ -41,7 +41,7 @@ pub type Hunter {
   pub readonly meals: Size = 0,
   post: Vec2,
   roaming: F32 = 0,
-  is_led: Bool = false,
+  pub readonly is_led: Bool = false,
 }
   claim if @move == :sated { @target is none }
   claim if @is_led { @move != :striking }
@@ -73,14 +73,12 @@ pub fn Hunter.can_see(self, place: Vec2) -> Bool {
 
 // Swims for one tick, and returns the squid that it catches, if it catches one.
 pub fn Hunter.chase(edit self, swarm: [Squid], time: F32) -> SquidId? {
-  // Only a meal makes it stop choosing, and it only catches a squid that it was already after.
-  claim if @move == :sated { old @move == :sated or result is not none }
-  claim if result is some(prey) { (old @target)?.squid == prey and @move == :sated }
-  claim if result is none { @target == old @target }
-  claim if @is_led { result is none }
-
-  // It only catches a squid that stands out right now.
-  claim if result is some(prey) { @notices(swarm[prey]) }
+  claim @is_led == old @is_led
+  claim if result is some(prey) {
+    @has_caught(old self, prey, swarm)
+  } else {
+    @has_gone_without(old self) and @target == old @target
+  }
 
   @timer -= tick_seconds
   @swim(@target.map(target => swarm[target.squid].at), time)
@@ -101,6 +99,8 @@ fn Hunter.can_bite(self, squid: Squid) -> Bool {
 // after.
 pub fn Hunter.lose(edit self, eaten: SquidId) {
   claim @target?.squid == (old self).target_unless([eaten])
+  claim (@move == :sated) == old (@move == :sated)
+  claim @meals == old @meals and @is_led == old @is_led and identical(@at, old @at)
 
   if @target?.squid == eaten {
     @target = none
@@ -119,6 +119,7 @@ fn Hunter.begin(edit self, move: Move) {
 pub fn Hunter.look(edit self, swarm: [Squid]) {
   claim @has_looked((old @target)?.squid, swarm)
   claim (@move == :sated) == old (@move == :sated and @timer > 0)
+  claim @meals == old @meals and @is_led == old @is_led and identical(@at, old @at)
 
   @in_view.clear()
   for id, squid in swarm {
@@ -191,6 +192,22 @@ pub spec fn Hunter.notices(self, squid: Squid) -> Bool {
 // The squid that it's after, unless that's one of the `eaten`.
 pub spec fn Hunter.target_unless(self, eaten: [SquidId]) -> SquidId? {
   if @target is some(target) and not eaten.has(target.squid) { target.squid } else { none }
+}
+
+// It has made a meal of the squid that it `was` after, which stood out within its reach, and it
+// isn't being led.
+pub spec fn Hunter.has_caught(self, was: Hunter, prey: SquidId, swarm: [Squid]) -> Bool {
+  was.target?.squid == prey
+    and @meals == was.meals + 1
+    and not @is_led
+    and prey < swarm.size
+    and @notices(swarm[prey])
+    and (swarm[prey].at - @at).length() <= reach
+}
+
+// It has had no meal, so it hasn't begun to rest.
+pub spec fn Hunter.has_gone_without(self, was: Hunter) -> Bool {
+  @meals == was.meals and if @move == :sated { was.move == :sated }
 }
 
 // The sighting is of a squid that's in the wedge, and has that squid's contrast.

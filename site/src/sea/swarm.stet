@@ -157,6 +157,7 @@ fn Swarm.feed(edit self, time: F32) {
 // school.
 pub fn Swarm.replace_eaten(edit self, id: SquidId, sky: Sky) {
   claim @is_hatchling(id, 0)
+  claim @ledger.dissolved <= old @ledger.dissolved + energy.full_gut + energy.full_reserve
   claim @has_true_contrast(id, sky)
   claim @is_same_but_for(old self, [id])
 

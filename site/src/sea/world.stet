@@ -7,6 +7,7 @@ import ./extent { row_at }
 import ./hunter { Hunter }
 import ./ink { Puff }
 import ./sky { Sky }
+import ./squid { Squid }
 import ./swarm { Swarm }
 
 // An F32 can't count the seconds of a long visit finely enough, so `time` starts over each hour.
@@ -64,6 +65,7 @@ pub fn World.step(edit self) {
     @swarm.is_same_but_for(lit, @just_eaten)
       and lit.has_true_glare(old @swarm, @shadows_and_glows(old self))
       and @has_eaten_fairly(lit, old self)
+      and are_meals(@just_eaten, old @hunters, @hunters, lit.squid)
   }
 
   // Ink only comes from a catch.
@@ -106,6 +108,7 @@ fn hunt(
     hunters[k].has_looked((old hunters)[k].target_unless(result), swarm.squid)
   }
 
+  claim are_meals(result, old hunters, hunters, old swarm.squid)
   claim every id in result { gaze.stands_out(old swarm.squid[id].contrast) }
   claim swarm.is_same_but_for(old swarm, result)
   claim every id in result {
@@ -124,6 +127,8 @@ fn hunt(
       hunters[k].target?.squid == (old hunters)[k].target_unless(eaten)
     }
 
+    invariant are_meals(eaten, old hunters, hunters, old swarm.squid)
+    invariant every k in turn..hunters.size { hunters[k].meals == (old hunters)[k].meals }
     invariant swarm.is_same_but_for(old swarm, eaten)
     invariant every id in eaten {
       swarm.is_hatchling(id, (turn - 1) * (energy.full_gut + energy.full_reserve))
@@ -131,10 +136,17 @@ fn hunt(
     }
 
     prey = hunters[turn].chase(swarm.squid, time) else continue
+    spec (chased, earlier) = (hunters, eaten)
+    prove are_meals(eaten + [prey], old hunters, hunters, old swarm.squid) by {
+      prove hunters[turn].has_caught((old hunters)[turn], prey, old swarm.squid)
+    }
+
     puffs.push(Puff { at: swarm.squid[prey].at })
     eaten.push(prey)
     swarm.replace_eaten(prey, sky)
     for edit hunter in hunters { hunter.lose(prey) }
+    prove every k in 0..hunters.size { hunters[k].target?.squid == chased[k].target_unless([prey]) }
+    prove every id: SquidId { eaten.has(id) == (earlier.has(id) or id == prey) }
   }
 
   for edit hunter in hunters { hunter.look(swarm.squid) }
@@ -208,6 +220,19 @@ spec fn World.has_eaten_fairly(self, lit: Swarm, before: World) -> Bool {
       and gaze.stands_out(lit.squid[id].contrast)
       and identical(@ink[@ink.size - @just_eaten.size + k].at, lit.squid[id].at)
   }
+}
+
+// Each of the `eaten` was caught by a hunter, and no hunter counts a meal or rests without one of
+// them. A hunter that was being led still is.
+spec fn are_meals(eaten: [SquidId], before: [Hunter; 3], now: [Hunter; 3], swarm: [Squid]) -> Bool {
+  (every id in eaten {
+    any k in 0..3 { now[k].has_caught(before[k], id, swarm) }
+  })
+    and every k in 0..3 {
+      now[k].is_led == before[k].is_led
+        and (now[k].has_gone_without(before[k])
+          or any id in eaten { now[k].has_caught(before[k], id, swarm) })
+    }
 }
 
 // The shadows of the hunters as they were `before` this tick, and the glow of the older ink.

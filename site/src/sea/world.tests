@@ -2,7 +2,6 @@ import ../rules/energy { squid_count }
 import ../rules/gaze
 import ../rules/lamp
 import ../rules/light
-import ./squid { Squid }
 
 fn run_for(edit world: World, seconds: Size) {
   for _ in 0..seconds * extent.ticks_per_second { world.step() }
