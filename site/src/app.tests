@@ -130,6 +130,24 @@ test "one finger can hold a cloud while another leads the hunter" {
   expect becomes_true(15s, () => tab.texts(css(".meals")) == ["1 caught"])
 }
 
+test "a hunter that's still held doesn't strike when a second finger or a key lets go of it" {
+  set_time_limit(5m)
+  tab = open_sea()
+  visit.touch(tab, 96.0, 60.0, finger: 1)
+  if each(true, false) {
+    visit.touch(tab, 97.0, 60.0, finger: 2)
+    tab.finger_up(finger: 2)
+  } else {
+    tab.press("left")
+  }
+
+  wait(10s)
+  expect tab.texts(css(".meals")) == ["0 caught"]
+
+  tab.finger_up(finger: 1)
+  expect becomes_true(15s, () => tab.texts(css(".meals")) == ["1 caught"])
+}
+
 test "on a phone, either way up, the panels fit the window and keep clear of each other" {
   set_time_limit(5m)
   (width, height) = each((360, 740), (740, 360))
