@@ -11,7 +11,7 @@ import ./draw/picture
 import ./report { Report }
 import ./rules/energy { SquidId }
 import ./sea/extent { tick_seconds }
-import ./sea/world { Grip, World }
+import ./sea/world { World }
 
 // A hidden tab gets no frames, and a slow device gets few, so no frame makes up more than this.
 const longest_frame_seconds: F32 = 0.1
@@ -33,10 +33,6 @@ var lens = Lens()
 
 var followed: SquidId? = none
 pub var diary: Diary? = none
-
-// Each pointer that's down has its own grip, so one finger can hold a cloud while another leads the
-// hunter.
-var grips = Map<Int, Grip>()
 
 // The page gives a hint for each of these until the viewer has done it.
 pub var has_moved_cloud = false
@@ -125,18 +121,13 @@ pub fn press(event: PointerEvent) {
   if event.shift { return follow(@world.swarm.nearest(place_of(event))) }
 
   grip = @world.grip_at(place_of(event))
-  @grips[event.id] = grip
+  @world.hold(:pointer(event.id), grip, place_of(event))
   if grip is :hunter { @has_moved_hunter = true } else { @has_moved_cloud = true }
-  drag(event)
 }
 
-pub fn drag(event: PointerEvent) {
-  if @grips.get(event.id) is some(grip) { @world.drag(grip, place_of(event)) }
-}
+pub fn drag(event: PointerEvent) { @world.drag(:pointer(event.id), place_of(event)) }
 
-pub fn release(event: PointerEvent) {
-  if @grips.swap_remove(event.id) is some(grip) { @world.release(grip) }
-}
+pub fn release(event: PointerEvent) { @world.release(:pointer(event.id)) }
 
 // ## The buttons and keys
 
@@ -168,8 +159,8 @@ pub action nudge_hunter(direction: Vec2) {
   restart if running
 
   goal = @world.hunters[0].at + direction * nudge_distance
-  @world.drag(:hunter, goal.max(@shown.top_left).min(@shown.top_left + @shown.size))
+  @world.hold(:keys, :hunter, goal.max(@shown.top_left).min(@shown.top_left + @shown.size))
   @has_moved_hunter = true
   await sleep(500ms)
-  @world.release(:hunter)
+  @world.release(:keys)
 }

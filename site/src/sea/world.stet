@@ -4,6 +4,7 @@ import ../rules/energy { SquidId, squid_count }
 import ../rules/gaze
 import ../rules/glare { Belly }
 import ./extent { row_at }
+import ./hold { Grip, Hold, Holder }
 import ./hunter { Hunter }
 import ./ink { Puff }
 import ./sky { Sky }
@@ -20,6 +21,7 @@ pub type World {
   pub readonly hunters: [Hunter; 3],
   pub readonly ink: List<Puff> = [],
   pub readonly just_eaten: List<SquidId> = [],
+  holds: List<Hold> = [],
   ticks: Int = 0,
 }
   // A squid's contrast is never out of date, so it's zero just when its lamp matches the water.
@@ -27,6 +29,12 @@ pub type World {
 
   // A hunter is shown only what's there, and never aims at a squid that's hidden.
   claim every hunter in @hunters { hunter.is_not_fooled(@swarm.squid) }
+
+  // The viewer's hunter is led, and a cloud is pulled, for just as long as something holds it.
+  claim @hunters[0].is_led == @holds.any(hold => hold.is_on_hunter())
+  claim every k, cloud in @sky.clouds {
+    (cloud.goal is not none) == @holds.any(hold => hold.is_on_cloud(k))
+  }
 
 pub fn World.new() -> World {
   sky = Sky()
@@ -156,9 +164,6 @@ fn hunt(
 
 // ## The viewer's hand
 
-// What a pointer has taken hold of. `offset` is from the pointer to the cloud's middle.
-pub type Grip = cloud(number: Size, offset: F32) | hunter
-
 // A press in the water takes the hunter. One in the sky takes the nearest cloud, which comes to the
 // pointer if it isn't already under it.
 pub fn World.grip_at(self, at: Vec2) -> Grip {
@@ -169,18 +174,33 @@ pub fn World.grip_at(self, at: Vec2) -> Grip {
   :cloud(number, if abs(offset) < @sky.clouds[number].half_width { offset } else { 0 })
 }
 
-pub fn World.drag(edit self, grip: Grip, to: Vec2) {
+// The holder takes this grip, in place of any that it had.
+pub fn World.hold(edit self, holder: Holder, grip: Grip, at: Vec2) {
   claim @is_undisturbed(old self)
+  claim identical(@holds, (old self).holds_but_for(holder) + [Hold { holder, grip, at }])
 
+  @holds.retain(hold => hold.holder != holder)
+  @holds.push(Hold { holder, grip, at })
   match grip {
-    :cloud(number, offset) => @sky.pull_cloud(number, to.x + offset)
-    :hunter => @hunters[0].lead(to)
+    :cloud(number, offset) => @sky.pull_cloud(number, at.x + offset)
+    :hunter => @hunters[0].lead(at)
   }
 }
 
-pub fn World.release(edit self, grip: Grip) {
+// Moves whatever the holder has hold of.
+pub fn World.drag(edit self, holder: Holder, to: Vec2) {
   claim @is_undisturbed(old self)
 
+  grip = (@holds.first_where(hold => hold.holder == holder) else return).grip
+  @hold(holder, grip, to)
+}
+
+pub fn World.release(edit self, holder: Holder) {
+  claim @is_undisturbed(old self)
+  claim identical(@holds, (old self).holds_but_for(holder))
+
+  grip = (@holds.first_where(hold => hold.holder == holder) else return).grip
+  @holds.retain(hold => hold.holder != holder)
   match grip {
     :cloud(number, _) => @sky.release_cloud(number)
     :hunter => @hunters[0].release()
@@ -206,6 +226,10 @@ pub fn World.strike_lightning(edit self) {
 }
 
 // ## The words that the claims use
+
+spec fn World.holds_but_for(self, holder: Holder) -> [Hold] {
+  @holds.filter(hold => hold.holder != holder)
+}
 
 // The ink that's left from before this tick.
 spec fn World.older_ink(self) -> [Puff] { @ink[..max(@ink.size - @just_eaten.size, 0)] }

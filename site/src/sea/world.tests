@@ -3,6 +3,8 @@ import ../rules/gaze
 import ../rules/lamp
 import ../rules/light
 
+const finger = Holder.pointer(1)
+
 fn run_for(edit world: World, seconds: Size) {
   for _ in 0..seconds * extent.ticks_per_second { world.step() }
 }
@@ -84,7 +86,7 @@ test "a hunter whose target another one eats turns at once to another squid, and
   var world = World()
   place = world.hunters[0].at
   world.hunters[1] = Hunter(place)
-  world.hunters[held].lead(place)
+  if held == 0 { world.hold(finger, :hunter, place) } else { world.hunters[held].lead(place) }
 
   var aimed_at: SquidId? = none
   for _ in 0..5 * extent.ticks_per_second {
@@ -104,10 +106,9 @@ test "a hunter whose target another one eats turns at once to another squid, and
 }
 
 // Takes the cloud that starts at x = 73, and puts it over the moon.
-fn cover_moon(edit world: World) -> Grip {
-  grip = world.grip_at(vec2(76, -15))
-  world.drag(grip, vec2(103, -15))
-  grip
+fn cover_moon(edit world: World) {
+  world.hold(finger, world.grip_at(vec2(76, -15)), vec2(76, -15))
+  world.drag(finger, vec2(103, -15))
 }
 
 fn count_showing(world: World, sign: Int) -> Int {
@@ -116,7 +117,7 @@ fn count_showing(world: World, sign: Int) -> Int {
 
 test "a cloud that's slid over the moon leaves most squid too bright, until they dim their lamps" {
   var world = World()
-  _ = cover_moon(edit world)
+  cover_moon(edit world)
   for _ in 0..20 { world.step() }
   expect count_showing(world, 1) > squid_count / 2
 
@@ -127,18 +128,18 @@ test "a cloud that's slid over the moon leaves most squid too bright, until they
 
 test "pulling the cloud away again leaves most of them too dark" {
   var world = World()
-  grip = cover_moon(edit world)
+  cover_moon(edit world)
   run_for(edit world, 8)
-  world.drag(grip, vec2(30, -15))
+  world.drag(finger, vec2(30, -15))
   run_for(edit world, 1)
   expect count_showing(world, -1) > squid_count / 2
 }
 
 test "a cloud that's thrown glides on, and then goes back to drifting" {
   var world = World()
-  grip = cover_moon(edit world)
+  cover_moon(edit world)
   world.step()
-  world.release(grip)
+  world.release(finger)
   run_for(edit world, 6)
 
   cloud = world.sky.clouds[2]
@@ -147,12 +148,11 @@ test "a cloud that's thrown glides on, and then goes back to drifting" {
 
 test "the viewer's hunter follows the pointer, and only strikes once it's let go" {
   var world = World()
-  grip = world.grip_at(vec2(70, 60))
-  world.drag(grip, vec2(70, 60))
+  world.hold(finger, world.grip_at(vec2(70, 60)), vec2(70, 60))
   run_for(edit world, 8)
   expect (world.hunters[0].at - vec2(70, 60)).length() < 0.1 and world.hunters[0].meals == 0
 
-  world.release(grip)
+  world.release(finger)
   run_for(edit world, 12)
   expect world.hunters[0].meals > 0
 }
@@ -160,8 +160,8 @@ test "the viewer's hunter follows the pointer, and only strikes once it's let go
 test "nothing can be dragged out of the world" {
   var world = World()
   far = each(F32(-100_000), 100_000)
-  world.drag(:hunter, vec2(far, far))
-  world.drag(:cloud(2, 0), vec2(far, far))
+  world.hold(finger, :hunter, vec2(far, far))
+  world.hold(:pointer(2), :cloud(2, 0), vec2(far, far))
   run_for(edit world, 5)
   expect world.hunters[0].at == extent.inside(world.hunters[0].at)
   expect abs(world.sky.clouds[2].at.x - (if far < 0 { -44 } else { 244 })) < 0.1
@@ -183,7 +183,7 @@ test "ink makes the squid below it too bright, and a hunter's shadow makes them 
   var inked = World(), shaded = World()
   inked.ink.push(Puff { at: top })
   shaded.hunters[0] = Hunter(top + vec2(2, 0))
-  shaded.drag(:hunter, top + vec2(2, 0))
+  shaded.hold(finger, :hunter, top + vec2(2, 0))
 
   expect contrast_below(World(), top).abs() < 100
   expect contrast_below(inked, top) > 300
@@ -212,7 +212,7 @@ test "under any moon, the glare is that of the squid, the hunters and the ink, a
 test "squid make way for a hunter" {
   place = vec2(85, 33)
   var calm = World(), hunted = World()
-  hunted.drag(:hunter, place)
+  hunted.hold(finger, :hunter, place)
   run_for(edit calm, 2)
   run_for(edit hunted, 2)
 
@@ -226,12 +226,13 @@ fn count_near(world: World, place: Vec2) -> Int {
 // A pointer that's held down can be dragged well outside the window.
 type Across = Int where -100 <= it <= 300
 type Down = Int where -60 <= it <= 120
+type Finger = Int where 1 <= it <= 2
 type Percent = Int where 0 <= it <= 100
 
 type Deed =
-  | press(Across, Down)
-  | move(Across, Down)
-  | lift
+  | press(Finger, Across, Down)
+  | move(Finger, Across, Down)
+  | lift(Finger)
   | blow(is_rightward: Bool)
   | set_moon(Percent)
   | lightning
@@ -252,18 +253,18 @@ test "whatever the viewer does, all stay in the sea, and hunters see each squid 
   deeds: Deeds,
 ) {
   set_time_limit(2m)
-  var world = World(), grip: Grip? = none
+  var world = World()
 
   // The hour's end, where `time` starts over, comes a second in.
   world.ticks = ticks_per_lap - extent.ticks_per_second
   for deed in deeds {
     match deed {
-      :press(x, y) => {
-        grip = world.grip_at(vec2(F32(x), F32(y)))
-        if grip is some(held) { world.drag(held, vec2(F32(x), F32(y))) }
+      :press(id, x, y) => {
+        at = vec2(F32(x), F32(y))
+        world.hold(:pointer(id), world.grip_at(at), at)
       }
-      :move(x, y) => if grip is some(held) { world.drag(held, vec2(F32(x), F32(y))) }
-      :lift => if grip.take() is some(held) { world.release(held) }
+      :move(id, x, y) => world.drag(:pointer(id), vec2(F32(x), F32(y)))
+      :lift(id) => world.release(:pointer(id))
       :blow(is_rightward) => world.blow(if is_rightward { 1 } else { -1 })
       :set_moon(percent) => world.set_moon(F32(percent) / 100)
       :lightning => world.strike_lightning()
