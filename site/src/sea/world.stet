@@ -31,9 +31,9 @@ pub type World {
   claim every hunter in @hunters { hunter.is_not_fooled(@swarm.squid) }
 
   // The viewer's hunter is led, and a cloud is pulled, for just as long as something holds it.
-  claim @hunters[0].is_led == @holds.any(hold => hold.is_on_hunter())
+  claim @hunters[0].is_led == @holds.any(one => one.is_on_hunter())
   claim every k, cloud in @sky.clouds {
-    (cloud.goal is not none) == @holds.any(hold => hold.is_on_cloud(k))
+    (cloud.goal is not none) == @holds.any(one => one.is_on_cloud(k))
   }
 
 pub fn World.new() -> World {
@@ -179,19 +179,16 @@ pub fn World.hold(edit self, holder: Holder, grip: Grip, at: Vec2) {
   claim @is_undisturbed(old self)
   claim identical(@holds, (old self).holds_but_for(holder) + [Hold { holder, grip, at }])
 
-  @holds.retain(hold => hold.holder != holder)
+  @holds.retain(one => one.holder != holder)
   @holds.push(Hold { holder, grip, at })
-  match grip {
-    :cloud(number, offset) => @sky.pull_cloud(number, at.x + offset)
-    :hunter => @hunters[0].lead(at)
-  }
+  hold.obey(@holds, edit @hunters[0], edit @sky)
 }
 
 // Moves whatever the holder has hold of.
 pub fn World.drag(edit self, holder: Holder, to: Vec2) {
   claim @is_undisturbed(old self)
 
-  grip = (@holds.first_where(hold => hold.holder == holder) else return).grip
+  grip = (@holds.first_where(one => one.holder == holder) else return).grip
   @hold(holder, grip, to)
 }
 
@@ -199,12 +196,8 @@ pub fn World.release(edit self, holder: Holder) {
   claim @is_undisturbed(old self)
   claim identical(@holds, (old self).holds_but_for(holder))
 
-  grip = (@holds.first_where(hold => hold.holder == holder) else return).grip
-  @holds.retain(hold => hold.holder != holder)
-  match grip {
-    :cloud(number, _) => @sky.release_cloud(number)
-    :hunter => @hunters[0].release()
-  }
+  @holds.retain(one => one.holder != holder)
+  hold.obey(@holds, edit @hunters[0], edit @sky)
 }
 
 pub fn World.blow(edit self, direction: F32) {
@@ -228,7 +221,7 @@ pub fn World.strike_lightning(edit self) {
 // ## The words that the claims use
 
 spec fn World.holds_but_for(self, holder: Holder) -> [Hold] {
-  @holds.filter(hold => hold.holder != holder)
+  @holds.filter(one => one.holder != holder)
 }
 
 // The ink that's left from before this tick.

@@ -157,6 +157,20 @@ test "the viewer's hunter follows the pointer, and only strikes once it's let go
   expect world.hunters[0].meals > 0
 }
 
+test "a thing that two fingers hold follows the later, and goes back to the other when that lifts" {
+  y = each(F32(-15), 60)
+  var world = World()
+  grip = world.grip_at(vec2(73, y))
+  world.hold(finger, grip, vec2(73, y))
+  world.hold(:pointer(2), grip, vec2(90, y))
+  run_for(edit world, 2)
+  expect abs((if y < 0 { world.sky.clouds[2].at } else { world.hunters[0].at }).x - 90) < 0.5
+
+  world.release(:pointer(2))
+  run_for(edit world, 2)
+  expect abs((if y < 0 { world.sky.clouds[2].at } else { world.hunters[0].at }).x - 73) < 0.5
+}
+
 test "nothing can be dragged out of the world" {
   var world = World()
   far = each(F32(-100_000), 100_000)
