@@ -81,6 +81,8 @@ pub fn World.step(edit self) {
     any was in old @ink { identical(puff.at, was.at) }
   }
 
+  claim identical(@holds, old @holds)
+
   @ticks += 1
   time = @time()
   @sky.step()
@@ -201,19 +203,19 @@ pub fn World.release(edit self, holder: Holder) {
 }
 
 pub fn World.blow(edit self, direction: F32) {
-  claim @is_undisturbed(old self)
+  claim @is_undisturbed(old self) and identical(@holds, old @holds)
 
   @sky.blow(direction)
 }
 
 pub fn World.set_moon(edit self, fullness: F32) {
-  claim @is_undisturbed(old self)
+  claim @is_undisturbed(old self) and identical(@holds, old @holds)
 
   @sky.set_fullness(fullness)
 }
 
 pub fn World.strike_lightning(edit self) {
-  claim @is_undisturbed(old self)
+  claim @is_undisturbed(old self) and identical(@holds, old @holds)
 
   @sky.strike_lightning()
 }
@@ -274,6 +276,7 @@ spec fn World.is_undisturbed(self, before: World) -> Bool {
     was = before.hunters[k]
     hunter.target == was.target
       and hunter.in_view == was.in_view
+      and hunter.meals == was.meals
       and (hunter.move == :sated) == (was.move == :sated)
   }
 }
