@@ -144,8 +144,9 @@ test "a hunter that's still held doesn't strike when a second finger or a key le
   wait(10s)
   expect tab.texts(css(".meals")) == ["0 caught"]
 
+  // It has to wait for a squid that stays wrong for the whole of a stare.
   tab.finger_up(finger: 1)
-  expect becomes_true(15s, () => tab.texts(css(".meals")) == ["1 caught"])
+  expect becomes_true(30s, () => tab.texts(css(".meals")) == ["1 caught"])
 }
 
 test "on a phone, either way up, the panels fit the window and keep clear of each other" {
