@@ -126,6 +126,25 @@ test "a cloud that's slid over the moon leaves most squid too bright, until they
   expect count_showing(world, 1) < squid_count / 10
 }
 
+test "when the sky suddenly darkens, a hunter picks the lamp that's really the most wrong" {
+  var world = World()
+  cover_moon(edit world)
+  world.set_moon(0)
+  for _ in 0..12 { world.step() }
+
+  var hunter = Hunter(vec2(each(F32(60), 100, 140), 70))
+  hunter.look(world.swarm.squid)
+  target = hunter.target else panic("it has no target")
+  starkest = hunter.in_view.map(seen => excess_of(world, seen.squid)).max() else panic("no squid")
+  expect starkest > 3.0 and excess_of(world, target.squid) > starkest - 0.001
+}
+
+// How many times too bright a squid's lamp is, to an eye that has some noise of its own.
+fn excess_of(world: World, id: SquidId) -> F64 {
+  water = world.sky.water_light(world.swarm.squid[id].at)
+  F64(world.swarm.ledger.squid[id].lamp - water) / F64(water + 30)
+}
+
 test "pulling the cloud away again leaves most of them too dark" {
   var world = World()
   cover_moon(edit world)
