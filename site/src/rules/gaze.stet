@@ -22,6 +22,12 @@ pub proof fn only_a_wrong_lamp_shows(lamp: Light, water: Light) {
   claim if (lamp - water).abs() * 2 >= water and water >= 17 { shows }
 }
 
+// However wrong two lamps in the same water are, the one that's clearly worse looks worse.
+pub proof fn a_worse_lamp_is_starker(worse: Light, better: Light, water: Light) {
+  require (worse - water).abs() > (better - water).abs() + water / 500
+  claim light.contrast(worse, water).abs() > light.contrast(better, water).abs()
+}
+
 // The squid that stands out the most, if any stands out at all.
 pub fn choose(in_view: [Sighting]) -> Sighting? {
   claim (result is none) == (every seen in in_view { not stands_out(seen.contrast) })

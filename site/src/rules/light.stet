@@ -19,10 +19,10 @@ pub fn contrast(lamp: Light, water: Light) -> Contrast {
   claim (result == 0) == (lamp == water)
   claim (result > 0) == (lamp > water)
 
-  // It's the least number of thousandths that covers the error, up to the brightest there is.
+  // It's the least number of thousandths that covers the error.
   spec error = (lamp - water).abs() * 1000
   claim (result.abs() - 1) * (water + eye_noise) < error
-  claim error <= result.abs() * (water + eye_noise) or result == brightest_contrast
+  claim error <= result.abs() * (water + eye_noise)
 
   // Rounding away from zero keeps the smallest error from counting as a match.
   size = ((lamp - water).abs() * 1000).ceil_div(water + eye_noise)
