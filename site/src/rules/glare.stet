@@ -1,6 +1,6 @@
 // The light that mistakes add to the water below them, or take from it. This is how one squid's
 // error reaches another's eyes.
-import ./light { Contrast }
+import ./light { Contrast, Glare }
 
 pub const columns = 200
 pub const rows = 80
@@ -24,7 +24,7 @@ pub spec fn has_mistake_above(row: Int, bellies: [Belly]) -> Bool {
 }
 
 // The glare that arrives at each cell from above.
-pub fn cast(bellies: [Belly]) -> List<Contrast> {
+pub fn cast(bellies: [Belly]) -> List<Glare> {
   claim result.size == cell_count
 
   // There's no glare until there's a mistake higher up. So perfect matches mislead nobody, and a
@@ -34,7 +34,7 @@ pub fn cast(bellies: [Belly]) -> List<Contrast> {
   }
 
   shown = starkest_in_each_cell(bellies)
-  var glare = List<Contrast>.filled(columns, 0)
+  var glare = List<Glare>.filled(columns, 0)
   for row in 1..rows {
     invariant glare.size == row * columns
 
@@ -68,7 +68,7 @@ fn starkest_in_each_cell(bellies: [Belly]) -> List<Contrast?> {
   shown
 }
 
-fn row_below(arriving: [Contrast], shown: [Contrast?]) -> List<Contrast> {
+fn row_below(arriving: [Glare], shown: [Contrast?]) -> List<Glare> {
   require arriving.size == columns and shown.size == columns
   claim result.size == columns
   claim if (every column in 0..columns { arriving[column] == 0 and (shown[column] else 0) == 0 }) {
@@ -83,11 +83,12 @@ fn row_below(arriving: [Contrast], shown: [Contrast?]) -> List<Contrast> {
 
 // A belly covers three quarters of its cell. So one that has copied a mistake passes it on, and one
 // that matches the open water hides most of it.
-fn pass(arriving: Contrast, belly: Contrast?) -> Contrast {
-  (arriving + 3 * (belly else arriving)) / 4
+fn pass(arriving: Glare, belly: Contrast?) -> Glare {
+  own = belly else return arriving
+  (arriving + 3 * min(own, light.strongest_glare)) / 4
 }
 
 // With each row, glare spreads a little to the sides and fades.
-fn scatter(left: Contrast, middle: Contrast, right: Contrast) -> Contrast {
+fn scatter(left: Glare, middle: Glare, right: Glare) -> Glare {
   (3 * left + 56 * middle + 3 * right) / 64
 }

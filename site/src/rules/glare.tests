@@ -23,6 +23,11 @@ test "a perfect match doesn't hide a mistake that's beside it in the same cell" 
   expect cast([right, wrong]) == cast([wrong])
 }
 
+test "a mistake casts no more glare for being over 200% too bright" {
+  expect cast([belly(50, 10, 9000)]) == cast([belly(50, 10, 2000)])
+  expect cast([belly(50, 10, 1900)]) != cast([belly(50, 10, 2000)])
+}
+
 test "glare at one edge of the sea doesn't come in at the other" {
   glare = cast([belly(columns - 1, 0, 2000)])
   expect glare[cell_at(columns - 1, 1)] > 1000
@@ -31,7 +36,10 @@ test "glare at one edge of the sea doesn't come in at the other" {
 
 // A few cells at each of the sea's corners, so that bellies often share one or shade each other.
 type Near = Int where 0 <= it < 4
-data Placed { across: Near, down: Near, is_right: Bool, is_deep: Bool, contrast: Contrast }
+data Placed { across: Near, down: Near, is_right: Bool, is_deep: Bool, shows: Mistake }
+
+// Most contrasts are beyond the strongest glare, so those within it are drawn apart.
+type Mistake = mild(Glare) | wild(Contrast)
 
 // Works out the glare a cell at a time. Of two bellies that are equally stark, the later is seen.
 fn plain_cast(bellies: [Belly]) -> List<Int> {
@@ -48,7 +56,8 @@ fn plain_cast(bellies: [Belly]) -> List<Int> {
         }
       }
 
-      sum += weight * if shown is some(own) { (glare[above] + 3 * own) / 4 } else { glare[above] }
+      sum += weight
+        * if shown is some(own) { (glare[above] + 3 * min(own, 2000)) / 4 } else { glare[above] }
     }
 
     glare[cell] = sum / 64
@@ -62,7 +71,10 @@ test "the glare of any bellies is the same as a plain version's" (placed: List<P
     one => belly(
       if one.is_right { columns - 1 - one.across } else { one.across },
       if one.is_deep { rows - 1 - one.down } else { one.down },
-      one.contrast,
+      match one.shows {
+        :mild(contrast) => contrast
+        :wild(contrast) => contrast
+      },
     )
   )
 

@@ -5,14 +5,22 @@ pub const brightest = 20_000
 // An eye has some noise of its own, so a small error in very dim water is hard to see.
 const eye_noise = 30
 
-pub const darkest_contrast = -1000
-pub const brightest_contrast = 2000
+const darkest_contrast = -1000
+
+// No lamp can be further out than the brightest one in black water.
+const brightest_contrast = brightest * 1000 / eye_noise + 1
+
+// However bright a mistake is, it adds no more than this to the water below it.
+pub const strongest_glare = 2000
 
 pub type Light = Int where 0 <= it <= brightest
 
 // How far something is from the brightness of the water around it, in thousandths. A shadow is
 // negative, and a glow is positive.
 pub type Contrast = Int where darkest_contrast <= it <= brightest_contrast
+
+// The light that mistakes add to the water or take from it, in the same thousandths.
+pub type Glare = Int where darkest_contrast <= it <= strongest_glare
 
 // How a belly looks from underneath, against the open water above it.
 pub fn contrast(lamp: Light, water: Light) -> Contrast {
@@ -26,11 +34,11 @@ pub fn contrast(lamp: Light, water: Light) -> Contrast {
 
   // Rounding away from zero keeps the smallest error from counting as a match.
   size = ((lamp - water).abs() * 1000).ceil_div(water + eye_noise)
-  if lamp > water { min(size, brightest_contrast) } else { max(-size, darkest_contrast) }
+  if lamp > water { size } else { -size }
 }
 
 // The light that reaches an eye: that of the open water, and the glare of any mistakes overhead.
-pub fn with_glare(water: Light, glare: Contrast) -> Light {
+pub fn with_glare(water: Light, glare: Glare) -> Light {
   claim if glare == 0 { result == water }
   claim if glare > 0 { result >= water } else { result <= water }
 
@@ -40,6 +48,6 @@ pub fn with_glare(water: Light, glare: Contrast) -> Light {
 expect contrast(970, 970) == 0
 expect contrast(1470, 970) == 500
 expect contrast(0, 970) == -970
-expect contrast(brightest, 0) == brightest_contrast
+expect contrast(brightest, 0) == 666_667
 expect with_glare(970, 500) == 1470
 expect with_glare(970, -500) == 470

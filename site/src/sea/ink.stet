@@ -25,7 +25,7 @@ pub fn Puff.glow(self) -> List<Belly> {
     belly.contrast >= 0 and belly.cell / glare.columns == extent.row_at(@at.y)
   }
 
-  contrast = ((1 - @age) * light.brightest_contrast).to_int_clamped(0, light.brightest_contrast)
+  contrast = ((1 - @age) * light.strongest_glare).to_int_clamped(0, light.strongest_glare)
   List.filled_by(9, k => Belly {
     cell: cell_of(@at + vec2(F32(k - 4) / 5 * @radius(), 0)),
     contrast,

@@ -4,7 +4,7 @@ import shading { Vec2, direction, random, sign, sqrt, vec2 }
 import ../rules/energy { Account, Ledger, SquidId, squid_count }
 import ../rules/glare { Belly }
 import ../rules/lamp
-import ../rules/light { Contrast }
+import ../rules/light { Glare }
 import ./crowd { Crowd }
 import ./extent { cell_of }
 import ./plankton
@@ -19,7 +19,7 @@ const yolk = 6000
 pub type Swarm {
   pub readonly squid: List<Squid>,
   pub readonly ledger: Ledger,
-  pub readonly glare: List<Contrast>,
+  pub readonly glare: List<Glare>,
   schools: List<School>,
 } where squid.size == squid_count
   claim @glare.size == glare.cell_count
