@@ -53,3 +53,4 @@ expect verdict(970, 970, 20, 49) == "95% too dark: it's out of energy"
 expect verdict(970, 470, 480, 500) == "49% too dark: it's copying what's above it"
 expect verdict(970, 970, 1470, 500) == "50% too bright: its lamp is catching up"
 expect verdict(970, 970, 5970, 500) == "500% too bright: its lamp is catching up"
+expect verdict(199, 335, 314, 190) == "50% too bright: it's copying what's above it"
