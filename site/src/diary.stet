@@ -31,16 +31,31 @@ pub fn Diary.verdict(self) -> Text {
   contrast = light.contrast(@account.lamp, @water)
   if contrast == 0 { return "A perfect match" }
   if not gaze.stands_out(contrast) { return "Close enough to stay hidden" }
-  "{describe_error(contrast)}: {@excuse()}"
+  "{describe_error(contrast)}: {@excuse().words}"
 }
 
-fn Diary.excuse(self) -> Str {
+table Excuse | words: Str {
+  broke      | "it's out of energy"
+  misled     | "it's copying what's above it"
+  slow       | "its lamp is catching up"
+}
+
+fn Diary.excuse(self) -> Excuse {
+  // The reason that it gives is one that can make a lamp wrong in that direction.
+  spec lit = @account.lamp
+  spec next = lamp.adjust(lit, @seen, @account.reserve)
+  claim lit == @water or match result {
+    :broke => lit < @water and @account.reserve < lamp.cost(@seen) * extent.ticks_per_second
+    :misled => if lit < @water { @seen < @water } else { @seen > @water }
+    :slow => if lit < @water { next > lit } else { next < lit }
+  }
+
   // A reserve that wouldn't last a second is as good as none.
   is_broke = @account.reserve < lamp.cost(@seen) * extent.ticks_per_second
-  if @account.lamp < @seen and is_broke { return "it's out of energy" }
+  if @account.lamp < @seen and is_broke { return :broke }
 
   is_misled = (@seen - @water).abs() > (@account.lamp - @seen).abs()
-  if is_misled { "it's copying what's above it" } else { "its lamp is catching up" }
+  if is_misled { :misled } else { :slow }
 }
 
 fn verdict(water: Light, seen: Light, lit: Light, reserve: energy.Reserve) -> Text {
