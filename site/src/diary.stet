@@ -52,7 +52,7 @@ fn Diary.excuse(self) -> Excuse {
 
   // A reserve that wouldn't last a second is as good as none.
   is_broke = @account.reserve < lamp.cost(@seen) * extent.ticks_per_second
-  if @account.lamp < @seen and is_broke { return :broke }
+  if @account.lamp < min(@seen, @water) and is_broke { return :broke }
 
   is_misled = (@seen - @water).abs() > (@account.lamp - @seen).abs()
   if is_misled { :misled } else { :slow }
