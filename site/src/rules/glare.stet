@@ -58,6 +58,10 @@ fn starkest_in_each_cell(bellies: [Belly]) -> List<Contrast?> {
       or any belly in bellies { belly.cell == cell and belly.contrast != 0 }
   }
 
+  claim every belly in bellies {
+    result[belly.cell] is some(shown) and shown.abs() >= belly.contrast.abs()
+  }
+
   var shown = List<Contrast?>.filled(cell_count, none)
   for belly in bellies {
     if belly.contrast.abs() >= (shown[belly.cell] else 0).abs() {

@@ -22,7 +22,9 @@ pub fn adjust(lamp: Light, seen: Light, reserve: Size) -> Light {
   // A squid that can pay gets closer to what it sees at each tick, and then matches it exactly.
   claim if can_afford and lamp != seen { (result - seen).abs() < (lamp - seen).abs() }
   claim if cost(seen) <= reserve and (lamp - seen).abs() <= agility(lamp) { result == seen }
-  claim if can_afford { result >= min(lamp, seen) }
+
+  // It only dims below what it sees when that's all that it can pay for.
+  claim result >= min(min(lamp, seen), reserve * light_per_unit)
 
   // It never shines on credit, and never brightens beyond what it sees.
   claim cost(result) <= reserve

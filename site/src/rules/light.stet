@@ -42,6 +42,10 @@ pub fn with_glare(water: Light, glare: Glare) -> Light {
   claim if glare == 0 { result == water }
   claim if glare > 0 { result >= water } else { result <= water }
 
+  // It gets all of the glare to within a unit, as far as there's light to take or room for more.
+  spec shortfall = glare * (water + eye_noise) - (result - water) * 1000
+  claim (shortfall < 1000 or result == brightest) and (shortfall > -1000 or result == 0)
+
   (water + glare * (water + eye_noise) / 1000).clamp(0, brightest)
 }
 

@@ -12,6 +12,7 @@ pub data Puff { at: Vec2, age: F32 = 0 }
 pub fn Puff.radius(self) -> F32 { 0.8 + sqrt(@age) * 3.2 }
 
 pub fn spread(edit puffs: List<Puff>) {
+  claim puffs.size <= old puffs.size
   claim every puff in puffs {
     any was in old puffs { identical(puff.at, was.at) }
   }

@@ -77,6 +77,7 @@ pub fn World.step(edit self) {
   }
 
   // Ink only comes from a catch.
+  claim @older_ink().size <= old @ink.size
   claim every puff in @older_ink() {
     any was in old @ink { identical(puff.at, was.at) }
   }
