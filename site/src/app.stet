@@ -8,6 +8,9 @@ import ./play
 import ./rules/energy { Ledger }
 import ./sea/world { World }
 
+// A panic in a tick or a frame would stop the sea for good.
+must only panic explicitly
+
 // The rules for a tick are the whole story, since no control can set a lamp or replace a squid.
 claim never uses Ledger.shine except [World.new, World.step]
 claim never uses Ledger.hatch except [World.new, World.step]

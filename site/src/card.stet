@@ -25,7 +25,9 @@ pub view Card(diary: Diary) {
   </section>
 }
 
-view Gauge(label: Str, amount: Int, most: Int) {
+type Scale = Int where it > 0
+
+view Gauge(label: Str, amount: Size, most: Scale) {
   <div class="gauge">
     <dt>{label}</dt>
     <dd class="bar" aria-hidden="true"><span style.width="{amount * 100 / most}%"></span></dd>

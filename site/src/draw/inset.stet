@@ -53,6 +53,8 @@ pub fn draw(canvas: HTMLCanvasElement, world: World, lag: F32) {
 
 // The squid that show at all, from far to near.
 fn spots(hunter: Hunter, swarm: [Squid], scene: Scene) -> List<Spot> {
+  proved require every seen in hunter.in_view { seen.squid < swarm.size }
+
   hunter.in_view
     .filter(seen => seen.contrast != 0)
     .map(seen => spot_of(seen.squid, swarm[seen.squid], hunter, scene))

@@ -27,6 +27,8 @@ pub fn Scene.coverage(self, distance: F32) -> F32 {
 
 // A copy on the GPU of numbers that come in rows.
 pub fn grid_of(cells: [F32], columns: graphics.Extent) -> Grid<F32> {
+  proved require cells.size % columns == 0 and graphics.Extent.of(cells.size / columns) is not none
+
   var grid = Grid.filled(columns, cells.size / columns, F32(0))
   grid.cells = gpu.Buffer.of(cells)
   grid

@@ -10,7 +10,7 @@ const rows = 29
 data Node { density: F32 = 0, flow: Vec2 = Vec2.zero() }
 Node is vector
 
-pub type Crowd { nodes: List<Node> }
+pub type Crowd { nodes: List<Node> } where nodes.size == columns * rows
 
 // `thicker` points to where there are more squid, and `flow` is their average velocity.
 pub data Neighbors { density: F32, thicker: Vec2, flow: Vec2 }

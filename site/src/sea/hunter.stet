@@ -1,7 +1,7 @@
 // A hunter, which hangs in the dark and looks straight up for anything that doesn't match the
 // water.
 import shading { Vec2, abs, mix, sign, sin, smoothstep, vec2 }
-import ../rules/energy { SquidId }
+import ../rules/energy { SquidId, squid_count }
 import ../rules/gaze { Sighting }
 import ../rules/glare { Belly }
 import ../rules/light { Contrast }
@@ -73,6 +73,7 @@ pub fn Hunter.can_see(self, place: Vec2) -> Bool {
 
 // Swims for one tick, and returns the squid that it catches, if it catches one.
 pub fn Hunter.chase(edit self, swarm: [Squid], time: F32) -> SquidId? {
+  proved require if @target is some(target) { target.squid < swarm.size }
   claim @is_led == old @is_led
   claim if result is some(prey) {
     @has_caught(old self, prey, swarm)
@@ -117,6 +118,7 @@ fn Hunter.begin(edit self, move: Move) {
 
 // Takes in the squid above it, and keeps its target or picks another.
 pub fn Hunter.look(edit self, swarm: [Squid]) {
+  proved require swarm.size <= squid_count
   claim @has_looked((old @target)?.squid, swarm)
   claim (@move == :sated) == old (@move == :sated and @timer > 0)
   claim @meals == old @meals and @is_led == old @is_led and identical(@at, old @at)

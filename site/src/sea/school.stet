@@ -12,7 +12,7 @@ pub data School { home: F32, center: Vec2, is_hungry: Bool, quirk: F32 }
 pub fn of_squid(id: SquidId) -> Size { id / size }
 
 // The schools start at different depths and with different appetites, so they're never all in step.
-pub fn School.new(number: Int) -> School {
+pub fn School.new(number: Size) -> School {
   home = 24 + F32(number) * (extent.width - 48) / F32(count - 1)
   School {
     home,
@@ -31,6 +31,8 @@ pub fn School.cruise(self, time: F32) -> F32 {
 // It turns for the deep when its members are full or nearly spent, and comes back once they've
 // digested.
 pub fn School.take_stock(edit self, members: [Account]) {
+  proved require 0 < members.size <= squid_count
+
   gut = members.sum(member => member.gut) * 100 / (members.size * full_gut)
   reserve = members.sum(member => member.reserve) * 100 / (members.size * full_reserve)
   @is_hungry = if @is_hungry {

@@ -35,7 +35,7 @@ pub type Sky {
   pub readonly is_waxing: Bool = true,
   pub readonly flash: F32 = 0,
   pub readonly surface: List<F32> = List.filled(surface_points, 0),
-} where surface.size == surface_points
+} where surface.size == surface_points and not clouds.is_empty()
 
 pub fn Sky.new() -> Sky {
   clouds = List.filled_by(cloud_count, k => {
@@ -85,11 +85,17 @@ pub fn Sky.nearest_cloud(self, x: F32) -> Size {
 
 // The goal stops short of the margin, where the cloud would jump to the other side.
 pub fn Sky.pull_cloud(edit self, cloud: Size, x: F32) {
+  proved require cloud < @clouds.size
+
   @clouds[cloud].goal = clamp(x, 1 - margin, extent.width + margin - 1)
 }
 
 // A cloud that's let go of while it's moving glides on for a while.
-pub fn Sky.release_cloud(edit self, cloud: Size) { @clouds[cloud].goal = none }
+pub fn Sky.release_cloud(edit self, cloud: Size) {
+  proved require cloud < @clouds.size
+
+  @clouds[cloud].goal = none
+}
 
 // A gust that carries every cloud some way. `direction` is -1 for left, and 1 for right.
 pub fn Sky.blow(edit self, direction: F32) {

@@ -21,7 +21,7 @@ pub type Swarm {
   pub readonly ledger: Ledger,
   pub readonly glare: List<Glare>,
   schools: List<School>,
-} where squid.size == squid_count
+} where squid.size == squid_count and schools.size == school.count
   claim @glare.size == glare.cell_count
 
 pub fn Swarm.new(sky: Sky) -> Swarm {
