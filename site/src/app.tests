@@ -164,6 +164,18 @@ test "on a phone, either way up, the panels fit the window and keep clear of eac
   }
 }
 
+test "on a phone that's on its side, the card is clear of the inset, and the moon of the controls" {
+  set_time_limit(5m)
+  tab = open_tab("/")
+  tab.resize(667, 375)
+  tab.click("Follow a squid")
+  expect not tab.bounding_box(css(".diary")).overlaps(tab.bounding_box(css(".inset")))
+
+  // Pointing fails if something covers that place.
+  tab.resize(844, 390)
+  tab.point_at(css(".sea"), 422.0, 37.0)
+}
+
 test "a catch leaves a puff of glowing ink" {
   set_time_limit(5m)
   tab = open_sea()
