@@ -1,4 +1,6 @@
-import test_tabs { becomes_true, css, open_tab, role, wait }
+import test_tabs { BrowserTab, becomes_true, css, open_tab, role, wait }
+import ./draw/camera { Lens }
+import ./sea/sky { moon_at }
 import ./visit { brightness, color_at, look, open_sea, water_at }
 
 with test_tabs
@@ -149,19 +151,33 @@ test "a hunter that's still held doesn't strike when a second finger or a key le
   expect becomes_true(30s, () => tab.texts(css(".meals")) == ["1 caught"])
 }
 
-test "on a phone, either way up, the panels fit the window and keep clear of each other" {
+test "in any window from a small phone's up, the panels fit, and keep clear of each other and the moon" {
   set_time_limit(5m)
-  (width, height) = each((360, 740), (740, 360))
   tab = open_tab("/")
-  tab.resize(width, height)
   if each(false, true) { tab.click("Follow a squid") }
 
+  // These include the sizes on each side of the style sheet's limits.
+  sizes = [320, 360, 430, 540, 541, 568, 667, 740, 860, 861, 1400]
+  for width in sizes {
+    for height in sizes {
+      if max(width, height) >= 568 { expect_room(tab, width, height) }
+    }
+  }
+}
+
+fn expect_room(tab: BrowserTab, width: Int, height: Int) {
+  tab.resize(width, height)
   panels = [".title", ".inset", ".tools"].map(name => tab.bounding_box(css(name)))
   for k, panel in panels {
     expect panel.x >= 0.0 and panel.x + panel.width <= F64(width)
     expect panel.y >= 0.0 and panel.y + panel.height <= F64(height)
     expect not panels[..k].any(other => other.overlaps(panel))
   }
+
+  // This step fails if something covers the middle of the moon.
+  shown = Lens().camera(F32(width) / F32(height))
+  moon = (moon_at - shown.top_left) / shown.size
+  tab.point_at(css(".sea"), F64(moon.x) * F64(width), F64(moon.y) * F64(height))
 }
 
 test "on a phone that's on its side, the card is clear of the inset, and the moon of the controls" {
