@@ -16,16 +16,17 @@ main { color: #e4f1f8; }
 .sea:active { cursor: grabbing; }
 .alert { position: fixed; top: 40%; left: 50%; translate: -50%; }
 
-/* The words lie over the water, and let the pointer through to it. */
-.title, .inset { user-select: none; position: fixed; bottom: var(--edge); margin: 0; pointer-events: none; text-shadow: 0 0 3px #02040c, 0 0 10px #02040c; }
+/* The words lie over the water, and let the pointer through to it. They share a row, so they wrap when it's short of room. */
+.panels { position: fixed; inset: auto var(--edge) var(--edge); display: flex; justify-content: space-between; align-items: end; gap: 14px; pointer-events: none; }
+.title, .inset { user-select: none; position: relative; margin: 0; text-shadow: 0 0 3px #02040c, 0 0 10px #02040c; }
 
 .title::before, .inset figcaption::before { content: ""; position: absolute; inset: -14px; z-index: -1; background: #02040cb8; filter: blur(18px); }
 
-.title { left: var(--edge); display: grid; gap: 6px; max-width: 25rem; }
+.title { display: grid; gap: 6px; max-width: 25rem; }
 .title h1 { margin: 0; font-size: 1.8rem; font-weight: 400; line-height: 1.1; }
 .title p { margin: 0; color: var(--soft); }
 
-.counts { display: flex; gap: 0 14px; margin: 0; padding: 0; list-style: none; color: var(--soft); white-space: nowrap; font-variant-numeric: tabular-nums; }
+.counts { display: flex; flex-wrap: wrap; gap: 0 14px; margin: 0; padding: 0; list-style: none; color: var(--soft); white-space: nowrap; font-variant-numeric: tabular-nums; }
 .counts li { margin: 0; }
 .counts b { color: #e4f1f8; font-weight: 600; }
 .counts li::before { content: ""; display: inline-block; width: 9px; height: 9px; margin-right: 6px; border-radius: 50%; box-sizing: border-box; }
@@ -46,8 +47,8 @@ main { color: #e4f1f8; }
 .gauge .bar { height: 5px; border-radius: 3px; background: #ffffff18; }
 .gauge .bar span { display: block; height: 100%; border-radius: 3px; background: var(--bar); transition: width 250ms linear; }
 
-.inset { right: var(--edge); display: flex; flex-direction: row-reverse; align-items: end; gap: 14px; }
-.inset canvas { width: var(--inset-size); height: var(--inset-size); max-width: none; border-radius: 50%; box-shadow: 0 0 0 1.5px #86e89199, 0 0 0 6px #02040ccc, 0 0 40px 10px #02040c; }
+.inset { display: flex; flex-direction: row-reverse; align-items: end; gap: 14px; }
+.inset canvas { flex: none; width: var(--inset-size); height: var(--inset-size); max-width: none; border-radius: 50%; box-shadow: 0 0 0 1.5px #86e89199, 0 0 0 6px #02040ccc, 0 0 40px 10px #02040c; }
 .inset figcaption { position: relative; color: var(--soft); font-size: var(--font-size); text-align: right; }
 .inset h2 { margin: 0; color: #e4f1f8; font: 1.2rem/1.4 var(--font-heading); }
 .inset p { margin: 0; }
@@ -56,11 +57,11 @@ main { color: #e4f1f8; }
 
 .hint { position: fixed; top: 17.5%; left: 50%; translate: -50%; margin: 0; padding: 3px 14px; border-radius: 1rem; background: #02040c88; white-space: nowrap; pointer-events: none; }
 
-.tools { position: fixed; top: 6px; right: 10px; display: flex; align-items: center; gap: 2px; padding: 0 4px; border-radius: 10px; background: #030a1899; }
-.tools button { color: #c5d9e8; }
+.tools { position: fixed; top: 6px; right: 10px; max-width: calc(100vw - 20px); display: flex; align-items: center; gap: 2px; padding: 0 4px; border-radius: 10px; background: #030a1899; }
+.tools button { flex: none; color: #c5d9e8; }
 .tools button:hover, .tools button[aria-pressed=true] { background: #ffffff1c; }
-.tools .moon { display: flex; align-items: center; gap: 8px; margin: 0 8px; color: #c5d9e8; }
-.tools .moon input { width: 6.5rem; }
+.tools .moon { min-width: 0; display: flex; align-items: center; gap: 8px; margin: 0 8px; color: #c5d9e8; }
+.tools .moon input { width: 6.5rem; min-width: 0; }
 
 dialog { background: #061226; border-color: #1c3550; color: #e4f1f8; }
 dialog h2 { font-size: 1.5rem; font-weight: 400; }
@@ -71,16 +72,17 @@ dialog p { color: #bcd2e2; }
 
 /* In a narrow window the inset and its caption sit above the title. */
 @media (max-width: 860px) and (orientation: portrait) {
-  .title { right: var(--edge); max-width: none; }
+  .panels { flex-direction: column-reverse; align-items: stretch; }
+  .title { max-width: none; }
   .title h1 { font-size: 1.4rem; }
-  .inset { bottom: calc(var(--edge) + 7.5rem); }
   .inset .counts, .inset .meals { display: none; }
   .hint { top: 21%; }
   .diary { width: auto; gap: 2px; }
-  .diary ~ .inset { bottom: calc(var(--edge) + 14.5rem); }
 }
 
-@media (max-height: 520px) and (orientation: landscape) {
+/* In a short window the moon is level with the controls, so they part to either side of it. */
+@media (max-height: 540px) and (orientation: landscape) {
+  .tools .moon { position: fixed; top: 6px; left: 10px; height: 32px; margin: 0; padding: 0 10px; border-radius: 10px; background: inherit; }
   .title h1 { font-size: 1.2rem; }
   .title:not(.diary) p, .inset .counts, .inset .meals { display: none; }
   .diary { gap: 0; }

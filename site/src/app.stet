@@ -27,13 +27,11 @@ view Page() {
       on.pointerup={play.release(event)}
       on.pointercancel={play.release(event)}
     ></canvas>
-    if play.diary is some(diary) {
-      <Card diary={diary}/>
-    } else {
-      <Hint/>
-      <Title/>
-    }
-    <Inset/>
+    if play.diary is none { <Hint/> }
+    <div class="panels">
+      if play.diary is some(diary) { <Card diary={diary}/> } else { <Title/> }
+      <Inset/>
+    </div>
     <controls.Toolbar/>
     <toasts.ToastList/>
     if play.has_gpu == false {

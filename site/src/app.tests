@@ -1,4 +1,4 @@
-import test_tabs { BrowserTab, becomes_true, css, open_tab, role, wait }
+import test_tabs { BrowserTab, becomes_true, css, open_blank_tab, open_tab, role, wait }
 import ./draw/camera { Lens }
 import ./sea/sky { moon_at }
 import ./visit { brightness, color_at, look, open_sea, water_at }
@@ -153,7 +153,11 @@ test "a hunter that's still held doesn't strike when a second finger or a key le
 
 test "in any window from a small phone's up, the panels fit, and keep clear of each other and the moon" {
   set_time_limit(5m)
-  tab = open_tab("/")
+  tab = open_blank_tab()
+
+  // The controls are larger on a touch screen.
+  if each(false, true) { tab.add_touch_screen() }
+  tab.visit("/")
   if each(false, true) { tab.click("Follow a squid") }
 
   // These include the sizes on each side of the style sheet's limits.
