@@ -55,6 +55,20 @@ test "through a whole cycle of the moon, the squid keep migrating and mostly kee
   expect lowest.count(y => y > 45) > squid_count * 9 / 10
 }
 
+test "under the darkest sky, where the squid hoard the most, the water still has plenty for a yolk" {
+  set_time_limit(3m)
+  var world = World()
+  for cloud in 0..5 {
+    world.hold(:pointer(cloud), :cloud(cloud, 0), vec2(56 + 22 * F32(cloud), -15))
+  }
+
+  for _ in 0..150 {
+    world.set_moon(0)
+    run_for(edit world, 1)
+    expect world.swarm.ledger.dissolved > energy.supply / 100
+  }
+}
+
 test "hunters only ever aim at a squid whose lamp is wrong, and each catch leaves ink and a hatchling" {
   set_time_limit(2m)
   var world = World(), catches = 0
