@@ -23,6 +23,11 @@ fn Hold.goal(self) -> Vec2 {
 
 // Each thing follows the latest hold on it, and goes free when there's none.
 pub fn obey(holds: [Hold], edit hunter: Hunter, edit sky: Sky) {
+  claim hunter.is_led == holds.any(hold => hold.is_on_hunter())
+  claim every k, cloud in sky.clouds {
+    (cloud.goal is not none) == holds.any(hold => hold.is_on_cloud(k))
+  }
+
   if holds.last_where(hold => hold.is_on_hunter()) is some(hold) {
     hunter.lead(hold.goal())
   } else if hunter.is_led {

@@ -82,6 +82,7 @@ pub fn World.step(edit self) {
     any was in old @ink { identical(puff.at, was.at) }
   }
 
+  // Only the viewer takes hold of anything, or lets go of it.
   claim identical(@holds, old @holds)
 
   @ticks += 1
