@@ -24,7 +24,7 @@ pub fn Report.of(world: World) -> Report {
   }
 }
 
-fn describe_hunter(move: Move, target: Contrast?) -> Text {
+pub fn describe_hunter(move: Move, target: Contrast?) -> Text {
   match (move, target) {
     (:sated, _) => "Swallowing its catch"
     (:striking, some(contrast)) => "Striking at one {describe_error(contrast)}"

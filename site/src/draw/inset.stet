@@ -1,5 +1,5 @@
-// The inset: the view straight up from the viewer's hunter. A squid is drawn only as far as it
-// differs from the water, so a perfect match leaves no mark at all.
+// The inset: the view straight up from the viewer's hunter. A squid that stands out enough to be a
+// target is drawn in full, and any other leaves no mark at all.
 import browser
 import gpu
 import graphics { Fragment, Frame, Grid, RenderPass }
@@ -8,11 +8,12 @@ import shading {
   smoothstep, sqrt, vec2,
 }
 import ../rules/energy { SquidId }
+import ../rules/gaze
 import ../sea/hunter { Hunter, half_view }
 import ../sea/squid { Squid }
 import ../sea/world { World }
 import ./hunt { Ring }
-import ./palette { hunter_green, plainness, too_bright, too_dark }
+import ./palette { hunter_green, too_bright, too_dark }
 import ./picture { develop }
 import ./scene { Scene, grid_of, surface_light }
 import ./squid as side_view
@@ -20,8 +21,8 @@ import ./squid as side_view
 // The view is a disk of radius 1.
 const camera = Camera2d { top_left: vec2(-1, -1), size: vec2(2, 2) }
 
-// `forward` reaches from a squid's middle to its tip, and `error` is from palette.plainness.
-data Spot { at: Vec2, forward: Vec2, error: F32, stroke: F32 }
+// `forward` reaches from a squid's middle to its tip.
+data Spot { squid: SquidId, is_dark: Bool, at: Vec2, forward: Vec2, stroke: F32 }
 
 pub fn draw(canvas: HTMLCanvasElement, world: World, lag: F32) {
   frame = Frame.new(canvas)
@@ -35,12 +36,8 @@ pub fn draw(canvas: HTMLCanvasElement, world: World, lag: F32) {
     pass.draw_quads(
       gpu.Buffer.of(spots(hunter, world.swarm.squid, scene)),
       :alpha,
-      spot => Quad {
-        center: spot.at,
-        across: spot.forward * 1.3,
-        down: spot.forward.perpendicular() * 0.8,
-      },
-      (pixel, spot) => spot.color_at((pixel.uv * 2 - 1) * vec2(1.3, 0.8), scene),
+      spot => spot.quad(),
+      (pixel, spot) => spot.color_at(pixel.uv, scene),
     )
 
     if hunter.target is some(target) {
@@ -51,12 +48,26 @@ pub fn draw(canvas: HTMLCanvasElement, world: World, lag: F32) {
   })
 }
 
-// The squid that show at all, from far to near.
+// The squid that show, from far to near.
 fn spots(hunter: Hunter, swarm: [Squid], scene: Scene) -> List<Spot> {
   proved require every seen in hunter.in_view { seen.squid < swarm.size }
 
+  // There's a spot for each squid that the caption counts as too dark or too bright, and no other.
+  claim result.size == hunter.in_view.count(seen => seen.contrast.abs() >= gaze.faintest)
+  claim every seen in hunter.in_view {
+    if seen.contrast.abs() >= gaze.faintest {
+      any spot in result { spot.squid == seen.squid }
+    }
+  }
+
+  claim every spot in result {
+    spot.is_dark == (swarm[spot.squid].contrast < 0) and any seen in hunter.in_view {
+      seen.squid == spot.squid and seen.contrast.abs() >= gaze.faintest
+    }
+  }
+
   hunter.in_view
-    .filter(seen => seen.contrast != 0)
+    .filter(seen => gaze.stands_out(seen.contrast))
     .map(seen => spot_of(seen.squid, swarm[seen.squid], hunter, scene))
     .sorted_by(spot => spot.forward.length_squared())
 }
@@ -70,22 +81,28 @@ fn spot_of(id: SquidId, squid: Squid, hunter: Hunter, scene: Scene) -> Spot {
   lane = (random(id) * 2 - 1) * 0.9
   heading = vec2(squid.velocity.x, sin(squid.quirk + scene.time * 0.4) * 1.3).normalize_or_zero()
   Spot {
+    squid: id,
+    is_dark: squid.contrast < 0,
     at: vec2(x, lane * sqrt(max(1 - x * x, 0))) * 0.94,
     forward: heading * min(1.05 / half_width, 0.24),
-    error: plainness(squid.contrast),
     stroke: scene.time * 5 + squid.quirk,
   }
 }
 
-fn Spot.color_at(self, at: Vec2, scene: Scene) -> Rgba {
+fn Spot.quad(self) -> Quad {
+  Quad { center: @at, across: @forward * 1.3, down: @forward.perpendicular() * 0.8 }
+}
+
+fn Spot.color_at(self, uv: Vec2, scene: Scene) -> Rgba {
+  at = (uv * 2 - 1) * vec2(1.3, 0.8)
   outside = side_view.outline(at, @stroke)
   body = scene.coverage(outside * @forward.length())
-  if @error < 0 { return (too_dark * 0.03).with_alpha(body * -@error) }
+  if @is_dark { return (too_dark * 0.03).with_alpha(body) }
 
   // A bright squid is hottest along its middle, which keeps a crowd of them from running together.
   core = smoothstep(0, -0.18, outside)
   halo = smoothstep(1, 0, (at / vec2(1.3, 0.8)).length()).powi(2) * 0.35
-  develop(too_bright * (0.75 + core * 2.2) + core * core * 0.5).with_alpha(max(body, halo) * @error)
+  develop(too_bright * (0.75 + core * 2.2) + core * core * 0.5).with_alpha(max(body, halo))
 }
 
 // The moonlit surface, far overhead. The hunter's eyes adapt, so it's never very dark or very

@@ -1,13 +1,48 @@
+import ../report { describe_hunter }
 import ../rules/light { Contrast }
+import ../sea/census { Census }
+
+// The inset at its smallest, which is 128 pixels across.
+const still = Scene { time: 0, lag: 0, pixel: 2.0 / 128, moonshine: 1 }
+const water = rgb(0.03, 0.25, 0.42)
 
 fn squid_at(x: F32, y: F32, contrast: Contrast) -> Squid {
   Squid { at: vec2(x, y), velocity: Vec2.zero(), nerve: 0, quirk: 1, contrast }
 }
 
-fn spots_of(swarm: [Squid]) -> List<Spot> {
+fn hunter_under(swarm: [Squid]) -> Hunter {
   var hunter = Hunter(vec2(100, 60))
   hunter.look(swarm)
-  spots(hunter, swarm, Scene { time: 0, lag: 0, pixel: 0.01, moonshine: 1 })
+  hunter
+}
+
+fn spots_of(swarm: [Squid]) -> List<Spot> { spots(hunter_under(swarm), swarm, still) }
+
+// A tab can't be given a staged swarm, so this paints the spots over plain water as the GPU would.
+fn painted(drawn: [Spot], at: Vec2) -> Rgb {
+  var color = water
+  for spot in drawn {
+    Quad { center, across, down } = spot.quad()
+    (x, y) = (
+      (at - center).dot(across) / across.length_squared(),
+      (at - center).dot(down) / down.length_squared(),
+    )
+    if abs(x) > 1 or abs(y) > 1 { continue }
+    paint = spot.color_at((vec2(x, y) + 1) / 2, still)
+    color = color.mix(paint.rgb(), paint.a)
+  }
+
+  color
+}
+
+fn is_gold(color: Rgb) -> Bool { color.r > 0.8 and color.r > color.b + 0.2 }
+fn is_dark(color: Rgb) -> Bool { color.r + color.g + color.b < 0.1 }
+
+fn caption(hunter: Hunter) -> (Text, Census) {
+  (
+    describe_hunter(hunter.move, hunter.target?.contrast),
+    Census.of(hunter.in_view.map(seen => seen.contrast)),
+  )
 }
 
 test "the inset has no spot for a perfect match, or for a squid that's out of view" {
@@ -16,7 +51,30 @@ test "the inset has no spot for a perfect match, or for a squid that's out of vi
 
 test "a near squid is drawn larger than a far one and over it, each on its own side" {
   [far, near] = spots_of([squid_at(103, 50, 900), squid_at(93, 30, -900)]) else panic("two spots")
-  expect far.error == -1 and -0.5 < far.at.x < -0.45
-  expect near.error == 1 and 0.45 < near.at.x < 0.5
+  expect far.is_dark and -0.5 < far.at.x < -0.45
+  expect not near.is_dark and 0.45 < near.at.x < 0.5
   expect near.forward.length() > far.forward.length() * 2
+}
+
+test "an error of 18% shows plainly, and one of 17.9% leaves no mark" {
+  swarm = [
+    squid_at(92, 40, 0),
+    squid_at(96, 40, 179),
+    squid_at(100, 40, -179),
+    squid_at(104, 40, 180),
+    squid_at(108, 40, -180),
+  ]
+
+  hunter = hunter_under(swarm)
+  drawn = spots(hunter, swarm, still)
+  colors = List.filled_by(5, id => painted(drawn, spot_of(id, swarm[id], hunter, still).at))
+  expect drawn.map(spot => spot.squid).sorted() == [3, 4]
+  expect colors[..3].all(color => color == water) and is_gold(colors[3]) and is_dark(colors[4])
+  expect caption(hunter).1 == Census { hidden: 3, dark: 1, bright: 1 }
+}
+
+test "400 squid that are a little too bright are nothing but moonlight" {
+  swarm = List.filled_by(400, k => squid_at(95 + F32(k % 20) / 2, 20 + F32(k / 20), 100 + k % 71))
+  expect spots_of(swarm).is_empty()
+  expect caption(hunter_under(swarm)) == ("Nothing but moonlight", Census { hidden: 400 })
 }
