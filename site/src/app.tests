@@ -102,6 +102,21 @@ test "a cloud that's dragged over the moon hides it, and turns the squid gold in
   expect plume.r > plume.b
 }
 
+test "a dark target shows in the inset's ring, in a crowd of gold squid" {
+  set_time_limit(5m)
+  tab = open_sea()
+  tab.resize(1280, 720)
+  tab.point_at(css(".sea"), 455.0, 69.0)
+  tab.pointer_down()
+  tab.point_at(css(".sea"), 640.0, 69.0)
+  wait(800ms)
+  look(tab)
+
+  expect tab.has_text(css(".doing"), "too dark") and visit.counts(tab, ".inset")[2] > 300
+  (x, y) = visit.ring_middle(tab, ".inset canvas", 94.0, 63.0) else panic("there's no ring")
+  expect brightness(tab.color_at(css(".inset canvas"), x, y)) < 150
+}
+
 test "squid that a cloud's shadow has just left are drawn as wine-dark shapes" {
   set_time_limit(5m)
   tab = open_sea()

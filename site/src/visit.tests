@@ -63,6 +63,21 @@ pub fn inset_colors(tab: BrowserTab, down: F64) -> List<TestColor> {
   )
 }
 
+// The middle of the green ring that's around this pixel of a canvas, if there is one.
+pub fn ring_middle(tab: BrowserTab, canvas: Str, x: F64, y: F64) -> (F64, F64)? {
+  across = try middle_of_green(step => tab.color_at(css(canvas), x + step, y))
+  down = try middle_of_green(step => tab.color_at(css(canvas), x + across, y + step))
+  (x + across, y + down)
+}
+
+// Halfway between the nearest green on either side of 0.
+fn middle_of_green(color: fn(F64) -> TestColor) -> F64? {
+  steps = List.filled_by(30, k => F64(k))
+  before = try steps.first_where(step => is_hunter_green(color(-step)))
+  after = try steps.first_where(step => is_hunter_green(color(step)))
+  (after - before) / 2.0
+}
+
 // The three numbers of a caption: hidden, too dark and too bright.
 pub fn counts(tab: BrowserTab, panel: Str) -> List<Int> {
   tab.texts(css("{panel} .counts b"))

@@ -78,3 +78,22 @@ test "400 squid that are a little too bright are nothing but moonlight" {
   expect spots_of(swarm).is_empty()
   expect caption(hunter_under(swarm)) == ("Nothing but moonlight", Census { hidden: 400 })
 }
+
+fn shows(color: Rgb, contrast: Contrast) -> Bool {
+  if contrast < 0 { is_dark(color) } else { is_gold(color) }
+}
+
+test "a far target shows in its own color, though 300 nearer squid of the other lie before it" {
+  (aimed_at, crowd) = each((-450, 1000), (450, -1000))
+  var swarm = List.filled_by(301, k => squid_at(99 + F32(k % 20) / 10, 45 + F32(k / 20) / 2, 0))
+  swarm[0] = squid_at(100, 18, aimed_at)
+  var hunter = hunter_under(swarm)
+  for edit squid in swarm[1..] { squid.contrast = crowd }
+  hunter.look(swarm)
+  expect hunter.target?.squid == 0
+
+  drawn = spots(hunter, swarm, still)
+  middle = spot_of(0, swarm[0], hunter, still).at
+  expect shows(painted(drawn.filter(spot => spot.squid != 0), middle), crowd)
+  expect shows(painted(drawn, middle), aimed_at)
+}
