@@ -66,6 +66,9 @@ fn spots(hunter: Hunter, swarm: [Squid], scene: Scene) -> List<Spot> {
     }
   }
 
+  // No spot is drawn over the target's.
+  claim if hunter.target is some(target) { result.last()?.squid == target.squid }
+
   hunter.in_view
     .filter(seen => gaze.stands_out(seen.contrast))
     .map(seen => spot_of(seen.squid, swarm[seen.squid], hunter, scene))

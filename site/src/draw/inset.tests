@@ -1,6 +1,7 @@
 import ../report { describe_hunter }
 import ../rules/light { Contrast }
 import ../sea/census { Census }
+import ../sea/extent { tick_seconds }
 
 // The inset at its smallest, which is 128 pixels across.
 const still = Scene { time: 0, lag: 0, pixel: 2.0 / 128, moonshine: 1 }
@@ -37,6 +38,7 @@ fn painted(drawn: [Spot], at: Vec2) -> Rgb {
 
 fn is_gold(color: Rgb) -> Bool { color.r > 0.8 and color.r > color.b + 0.2 }
 fn is_dark(color: Rgb) -> Bool { color.r + color.g + color.b < 0.1 }
+fn is_water(color: Rgb) -> Bool { color.b > 0.25 and color.b > color.r * 2 }
 
 fn caption(hunter: Hunter) -> (Text, Census) {
   (
@@ -96,4 +98,46 @@ test "a far target shows in its own color, though 300 nearer squid of the other 
   middle = spot_of(0, swarm[0], hunter, still).at
   expect shows(painted(drawn.filter(spot => spot.squid != 0), middle), crowd)
   expect shows(painted(drawn, middle), aimed_at)
+}
+
+type Percent = Int where 0 <= it <= 100
+type Rise = Int where 0 <= it <= 45
+type Speed = Int where -50 <= it <= 50
+
+// A place in the wedge, from its left edge to its right.
+data Place { across: Percent, rise: Rise }
+
+fn squid_in_wedge(place: Place, contrast: Contrast) -> Squid {
+  x = 100 + (F32(place.across) - 50) / 50.1 * half_view(F32(place.rise))
+  squid_at(x, 60 - F32(place.rise), contrast)
+}
+
+test "in any crowd the target is in the disk, in its own color, with water on either side of it" (
+  place: Place,
+  speed: Speed,
+  is_shadow: Bool,
+  others: List<(Place, Bool)>,
+) {
+  contrast = if is_shadow { -180 } else { 180 }
+  var swarm = [Squid { ..squid_in_wedge(place, contrast), velocity: vec2(F32(speed), 0) }].list()
+  var hunter = hunter_under(swarm)
+
+  // Each of the others is a column of squid, which between them fill the lanes.
+  for (other, is_other_dark) in others[..min(others.size, 10)] {
+    swarm.grow_by(40, squid_in_wedge(other, if is_other_dark { -1000 } else { 1000 }))
+  }
+
+  hunter.look(swarm)
+
+  // A frame is up to a tick behind, when the target may not have been in the wedge yet.
+  scene = Scene { ..still, lag: tick_seconds }
+  drawn = spots(hunter, swarm, scene)
+  Spot { at, forward, .. } = spot_of(0, swarm[0], hunter, scene)
+  expect at.length() < 0.95
+  for along in [F32(-0.25), 0, 0.3] { expect shows(painted(drawn, at + forward * along), contrast) }
+
+  // Without that, it would be lost among squid of its own color.
+  beside =
+    forward.perpendicular() * 0.185 + forward.perpendicular().normalize_or_zero() * still.pixel
+  expect is_water(painted(drawn, at + beside)) and is_water(painted(drawn, at - beside))
 }

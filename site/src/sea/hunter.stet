@@ -45,6 +45,7 @@ pub type Hunter {
 }
   claim if @move == :sated { @target is none }
   claim if @is_led { @move != :striking }
+  claim if @target is some(target) { @in_view.has(target) and gaze.stands_out(target.contrast) }
 
 pub fn Hunter.new(post: Vec2) -> Hunter { Hunter { at: post, post } }
 
@@ -123,6 +124,7 @@ pub fn Hunter.look(edit self, swarm: [Squid]) {
   claim (@move == :sated) == old (@move == :sated and @timer > 0)
   claim @meals == old @meals and @is_led == old @is_led and identical(@at, old @at)
 
+  before = @target.take()?.squid
   @in_view.clear()
   for id, squid in swarm {
     if @can_see(squid.at) {
@@ -130,7 +132,6 @@ pub fn Hunter.look(edit self, swarm: [Squid]) {
     }
   }
 
-  before = @target.take()?.squid
   if @move == :sated and @timer > 0 { return }
 
   target = gaze.aim(before, @in_view)
