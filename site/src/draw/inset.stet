@@ -4,7 +4,7 @@ import browser
 import gpu
 import graphics { Fragment, Frame, Grid, RenderPass }
 import shading {
-  Camera2d, Quad, Rgb, Rgba, Vec2, abs, black, direction, exp, mix, noise, random, rgb, sin,
+  Camera2d, Quad, Rgb, Rgba, Vec2, abs, black, clamp, direction, exp, mix, noise, random, rgb, sin,
   smoothstep, sqrt, vec2,
 }
 import ../rules/energy { SquidId }
@@ -21,8 +21,10 @@ import ./squid as side_view
 // The view is a disk of radius 1.
 const camera = Camera2d { top_left: vec2(-1, -1), size: vec2(2, 2) }
 
+const open_water = rgb(0.02, 0.19, 0.36)
+
 // `forward` reaches from a squid's middle to its tip.
-data Spot { squid: SquidId, is_dark: Bool, at: Vec2, forward: Vec2, stroke: F32 }
+data Spot { squid: SquidId, is_dark: Bool, is_target: Bool, at: Vec2, forward: Vec2, stroke: F32 }
 
 pub fn draw(canvas: HTMLCanvasElement, world: World, lag: F32) {
   frame = Frame.new(canvas)
@@ -48,7 +50,7 @@ pub fn draw(canvas: HTMLCanvasElement, world: World, lag: F32) {
   })
 }
 
-// The squid that show, from far to near.
+// The squid that show, from far to near, and then the target.
 fn spots(hunter: Hunter, swarm: [Squid], scene: Scene) -> List<Spot> {
   proved require every seen in hunter.in_view { seen.squid < swarm.size }
 
@@ -69,10 +71,17 @@ fn spots(hunter: Hunter, swarm: [Squid], scene: Scene) -> List<Spot> {
   // No spot is drawn over the target's.
   claim if hunter.target is some(target) { result.last()?.squid == target.squid }
 
-  hunter.in_view
+  shown = hunter.in_view
     .filter(seen => gaze.stands_out(seen.contrast))
     .map(seen => spot_of(seen.squid, swarm[seen.squid], hunter, scene))
     .sorted_by(spot => spot.forward.length_squared())
+    .sorted_by(spot => spot.is_target)
+  prove every spot in shown { spot.is_target == (hunter.target?.squid == spot.squid) }
+  prove if hunter.target is not none {
+    any spot in shown { spot.is_target }
+  }
+
+  shown
 }
 
 // The sea is flat, so only a spot's x and its size mean anything. Each squid is given a lane of its
@@ -80,12 +89,15 @@ fn spots(hunter: Hunter, swarm: [Squid], scene: Scene) -> List<Spot> {
 fn spot_of(id: SquidId, squid: Squid, hunter: Hunter, scene: Scene) -> Spot {
   offset = squid.at - hunter.at - (squid.velocity - hunter.velocity) * scene.lag
   half_width = half_view(max(-offset.y, 0))
-  x = offset.x / half_width
+
+  // A frame is a little behind the tick, when a squid may have been just outside the wedge.
+  x = clamp(offset.x / half_width, -1, 1)
   lane = (random(id) * 2 - 1) * 0.9
   heading = vec2(squid.velocity.x, sin(squid.quirk + scene.time * 0.4) * 1.3).normalize_or_zero()
   Spot {
     squid: id,
     is_dark: squid.contrast < 0,
+    is_target: hunter.target?.squid == id,
     at: vec2(x, lane * sqrt(max(1 - x * x, 0))) * 0.94,
     forward: heading * min(1.05 / half_width, 0.24),
     stroke: scene.time * 5 + squid.quirk,
@@ -100,12 +112,24 @@ fn Spot.color_at(self, uv: Vec2, scene: Scene) -> Rgba {
   at = (uv * 2 - 1) * vec2(1.3, 0.8)
   outside = side_view.outline(at, @stroke)
   body = scene.coverage(outside * @forward.length())
-  if @is_dark { return (too_dark * 0.03).with_alpha(body) }
+  from_middle = (uv * 2 - 1).length()
 
   // A bright squid is hottest along its middle, which keeps a crowd of them from running together.
   core = smoothstep(0, -0.18, outside)
-  halo = smoothstep(1, 0, (at / vec2(1.3, 0.8)).length()).powi(2) * 0.35
-  develop(too_bright * (0.75 + core * 2.2) + core * core * 0.5).with_alpha(max(body, halo))
+  skin = if @is_dark {
+    too_dark * 0.03
+  } else {
+    develop(too_bright * (0.75 + core * 2.2) + core * core * 0.5)
+  }
+
+  // The target has a margin of water, or it would be lost in a crowd of its own color.
+  if @is_target {
+    margin = smoothstep(1, 0.85, from_middle) * smoothstep(0.06, 0.04, outside * @forward.length())
+    return open_water.mix(skin, body).with_alpha(max(body, margin))
+  }
+
+  halo = if @is_dark { 0 } else { smoothstep(1, 0, from_middle).powi(2) * 0.35 }
+  skin.with_alpha(max(body, halo))
 }
 
 // The moonlit surface, far overhead. The hunter's eyes adapt, so it's never very dark or very
