@@ -1,6 +1,7 @@
-import test_tabs { BrowserTab, becomes_true, css, open_blank_tab, open_tab, role, wait }
+import test_tabs { BrowserTab, TestColor, becomes_true, css, open_blank_tab, open_tab, role, wait }
 import ./draw/camera { Lens }
 import ./sea/sky { moon_at }
+import ./sea/world { World }
 import ./visit { brightness, color_at, look, open_sea, water_at }
 
 with test_tabs
@@ -74,6 +75,37 @@ test "the inset shows dark squid against the water, and a ring around the target
   expect visit.colors_across(tab, 86.0, 32.8, 16).any(visit.is_hunter_green)
   expect tab.texts(css(".doing")) == ["Staring at one 90% too dark"]
   expect tab.texts(css(".inset li")) == ["405 hidden", "11 too dark", "0 too bright"]
+}
+
+test "of the three rings in the sea, just the one around my hunter's target is like the inset's" {
+  set_time_limit(5m)
+  tab = open_sea()
+  wait(600ms)
+  look(tab)
+
+  // The same sea as the page's, to say where the targets are.
+  var world = World()
+  for _ in 0..21 { world.step() }
+
+  middle = visit.ring_middle(tab, ".inset canvas", 71.0, 50.0) else panic("there's no ring")
+  in_inset = greenest(visit.spoke(tab, ".inset canvas", middle, 0.0))
+  for k, hunter in world.hunters {
+    at = world.swarm.squid[(hunter.target else panic("it has no target")).squid].at
+    in_sea = visit.spoke(tab, ".sea", visit.to_pixels(F64(at.x), F64(at.y)), 0.0)
+    if k == 0 {
+      expect difference(greenest(in_sea), in_inset) < 15
+    } else {
+      expect not in_sea.any(visit.is_hunter_green)
+    }
+  }
+}
+
+fn greenest(colors: [TestColor]) -> TestColor {
+  colors.max_by(color => color.g * 2 - color.r - color.b) else panic("no colors")
+}
+
+fn difference(one: TestColor, other: TestColor) -> Int {
+  (one.r - other.r).abs() + (one.g - other.g).abs() + (one.b - other.b).abs()
 }
 
 test "the captions count the 25 squid that start with no energy" {

@@ -5,7 +5,7 @@ import test_tabs { BrowserTab, TestColor, css, open_blank_tab, wait }
 const window_width = 960
 const window_height = 630
 
-fn to_pixels(x: F64, y: F64) -> (F64, F64) { ((x - 20.0) * 6.0, (y + 25.0) * 6.0) }
+pub fn to_pixels(x: F64, y: F64) -> (F64, F64) { ((x - 20.0) * 6.0, (y + 25.0) * 6.0) }
 
 // Drawing in software is slow, so it's only turned on by `look`.
 pub fn open_sea() -> BrowserTab {
@@ -76,6 +76,14 @@ fn middle_of_green(color: fn(F64) -> TestColor) -> F64? {
   before = try steps.first_where(step => is_hunter_green(color(-step)))
   after = try steps.first_where(step => is_hunter_green(color(step)))
   (after - before) / 2.0
+}
+
+// The colors along a line out from the middle of a ring, a pixel apart.
+pub fn spoke(tab: BrowserTab, canvas: Str, middle: (F64, F64), angle: F64) -> List<TestColor> {
+  List.filled_by(
+    26,
+    k => tab.color_at(css(canvas), middle.0 + angle.cos() * F64(k), middle.1 + angle.sin() * F64(k)),
+  )
 }
 
 // The three numbers of a caption: hidden, too dark and too bright.
