@@ -1,3 +1,4 @@
+import shading { vec2 }
 import test_tabs { BrowserTab, TestColor, becomes_true, css, open_blank_tab, open_tab, role, wait }
 import ./draw/camera { Lens }
 import ./sea/sky { moon_at }
@@ -77,25 +78,42 @@ test "the inset shows dark squid against the water, and a ring around the target
   expect tab.texts(css(".inset li")) == ["405 hidden", "11 too dark", "0 too bright"]
 }
 
+type Weather = calm | clouded | stormy
+
 test "of the three rings in the sea, just the one around my hunter's target is like the inset's" {
   set_time_limit(5m)
   tab = open_sea()
-  wait(600ms)
-  look(tab)
 
   // The same sea as the page's, to say where the targets are.
   var world = World()
+  match each(Weather.calm, :clouded, :stormy) {
+    :calm => {}
+    :clouded => {
+      visit.drag(tab, (73.0, -15.0), (100.0, -15.0))
+      world.hold(:pointer(1), world.grip_at(vec2(73, -15)), vec2(100, -15))
+    }
+    :stormy => {
+      tab.press("l")
+      world.strike_lightning()
+    }
+  }
+
+  wait(600ms)
+  look(tab)
   for _ in 0..21 { world.step() }
 
-  middle = visit.ring_middle(tab, ".inset canvas", 71.0, 50.0) else panic("there's no ring")
-  in_inset = greenest(visit.spoke(tab, ".inset canvas", middle, 0.0))
+  in_inset = greenest(visit.across_inset_ring(tab))
   for k, hunter in world.hunters {
     at = world.swarm.squid[(hunter.target else panic("it has no target")).squid].at
-    in_sea = visit.spoke(tab, ".sea", visit.to_pixels(F64(at.x), F64(at.y)), 0.0)
+    spokes = List.filled_by(
+      5,
+      turn => visit.spoke(tab, ".sea", visit.to_pixels(F64(at.x), F64(at.y)), F64(turn) * 1.3),
+    )
+
     if k == 0 {
-      expect difference(greenest(in_sea), in_inset) < 15
+      expect spokes.all(spoke => difference(greenest(spoke), in_inset) < 15)
     } else {
-      expect not in_sea.any(visit.is_hunter_green)
+      expect not spokes.any(spoke => spoke.any(visit.is_hunter_green))
     }
   }
 }

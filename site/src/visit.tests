@@ -63,6 +63,17 @@ pub fn inset_colors(tab: BrowserTab, down: F64) -> List<TestColor> {
   )
 }
 
+// The colors along the first row of the inset's pixels that has some of its ring, of every eighth.
+pub fn across_inset_ring(tab: BrowserTab) -> List<TestColor> {
+  size = tab.bounding_box(css(".inset canvas")).width.to_int_clamped(0, 340)
+  for y in 4..size by 8 {
+    row = List.filled_by(size, x => tab.color_at(css(".inset canvas"), F64(x), F64(y)))
+    if row.any(is_hunter_green) { return row }
+  }
+
+  panic("there's no ring")
+}
+
 // The middle of the green ring that's around this pixel of a canvas, if there is one.
 pub fn ring_middle(tab: BrowserTab, canvas: Str, x: F64, y: F64) -> (F64, F64)? {
   across = try middle_of_green(step => tab.color_at(css(canvas), x + step, y))
