@@ -78,6 +78,8 @@ test "the inset shows dark squid against the water, and a ring around the target
   expect tab.texts(css(".inset li")) == ["405 hidden", "11 too dark", "0 too bright"]
 }
 
+const rivals_gray = TestColor { r: 188, g: 196, b: 211 }
+
 type Weather = calm | clouded | stormy
 
 test "of the three rings in the sea, just the one around my hunter's target is like the inset's" {
@@ -114,6 +116,7 @@ test "of the three rings in the sea, just the one around my hunter's target is l
       expect spokes.all(spoke => difference(greenest(spoke), in_inset) < 15)
     } else {
       expect not spokes.any(spoke => spoke.any(visit.is_hunter_green))
+      expect spokes.any(spoke => spoke.any(color => difference(color, rivals_gray) < 25))
     }
   }
 }

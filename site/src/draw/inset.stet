@@ -13,7 +13,7 @@ import ../sea/hunter { Hunter, half_view }
 import ../sea/squid { Squid }
 import ../sea/world { World }
 import ./hunt { Ring }
-import ./palette { hunter_green, too_bright, too_dark }
+import ./palette { too_bright, too_dark }
 import ./picture { develop }
 import ./scene { Scene, grid_of, surface_light }
 import ./squid as side_view
@@ -44,8 +44,7 @@ pub fn draw(canvas: HTMLCanvasElement, world: World, lag: F32) {
 
     if hunter.target is some(target) {
       spot = spot_of(target.squid, world.swarm.squid[target.squid], hunter, scene)
-      radius = spot.forward.length() * 1.3 * hunt.ring_size(hunter)
-      hunt.draw_rings(edit pass, scene, [Ring { at: spot.at, radius, color: hunter_green }])
+      hunt.draw_rings(edit pass, scene, [spot.ring(hunter)])
     }
   })
 }
@@ -102,6 +101,10 @@ fn spot_of(id: SquidId, squid: Squid, hunter: Hunter, scene: Scene) -> Spot {
     forward: heading * min(1.05 / half_width, 0.24),
     stroke: scene.time * 5 + squid.quirk,
   }
+}
+
+fn Spot.ring(self, hunter: Hunter) -> Ring {
+  Ring { at: @at, radius: @forward.length() * 1.3 * hunt.ring_size(hunter), line: hunt.bold }
 }
 
 fn Spot.quad(self) -> Quad {

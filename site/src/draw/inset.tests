@@ -141,3 +141,17 @@ test "in any crowd the target is in the disk, in its own color, with water on ei
     forward.perpendicular() * 0.185 + forward.perpendicular().normalize_or_zero() * still.pixel
   expect is_water(painted(drawn, at + beside)) and is_water(painted(drawn, at - beside))
 }
+
+test "the ring covers none of its target, even when it's tight" (place: Place) {
+  swarm = [squid_in_wedge(place, 900)]
+  var hunter = hunter_under(swarm)
+  while hunter.move != :striking {
+    _ = hunter.chase(swarm, 0)
+    hunter.look(swarm)
+  }
+
+  spot = spot_of(0, swarm[0], hunter, still)
+  for tip in [spot.at + spot.forward * 1.02, spot.at - spot.forward * 1.02] {
+    expect spot.ring(hunter).color_at(tip, still).a == 0
+  }
+}

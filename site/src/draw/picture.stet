@@ -39,13 +39,19 @@ pub fn draw(
   aspect = camera.size.x / camera.size.y
   halo = blurred(edit frame, sharp, aspect, 0.008, 0.22)
   glow = blurred(edit frame, halo, aspect, 0.03, 0)
-  frame.render_to_screen(black, (edit pass) => pass.fill(pixel => {
-    light = pixel.sample(sharp, pixel.uv)
-      + pixel.sample(halo, pixel.uv) * 0.3
-      + pixel.sample(glow, pixel.uv) * 0.5
-    vignette = 1.1 - (pixel.uv - vec2(0.5, 0.4)).length_squared() * 0.8
-    develop(light.rgb() * (vignette * grain(pixel)))
-  }))
+  frame.render_to_screen(black, (edit pass) => {
+    pass.fill(pixel => {
+      light = pixel.sample(sharp, pixel.uv)
+        + pixel.sample(halo, pixel.uv) * 0.3
+        + pixel.sample(glow, pixel.uv) * 0.5
+      vignette = 1.1 - (pixel.uv - vec2(0.5, 0.4)).length_squared() * 0.8
+      develop(light.rgb() * (vignette * grain(pixel)))
+    })
+
+    // The hunters' rings go over the glow, so the viewer's looks just as it does in the inset.
+    pass.camera = camera
+    hunt.draw_rings(edit pass, scene, hunt.target_rings(world.hunters, world.swarm.squid, scene))
+  })
 }
 
 fn draw_sea(edit pass: RenderPass, scene: Scene, world: World) {
@@ -58,14 +64,13 @@ fn draw_sea(edit pass: RenderPass, scene: Scene, world: World) {
   squid.draw(edit pass, scene, world.swarm)
   barreleye.draw(edit pass, scene, world.hunters, world.sky)
   hunt.draw_ink(edit pass, world.ink)
-  hunt.draw_targets(edit pass, scene, world)
 }
 
 fn mark(edit pass: RenderPass, scene: Scene, followed: Squid) {
   ring = hunt.Ring {
     at: followed.at - followed.velocity * scene.lag,
     radius: 1.25,
-    color: shading.gray(0.9),
+    line: hunt.Line { color: shading.gray(0.9), width: 1.6 },
   }
 
   hunt.draw_rings(edit pass, scene, [ring])
