@@ -61,7 +61,7 @@ fn draw_sea(edit pass: RenderPass, scene: Scene, world: World) {
   night.draw_moon_and_clouds(edit pass, scene, world.sky)
   specks.draw(edit pass, scene, surface, world.swarm.ledger)
   hunt.draw_wedges(edit pass, scene, world.hunters)
-  squid.draw(edit pass, scene, world.swarm)
+  squid.draw(edit pass, scene, world.swarm, world.hunters[0].target?.squid)
   barreleye.draw(edit pass, scene, world.hunters, world.sky)
   hunt.draw_ink(edit pass, world.ink)
 }

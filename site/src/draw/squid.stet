@@ -5,6 +5,7 @@ import graphics { Fragment, RenderPass }
 import shading {
   Quad, Rgb, Rgba, Vec2, abs, clamp, cos, exp, mix, rgb, saturate, sin, smoothstep, sqrt, vec2,
 }
+import ../rules/energy { SquidId }
 import ../sea/sky
 import ../sea/swarm { Swarm }
 import ./palette { matched, plainness, tint, too_bright, too_dark }
@@ -13,8 +14,22 @@ import ./scene { Scene }
 // `forward` reaches from the middle of the quad to its front. `lamp` is 1 for a full moon's light.
 data Figure { at: Vec2, forward: Vec2, facing: F32, lamp: F32, error: F32, stroke: F32 }
 
-pub fn draw(edit pass: RenderPass, scene: Scene, swarm: Swarm) {
-  figures = List.filled_by(swarm.squid.size, id => {
+pub fn draw(edit pass: RenderPass, scene: Scene, swarm: Swarm, target: SquidId?) {
+  pass.draw_quads(
+    gpu.Buffer.of(figures_of(swarm, target, scene)),
+    :premultiplied,
+    figure => Quad {
+      center: figure.at,
+      across: figure.forward * 1.1,
+      down: figure.forward.perpendicular() * (figure.facing * 0.66),
+    },
+    (pixel, figure) => figure.color_at(pixel, scene),
+  )
+}
+
+// The `target` comes last, so no crowd covers it.
+fn figures_of(swarm: Swarm, target: SquidId?, scene: Scene) -> List<Figure> {
+  var figures = List.filled_by(swarm.squid.size, id => {
     squid = swarm.squid[id]
     Figure {
       at: squid.at - squid.velocity * scene.lag,
@@ -28,16 +43,8 @@ pub fn draw(edit pass: RenderPass, scene: Scene, swarm: Swarm) {
     }
   })
 
-  pass.draw_quads(
-    gpu.Buffer.of(figures),
-    :premultiplied,
-    figure => Quad {
-      center: figure.at,
-      across: figure.forward * 1.1,
-      down: figure.forward.perpendicular() * (figure.facing * 0.66),
-    },
-    (pixel, figure) => figure.color_at(pixel, scene),
-  )
+  if target is some(id) { figures.push(figures.remove(id)) }
+  figures
 }
 
 // The distance from a squid's outline, which is negative inside. The tip of its mantle is near
