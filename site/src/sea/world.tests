@@ -347,3 +347,40 @@ test "three hunters in one place catch a squid once between them, and each catch
 
   expect catches >= 3
 }
+
+// These figures were recorded from a run. Only a change that's meant to alter the sea may move
+// them.
+test "with no pause, the same play always gives the same lamps, energy, targets and catches" {
+  set_time_limit(2m)
+  var world = World(), targets = 0, catches = List<(Int, SquidId)>()
+  for tick in 0..900 {
+    match tick {
+      30 | 400 | 470 => world.hold(finger, :hunter, vec2(90, 55))
+      45 | 420 => world.drag(finger, vec2(110, 50))
+      70 | 450 | 500 => world.release(finger)
+      200 => cover_moon(edit world)
+      300 => world.release(finger)
+      540 => {
+        world.hold(:keys, :hunter, vec2(100, 60))
+        world.release(:keys)
+      }
+      600 => world.blow(-1)
+      700 => world.set_moon(0.1)
+      800 => world.strike_lightning()
+      else => {}
+    }
+
+    world.step()
+    targets += world.hunters.sum(hunter => Int(hunter.target?.squid else 0))
+    catches.extend(world.just_eaten.map(id => (tick, id)))
+  }
+
+  accounts = world.swarm.ledger.squid
+  expect accounts.sum(one => one.lamp) == 458_289
+  expect accounts.sum(one => one.reserve + one.gut) == 28_990_791
+  expect targets == 2_147_936
+  expect catches == [
+    (85, 262), (91, 2489), (153, 1572), (372, 393), (404, 2227), (616, 1416), (639, 1173),
+    (879, 1476),
+  ]
+}
