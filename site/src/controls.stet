@@ -26,6 +26,9 @@ var shows_help = false
 
 pub fn press_key(event: KeyEvent) {
   order = @listener.press(event, commands) else return
+
+  // A key that was already down when the sea was paused doesn't start it again.
+  if event.repeat and play.is_paused and order is not (:follow | :pause | :help) { return }
   match order {
     :left => play.nudge_hunter(vec2(-1, 0))
     :right => play.nudge_hunter(vec2(1, 0))

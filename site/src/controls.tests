@@ -1,4 +1,4 @@
-import test_tabs { becomes_true, css, open_tab, role, wait }
+import test_tabs { BrowserTab, becomes_true, css, open_tab, role, wait }
 import ./visit { brightness, color_at, look, open_sea, water_at }
 
 with test_tabs
@@ -10,8 +10,7 @@ test "lightning draws a bolt, and shows nearly every squid as too dark" {
   tab = open_sea()
   wait(1s)
   if each(true, false) { tab.click("Lightning") } else { tab.press("l") }
-  look(tab)
-  expect visit.colors_across(tab, 85.0, -3.0, 20).any(color => brightness(color) > 600)
+  expect shows_bolt(tab)
 
   wait(100ms)
   expect visit.counts(tab, ".title")[1] > 3000
@@ -49,6 +48,105 @@ test "nothing changes while it's paused" {
   wait(3s)
   expect tab.is_visible("Pause") and visit.counts(tab, ".title").sum() == 3200
   expect tab.screen().replace("Pause", "Play") != before
+}
+
+fn is_paused(tab: BrowserTab) -> Bool {
+  expect tab.is_visible("Play") != tab.is_visible("Pause")
+  tab.is_visible("Play")
+}
+
+fn shows_bolt(tab: BrowserTab) -> Bool {
+  look(tab)
+  visit.colors_across(tab, 85.0, -3.0, 20).any(color => brightness(color) > 600)
+}
+
+test "lightning ends a pause, and so does dragging a cloud, and each then acts as it always does" {
+  set_time_limit(5m)
+  tab = open_sea()
+  wait(1s)
+  tab.click("Pause")
+  tab.press("l")
+  expect not is_paused(tab) and shows_bolt(tab)
+  expect becomes_true(300ms, () => visit.counts(tab, ".title")[1] > 3000)
+  wait(2s)
+  expect not shows_bolt(tab) and brightness(color_at(tab, 101.0, -15.0)) > 550
+
+  tab.click("Pause")
+  visit.point_at(tab, 77.0, -15.0)
+  expect is_paused(tab)
+  tab.pointer_down()
+  expect not is_paused(tab)
+  visit.point_at(tab, 100.0, -15.0)
+  wait(600ms)
+  look(tab)
+  expect brightness(color_at(tab, 101.0, -15.0)) < 450
+}
+
+test "each key that leads the hunter or blows the clouds ends a pause, unless it was already down" {
+  tab = open_tab("/")
+  key = each("left", "right", "up", "down", "a", "d", "l")
+  tab.click("Pause")
+  tab.key_down(key)
+  expect not is_paused(tab)
+
+  tab.click("Pause")
+  tab.key_repeat(key)
+  wait(1s)
+  tab.key_up(key)
+  expect is_paused(tab)
+}
+
+test "the slider, the lightning button and taking hold of the hunter each end a pause" {
+  tab = open_tab("/")
+  tab.click("Pause")
+  tab.type(moon_slider, "20")
+  expect not is_paused(tab) and tab.value(moon_slider) == "20"
+
+  tab.click("Pause")
+  tab.click("Lightning")
+  expect not is_paused(tab)
+
+  tab.click("Pause")
+  tab.point_at(css(".sea"), 640.0, 500.0)
+  tab.pointer_down()
+  expect not is_paused(tab)
+}
+
+test "moving or letting go of an earlier hold, following a squid and the help all leave it paused" {
+  set_time_limit(5m)
+  tab = open_sea()
+  visit.drag(tab, (73.0, -15.0), (100.0, -15.0))
+  wait(1s)
+  tab.press("p")
+  wait(500ms)
+  counts = visit.counts(tab, ".title")
+
+  visit.point_at(tab, 40.0, -15.0)
+  wait(500ms)
+  tab.pointer_up()
+  visit.point_at(tab, 106.0, 47.0)
+  tab.key_down("shift")
+  tab.pointer_down()
+  tab.pointer_up()
+  tab.key_up("shift")
+  expect is_paused(tab) and tab.count(css(".diary")) == 1
+  tab.press("f")
+  tab.click("How it works")
+  tab.click("Close")
+  wait(1s)
+  look(tab)
+  expect is_paused(tab) and visit.counts(tab, ".title") == counts
+  expect brightness(color_at(tab, 101.0, -15.0)) < 450
+
+  // The cloud neither stays over the moon nor goes to where the pointer was, but drifts to the
+  // right.
+  tab.press("p")
+  wait(2s)
+  look(tab)
+  expect brightness(color_at(tab, 101.0, -15.0)) < 450
+  wait(18s)
+  look(tab)
+  expect brightness(color_at(tab, 101.0, -15.0)) > 550
 }
 
 test "the keys lead the hunter and blow the clouds" {

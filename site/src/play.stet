@@ -19,13 +19,13 @@ const longest_frame_seconds: F32 = 0.1
 const nudge_distance: F32 = 10
 
 pub var has_gpu: Bool? = none
-pub var is_paused = false
 pub var report = Report {}
 var screen: HTMLCanvasElement? = none
 var inset_screen: HTMLCanvasElement? = none
 
 // The world lives on the CPU, so it's still there after the GPU has been lost.
 var world = World()
+pub live is_paused = @world.is_paused
 
 // The part of the sea that was last drawn.
 var shown = Lens().camera(1.6)
@@ -89,7 +89,7 @@ task animate {
 }
 
 fn step() {
-  @world.step()
+  @world.step_unless_paused()
   if @followed is some(id) and @world.just_eaten.has(id) {
     follow(none)
     toasts.show("Your squid stood out, and was eaten.")
@@ -131,7 +131,7 @@ pub fn release(event: PointerEvent) { @world.release(:pointer(event.id)) }
 
 // ## The buttons and keys
 
-pub fn toggle_pause() { @is_paused = not @is_paused }
+pub fn toggle_pause() { @world.toggle_pause() }
 
 pub fn strike_lightning() { @world.strike_lightning() }
 

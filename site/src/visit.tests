@@ -93,7 +93,11 @@ fn middle_of_green(color: fn(F64) -> TestColor) -> F64? {
 pub fn spoke(tab: BrowserTab, canvas: Str, middle: (F64, F64), angle: F64) -> List<TestColor> {
   List.filled_by(
     26,
-    k => tab.color_at(css(canvas), middle.0 + angle.cos() * F64(k), middle.1 + angle.sin() * F64(k)),
+    k => tab.color_at(
+      css(canvas),
+      middle.0 + angle.cos() * F64(k),
+      middle.1 + angle.sin() * F64(k),
+    ),
   )
 }
 

@@ -21,6 +21,7 @@ pub type World {
   pub readonly hunters: [Hunter; 3],
   pub readonly ink: List<Puff> = [],
   pub readonly just_eaten: List<SquidId> = [],
+  pub readonly is_paused: Bool = false,
   holds: List<Hold> = [],
   ticks: Int = 0,
 }
@@ -48,7 +49,15 @@ pub fn World.new() -> World {
 // The seconds that drive whatever wanders or sways.
 pub fn World.time(self) -> F32 { F32(@ticks % ticks_per_lap) * extent.tick_seconds }
 
+pub fn World.step_unless_paused(edit self) {
+  claim if old @is_paused { identical(self, old self) }
+
+  if not @is_paused { @step() }
+}
+
 pub fn World.step(edit self) {
+  proved require not @is_paused
+
   // Every lamp is set once, from its own squid's eyes, and is paid for.
   claim every id in 0..squid_count {
     if @just_eaten.has(id) {
@@ -82,8 +91,8 @@ pub fn World.step(edit self) {
     any was in old @ink { identical(puff.at, was.at) }
   }
 
-  // Only the viewer takes hold of anything, or lets go of it.
-  claim identical(@holds, old @holds)
+  // Only the viewer takes hold of anything, lets go of it, or pauses.
+  claim identical(@holds, old @holds) and not @is_paused
 
   @ticks += 1
   time = @time()
@@ -178,26 +187,41 @@ pub fn World.grip_at(self, at: Vec2) -> Grip {
   :cloud(number, if abs(offset) < @sky.clouds[number].half_width { offset } else { 0 })
 }
 
-// The holder takes this grip, in place of any that it had.
+pub fn World.toggle_pause(edit self) {
+  claim identical(self, World { ..old self, is_paused: not old @is_paused })
+
+  @is_paused = not @is_paused
+}
+
+// The holder takes this grip, in place of any that it had. That ends a pause, as the wind, the moon
+// and lightning do.
 pub fn World.hold(edit self, holder: Holder, grip: Grip, at: Vec2) {
-  claim @is_undisturbed(old self)
+  claim @is_undisturbed(old self) and not @is_paused
   claim identical(@holds, (old self).holds_but_for(holder) + [Hold { holder, grip, at }])
 
-  @holds.retain(one => one.holder != holder)
-  @holds.push(Hold { holder, grip, at })
-  hold.obey(@holds, edit @hunters[0], edit @sky)
+  @is_paused = false
+  @put_hold(Hold { holder, grip, at })
 }
 
 // Moves whatever the holder has hold of.
 pub fn World.drag(edit self, holder: Holder, to: Vec2) {
-  claim @is_undisturbed(old self)
+  claim @is_undisturbed(old self) and @is_paused == old @is_paused
 
   grip = (@holds.first_where(one => one.holder == holder) else return).grip
-  @hold(holder, grip, to)
+  @put_hold(Hold { holder, grip, at: to })
+}
+
+fn World.put_hold(edit self, latest: Hold) {
+  claim @is_undisturbed(old self) and @is_paused == old @is_paused
+  claim identical(@holds, (old self).holds_but_for(latest.holder) + [latest])
+
+  @holds.retain(one => one.holder != latest.holder)
+  @holds.push(latest)
+  hold.obey(@holds, edit @hunters[0], edit @sky)
 }
 
 pub fn World.release(edit self, holder: Holder) {
-  claim @is_undisturbed(old self)
+  claim @is_undisturbed(old self) and @is_paused == old @is_paused
   claim identical(@holds, (old self).holds_but_for(holder))
 
   @holds.retain(one => one.holder != holder)
@@ -205,20 +229,23 @@ pub fn World.release(edit self, holder: Holder) {
 }
 
 pub fn World.blow(edit self, direction: F32) {
-  claim @is_undisturbed(old self) and identical(@holds, old @holds)
+  claim @is_undisturbed(old self) and identical(@holds, old @holds) and not @is_paused
 
+  @is_paused = false
   @sky.blow(direction)
 }
 
 pub fn World.set_moon(edit self, fullness: F32) {
-  claim @is_undisturbed(old self) and identical(@holds, old @holds)
+  claim @is_undisturbed(old self) and identical(@holds, old @holds) and not @is_paused
 
+  @is_paused = false
   @sky.set_fullness(fullness)
 }
 
 pub fn World.strike_lightning(edit self) {
-  claim @is_undisturbed(old self) and identical(@holds, old @holds)
+  claim @is_undisturbed(old self) and identical(@holds, old @holds) and not @is_paused
 
+  @is_paused = false
   @sky.strike_lightning()
 }
 
