@@ -149,6 +149,20 @@ test "moving or letting go of an earlier hold, following a squid and the help al
   expect brightness(color_at(tab, 101.0, -15.0)) > 550
 }
 
+test "letting go of the hunter in a pause leaves its ring as it was" {
+  set_time_limit(5m)
+  tab = open_sea()
+  visit.drag(tab, (96.0, 63.0), (96.0, 63.0))
+  wait(1400ms)
+  tab.press("p")
+  look(tab)
+  before = visit.across_inset_ring(tab)
+
+  tab.pointer_up()
+  look(tab)
+  expect is_paused(tab) and visit.across_inset_ring(tab) == before
+}
+
 test "the keys lead the hunter and blow the clouds" {
   set_time_limit(5m)
   tab = open_sea()
