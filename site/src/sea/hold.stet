@@ -28,6 +28,10 @@ pub fn obey(holds: [Hold], edit hunter: Hunter, edit sky: Sky) {
     (cloud.goal is not none) == holds.any(hold => hold.is_on_cloud(k))
   }
 
+  // Only taking hold of the hunter shows at once, since that calls off a strike.
+  claim if old hunter.is_led or not hunter.is_led { hunter.looks_like(old hunter) }
+  claim sky.looks_like(old sky)
+
   if holds.last_where(hold => hold.is_on_hunter()) is some(hold) {
     hunter.lead(hold.goal())
   } else if hunter.is_led {

@@ -213,6 +213,14 @@ pub spec fn Hunter.has_gone_without(self, was: Hunter) -> Bool {
   @meals == was.meals and if @move == :sated { was.move == :sated }
 }
 
+// It's just as it `was`, but for whether it's led, and where to.
+pub spec fn Hunter.looks_like(self, was: Hunter) -> Bool {
+  identical(
+    (@at, @velocity, @facing, @move, @timer),
+    (was.at, was.velocity, was.facing, was.move, was.timer),
+  ) and (@in_view, @target, @meals) == (was.in_view, was.target, was.meals)
+}
+
 // The sighting is of a squid that's in the wedge, and has that squid's contrast.
 pub spec fn Hunter.truly_sees(self, seen: Sighting, swarm: [Squid]) -> Bool {
   seen.squid < swarm.size

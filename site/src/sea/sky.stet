@@ -110,6 +110,18 @@ pub fn Sky.strike_lightning(edit self) {
   if @flash == 0 { @flash = 1 }
 }
 
+// It's just as it `was`, but for where its clouds are being pulled to.
+pub spec fn Sky.looks_like(self, was: Sky) -> Bool {
+  identical(
+    (@fullness, @is_waxing, @flash, @surface),
+    (was.fullness, was.is_waxing, was.flash, was.surface),
+  )
+    and @clouds.size == was.clouds.size
+    and every k, cloud in @clouds {
+      identical(cloud, Cloud { ..was.clouds[k], goal: cloud.goal })
+    }
+}
+
 // ## Light
 
 // How much of the sky is open at this x, from 0 behind a cloud to 1.

@@ -206,6 +206,7 @@ pub fn World.hold(edit self, holder: Holder, grip: Grip, at: Vec2) {
 // Moves whatever the holder has hold of.
 pub fn World.drag(edit self, holder: Holder, to: Vec2) {
   claim @is_undisturbed(old self) and @is_paused == old @is_paused
+  claim @looks_like(old self)
 
   grip = (@holds.first_where(one => one.holder == holder) else return).grip
   @put_hold(Hold { holder, grip, at: to })
@@ -214,6 +215,7 @@ pub fn World.drag(edit self, holder: Holder, to: Vec2) {
 fn World.put_hold(edit self, latest: Hold) {
   claim @is_undisturbed(old self) and @is_paused == old @is_paused
   claim identical(@holds, (old self).holds_but_for(latest.holder) + [latest])
+  claim if old @hunters[0].is_led or not latest.is_on_hunter() { @looks_like(old self) }
 
   @holds.retain(one => one.holder != latest.holder)
   @holds.push(latest)
@@ -223,6 +225,7 @@ fn World.put_hold(edit self, latest: Hold) {
 pub fn World.release(edit self, holder: Holder) {
   claim @is_undisturbed(old self) and @is_paused == old @is_paused
   claim identical(@holds, (old self).holds_but_for(holder))
+  claim @looks_like(old self)
 
   @holds.retain(one => one.holder != holder)
   hold.obey(@holds, edit @hunters[0], edit @sky)
@@ -308,4 +311,13 @@ spec fn World.is_undisturbed(self, before: World) -> Bool {
       and hunter.meals == was.meals
       and (hunter.move == :sated) == (was.move == :sated)
   }
+}
+
+// Nothing in the sky or the water has changed, but only what later ticks will do.
+spec fn World.looks_like(self, before: World) -> Bool {
+  identical(@swarm, before.swarm)
+    and identical(@ink, before.ink)
+    and @ticks == before.ticks
+    and @sky.looks_like(before.sky)
+    and every k, hunter in @hunters { hunter.looks_like(before.hunters[k]) }
 }
