@@ -42,6 +42,7 @@ pub type Hunter {
   post: Vec2,
   roaming: F32 = 0,
   pub readonly is_led: Bool = false,
+  is_just_released: Bool = false,
 }
   claim if @move == :sated { @target is none }
   claim if @is_led { @move != :striking }
@@ -57,11 +58,12 @@ pub fn Hunter.lead(edit self, to: Vec2) {
   @is_led = true
 }
 
-// It stares afresh before it strikes, so it doesn't dart off between two presses of a key. It stays
-// where it was left for a while, and then begins to roam around there.
+// It stares afresh before it strikes, so it doesn't dart off between two presses of a key. That
+// waits for the next tick, since the sea may be paused. It stays where it was left for a while, and
+// then begins to roam around there.
 pub fn Hunter.release(edit self) {
   @is_led = false
-  if @move == :staring { @begin(:staring) }
+  @is_just_released = true
 }
 
 // Half the width of its view, at this height above its eyes.
@@ -82,6 +84,8 @@ pub fn Hunter.chase(edit self, swarm: [Squid], time: F32) -> SquidId? {
     @has_gone_without(old self) and @target == old @target
   }
 
+  if @is_just_released and @move == :staring { @begin(:staring) }
+  @is_just_released = false
   @timer -= tick_seconds
   @swim(@target.map(target => swarm[target.squid].at), time)
 
