@@ -219,6 +219,17 @@ test "a hunter that's still held doesn't strike when a second finger or a key le
   expect becomes_true(30s, () => tab.texts(css(".meals")) == ["1 caught"])
 }
 
+test "a touch that's interrupted lets go of the hunter" {
+  set_time_limit(5m)
+  tab = open_sea()
+  visit.touch(tab, 96.0, 63.0, finger: 1)
+  wait(10s)
+  expect tab.texts(css(".meals")) == ["0 caught"]
+
+  tab.cancel_touch()
+  expect becomes_true(30s, () => tab.texts(css(".meals")) == ["1 caught"])
+}
+
 test "in any window from a small phone's up, the panels fit, and keep clear of each other and the moon" {
   set_time_limit(5m)
   tab = open_blank_tab()
