@@ -180,6 +180,38 @@ test "the keys lead the hunter and blow the clouds" {
   }
 }
 
+test "A blows the clouds left and D blows them right, farther than they'd have drifted" {
+  set_time_limit(5m)
+
+  // The cloud that starts at x = 73 would drift to 76, and a gust takes it about 15 from there. X
+  // does nothing.
+  (key, clouded) = each(("a", [58, 68]), ("d", [82]), ("x", [68, 82]))
+  tab = open_sea()
+  tab.press(key)
+  wait(2s)
+  look(tab)
+  expect [58, 68, 82].filter(x => has_cloud(tab, F64(x))) == clouded
+}
+
+fn has_cloud(tab: BrowserTab, x: F64) -> Bool {
+  brightness(water_at(tab, x, -16.0)) > brightness(water_at(tab, x, -23.5)) + 40
+}
+
+test "each arrow key leads the hunter several units in its own direction" {
+  set_time_limit(5m)
+  (key, across, down) = each(("left", -1, 0), ("right", 1, 0), ("up", 0, -1), ("down", 0, 1))
+  tab = open_sea()
+  tab.press(key)
+  wait(400ms)
+  look(tab)
+
+  // Its green eyes start at (96, 63).
+  expect any distance in 6..=10 {
+    (x, y) = (F64(96 + across * distance), F64(63 + down * distance))
+    visit.colors_across(tab, x - 1.5, y - 0.5, 7).any(visit.is_hunter_green)
+  }
+}
+
 test "a dialog explains the world and lists the keys" {
   tab = open_tab("/")
   tab.click("How it works")
