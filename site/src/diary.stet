@@ -1,10 +1,9 @@
 // What the page says about the one squid that the viewer is following.
 import ./report { describe_error }
 import ./rules/energy { Account, SquidId }
+import ./rules/excuse { Excuse }
 import ./rules/gaze
-import ./rules/lamp
 import ./rules/light { Light }
-import ./sea/extent
 import ./sea/squid { Mood }
 import ./sea/world { World }
 
@@ -31,31 +30,13 @@ pub fn Diary.verdict(self) -> Text {
   contrast = light.contrast(@account.lamp, @water)
   if contrast == 0 { return "A perfect match" }
   if not gaze.stands_out(contrast) { return "Close enough to stay hidden" }
-  "{describe_error(contrast)}: {@excuse().words}"
+  "{describe_error(contrast)}: {describe_excuse(Excuse.of(@account, @seen, @water))}"
 }
 
-table Excuse | words: Str {
-  broke      | "it's out of energy"
-  misled     | "it's copying what's above it"
-  slow       | "its lamp is catching up"
-}
-
-fn Diary.excuse(self) -> Excuse {
-  // The reason that it gives is one that can make a lamp wrong in that direction.
-  spec lit = @account.lamp
-  spec next = lamp.adjust(lit, @seen, @account.reserve)
-  claim lit == @water or match result {
-    :broke => lit < @water and @account.reserve < lamp.cost(@seen) * extent.ticks_per_second
-    :misled => if lit < @water { @seen < @water } else { @seen > @water }
-    :slow => if lit < @water { next > lit } else { next < lit }
-  }
-
-  // A reserve that wouldn't last a second is as good as none.
-  is_broke = @account.reserve < lamp.cost(@seen) * extent.ticks_per_second
-  if @account.lamp < min(@seen, @water) and is_broke { return :broke }
-
-  is_misled = (@seen - @water).abs() > (@account.lamp - @seen).abs()
-  if is_misled { :misled } else { :slow }
+table describe_excuse(excuse: Excuse) -> Str {
+  :broke  => "it's out of energy"
+  :misled => "it's copying what's above it"
+  :slow   => "its lamp is catching up"
 }
 
 fn verdict(water: Light, seen: Light, lit: Light, reserve: energy.Reserve) -> Text {
