@@ -51,7 +51,7 @@ pub fn cast(bellies: [Belly]) -> List<Glare> {
 }
 
 // Where several bellies share a cell, the one that stands out the most is the one that's seen.
-fn starkest_in_each_cell(bellies: [Belly]) -> List<Contrast?> {
+pub fn starkest_in_each_cell(bellies: [Belly]) -> List<Contrast?> {
   claim result.size == cell_count
   claim every cell in 0..cell_count {
     (result[cell] else 0) == 0
@@ -92,7 +92,10 @@ fn pass(arriving: Glare, belly: Contrast?) -> Glare {
   (arriving + 3 * min(own, light.strongest_glare)) / 4
 }
 
+// Some glare, in thousandths or in any finer unit.
+pub type Amount = Int where -(1 << 30) <= it <= 1 << 30
+
 // With each row, glare spreads a little to the sides and fades.
-fn scatter(left: Glare, middle: Glare, right: Glare) -> Glare {
+pub fn scatter(left: Amount, middle: Amount, right: Amount) -> Amount {
   (3 * left + 56 * middle + 3 * right) / 64
 }

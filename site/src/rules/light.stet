@@ -5,7 +5,7 @@ pub const brightest = 20_000
 // An eye has some noise of its own, so a small error in very dim water is hard to see.
 const eye_noise = 30
 
-const darkest_contrast = -1000
+pub const darkest_contrast = -1000
 
 // No lamp can be further out than the brightest one in black water.
 const brightest_contrast = brightest * 1000 / eye_noise + 1
