@@ -16,7 +16,8 @@ pub table Mood | digestion: Size {
 
 // `nerve` runs from 0 to 1, and says how much of its reserve the squid will risk. `quirk` keeps
 // squid from all wandering alike. `facing` turns from -1, for left, to 1. `seen` is the light at
-// its eyes, and `contrast` is how it looks from below, which it has no way to know.
+// its eyes, and `contrast` is how it looks from below, which it has no way to know. `cast` is
+// the contrast that it had before it last set its lamp, which is what those below it saw.
 pub data Squid {
   at: Vec2,
   velocity: Vec2,
@@ -26,6 +27,7 @@ pub data Squid {
   facing: F32 = 1,
   seen: Light = 0,
   contrast: Contrast = 0,
+  cast: Contrast = 0,
 }
 
 // Something to get away from. `alarm` is about 1 for a hunter's strike.

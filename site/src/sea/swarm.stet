@@ -15,11 +15,16 @@ import ./squid { Squid, Threat }
 // The energy that a hatchling starts with.
 const yolk = 6000
 
-// A squid's id is its place both in `squid` and in the ledger.
+// A squid as it was when it was caught.
+pub data Remains { id: SquidId, squid: Squid, account: Account }
+
+// A squid's id is its place both in `squid` and in the ledger. `remains` has those that were eaten
+// in the latest tick.
 pub type Swarm {
   pub readonly squid: List<Squid>,
   pub readonly ledger: Ledger,
   pub readonly glare: List<Glare>,
+  pub readonly remains: List<Remains> = [],
   schools: List<School>,
 } where squid.size == squid_count and schools.size == school.count
   claim @glare.size == glare.cell_count
@@ -83,6 +88,10 @@ pub fn Swarm.step(edit self, sky: Sky, threats: [Threat], others: [Belly], time:
     @sees_its_own_light(id, sky) and @has_shone_once(id, old self) and @has_true_contrast(id, sky)
   }
 
+  claim @remains.is_empty()
+    and every id in 0..squid_count { @squid[id].cast == (old @squid)[id].contrast }
+
+  @remains.clear()
   @gather_schools()
   @swim(threats, time)
   @shine(sky, others)
@@ -121,6 +130,7 @@ fn Swarm.shine(edit self, sky: Sky, others: [Belly]) {
   }
 
   claim every id in 0..squid_count { @sees_its_own_light(id, sky) and @has_true_contrast(id, sky) }
+  claim every id in 0..squid_count { @squid[id].cast == (old @squid)[id].contrast }
 
   var bellies = @squid.map(squid => Belly { cell: cell_of(squid.at), contrast: squid.contrast })
   bellies.extend(others)
@@ -133,6 +143,7 @@ fn Swarm.shine(edit self, sky: Sky, others: [Belly]) {
     water = sky.water_light(squid.at)
     squid.seen = light.with_glare(water, @glare[cell_of(squid.at)])
     @ledger.shine(id, squid.seen)
+    squid.cast = squid.contrast
     squid.contrast = light.contrast(@ledger.squid[id].lamp, water)
   }
 }
@@ -160,13 +171,16 @@ pub fn Swarm.replace_eaten(edit self, id: SquidId, sky: Sky) {
   claim @ledger.dissolved <= old @ledger.dissolved + energy.full_gut + energy.full_reserve
   claim @has_true_contrast(id, sky)
   claim @is_same_but_for(old self, [id])
+  claim identical(@remains, old @remains + [(old self).remains_of(id)])
 
+  @remains.push(Remains { id, squid: @squid[id], account: @ledger.squid[id] })
   @ledger.hatch(id, yolk)
   edit squid = @squid[id]
   squid.at = vec2(@schools[school.of_squid(id)].center.x, extent.depth)
   squid.velocity = Vec2.zero()
   squid.mood = :resting
   squid.seen = 0
+  squid.cast = 0
   squid.contrast = light.contrast(0, sky.water_light(squid.at))
 }
 
@@ -220,6 +234,10 @@ pub spec fn Swarm.is_hatchling(self, id: SquidId, dregs: Int) -> Bool {
     and identical(@squid[id].at.y, extent.depth)
     and @ledger.squid[id].reserve <= yolk
     and (@ledger.squid[id].reserve == yolk or @ledger.dissolved <= dregs)
+}
+
+pub spec fn Swarm.remains_of(self, id: SquidId) -> Remains {
+  Remains { id, squid: @squid[id], account: @ledger.squid[id] }
 }
 
 // It's the same as it was `before`, apart from these squid.

@@ -14,11 +14,13 @@ import ./swarm { Swarm }
 // An F32 can't count the seconds of a long visit finely enough, so `time` starts over each hour.
 const ticks_per_lap = 3600 * extent.ticks_per_second
 
-// The first of the hunters is the viewer's.
+// The first of the hunters is the viewer's. `shadows` has the one that each cast in the latest
+// tick, before it moved.
 pub type World {
   pub readonly sky: Sky,
   pub readonly swarm: Swarm,
   pub readonly hunters: [Hunter; 3],
+  pub readonly shadows: [List<Belly>; 3] = [[], [], []],
   pub readonly ink: List<Puff> = [],
   pub readonly just_eaten: List<SquidId> = [],
   pub readonly is_paused: Bool = false,
@@ -30,6 +32,10 @@ pub type World {
 
   // A hunter is shown only what's there, and never aims at a squid that's hidden.
   claim every hunter in @hunters { hunter.is_not_fooled(@swarm.squid) }
+
+  claim every shadow in @shadows {
+    every belly in shadow { belly.contrast < 0 }
+  }
 
   // The viewer's hunter is led, and a cloud is pulled, for just as long as something holds it.
   claim @hunters[0].is_led == @holds.any(one => one.is_on_hunter())
@@ -99,6 +105,7 @@ pub fn World.step(edit self) {
   @sky.step()
   ink.spread(edit @ink)
 
+  for k, hunter in @hunters { @shadows[k] = hunter.shadow() }
   others = @hunters.flat_map(hunter => hunter.shadow()) + @ink.flat_map(puff => puff.glow())
   prove every belly in others {
     (any hunter in @hunters { row_at(hunter.at.y + 1) == belly.cell / glare.columns })

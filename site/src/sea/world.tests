@@ -2,6 +2,7 @@ import ../rules/energy { squid_count }
 import ../rules/gaze
 import ../rules/lamp
 import ../rules/light
+import ./trails
 
 const finger = Holder.pointer(1)
 
@@ -352,6 +353,7 @@ test "three hunters in one place catch a squid once between them, and each catch
 // them.
 test "with no pause, the same play always gives the same lamps, energy, targets and catches" {
   set_time_limit(2m)
+  shows_trails = each(false, true)
   var world = World(), targets = 0, catches = List<(Int, SquidId)>()
   for tick in 0..900 {
     match tick {
@@ -371,6 +373,7 @@ test "with no pause, the same play always gives the same lamps, energy, targets 
     }
 
     world.step()
+    if shows_trails { _ = (trails.showing(world), trails.of_catches(world)) }
     targets += world.hunters.sum(hunter => Int(hunter.target?.squid else 0))
     catches.extend(world.just_eaten.map(id => (tick, id)))
   }
