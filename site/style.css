@@ -55,11 +55,19 @@ main { color: #e4f1f8; }
 .inset .doing { color: #9af0a4; }
 .inset .counts { flex-direction: column; }
 
+/* The table of causes sits over the inset, unless there's room for it in the sky. */
+.beside { display: flex; flex-direction: column; gap: 10px; }
+.causes { align-self: end; padding: 4px 8px; border: 1px solid #1c3550; border-radius: 10px; background: #030a18dd; font-size: 12px; line-height: 1.25; font-variant-numeric: tabular-nums; white-space: nowrap; user-select: none; }
+.causes .data-table, .causes .data-table :is(table, thead, tbody, tr, th, td) { height: auto; min-width: 0; margin: 0; padding: 0; border: 0; background: none; box-shadow: none; font: inherit; pointer-events: none; }
+.causes .data-table :is(th, td):not(:first-child) { padding-left: 0.5em; }
+.causes .data-table th, .causes p { margin: 0; color: var(--soft); }
+
 .hint { position: fixed; top: 17.5%; left: 50%; translate: -50%; margin: 0; padding: 3px 14px; border-radius: 1rem; background: #02040c88; white-space: nowrap; pointer-events: none; }
 
 .tools { position: fixed; top: 6px; right: 10px; max-width: calc(100vw - 20px); display: flex; align-items: center; gap: 2px; padding: 0 4px; border-radius: 10px; background: #030a1899; }
 .tools button { flex: none; color: #c5d9e8; }
-.tools button:hover, .tools button[aria-pressed=true] { background: #ffffff1c; }
+.tools button:is(:hover, [aria-pressed=true]) { background: #ffffff1c; }
+.tools .trails { position: fixed; top: 6px; left: 10px; border-radius: 10px; background: #030a1899; }
 .tools .moon { min-width: 0; display: flex; align-items: center; gap: 8px; margin: 0 8px; color: #c5d9e8; }
 .tools .moon input { width: 6.5rem; min-width: 0; }
 
@@ -69,6 +77,16 @@ dialog p { color: #bcd2e2; }
 
 .toasts { --toasts-inset: 3.5rem 1rem auto auto; }
 .toast { background: #061226; border-color: #1c3550; }
+
+@media (min-width: 900px) and (min-height: 600px) {
+  .causes { position: fixed; top: 56px; left: 10px; padding: 8px 12px; font-size: 14px; line-height: 1.35; }
+}
+
+/* A narrow window has no room for the Trails button in the top row. */
+@media (max-width: 460px) {
+  .tools .trails { top: 54px; left: auto; right: 10px; }
+  .toasts { --toasts-inset: 6.5rem 1rem auto auto; }
+}
 
 /* In a narrow window the inset and its caption sit above the title. */
 @media (max-width: 860px) and (orientation: portrait) {
@@ -83,6 +101,8 @@ dialog p { color: #bcd2e2; }
 /* In a short window the moon is level with the controls, so they part to either side of it. */
 @media (max-height: 540px) and (orientation: landscape) {
   .tools .moon { position: fixed; top: 6px; left: 10px; height: 32px; margin: 0; padding: 0 10px; border-radius: 10px; background: inherit; }
+  .tools .trails { left: 166px; }
+  main:has(.causes) .hint { display: none; }
   .title h1 { font-size: 1.2rem; }
   .title:not(.diary) p, .inset .counts, .inset .meals { display: none; }
   .diary { gap: 0; }

@@ -2,6 +2,7 @@
 import browser
 import widgets/toasts
 import ./card { Card }
+import ./causes { Causes }
 import ./controls
 import ./panels { Hint, Inset, Title }
 import ./play
@@ -30,7 +31,10 @@ view Page() {
     if play.diary is none { <Hint/> }
     <div class="panels">
       if play.diary is some(diary) { <Card diary={diary}/> } else { <Title/> }
-      <Inset/>
+      <div class="beside">
+        if play.shows_trails { <Causes showing={play.showing} caught={play.caught}/> }
+        <Inset/>
+      </div>
     </div>
     <controls.Toolbar/>
     <toasts.ToastList/>

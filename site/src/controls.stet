@@ -6,7 +6,18 @@ import widgets/shortcuts { Command }
 import widgets/tooltips
 import ./play
 
-type Order = left | right | up | down | wind_left | wind_right | lightning | follow | pause | help
+type Order =
+  | left
+  | right
+  | up
+  | down
+  | wind_left
+  | wind_right
+  | lightning
+  | follow
+  | trails
+  | pause
+  | help
 
 const commands: List<Command<Order>> = [
   Command { id: :left, label: "Lead the hunter left", keys: "left" },
@@ -17,6 +28,7 @@ const commands: List<Command<Order>> = [
   Command { id: :wind_right, label: "Blow the clouds right", keys: "d" },
   Command { id: :lightning, label: "Lightning", keys: "l" },
   Command { id: :follow, label: "Follow the squid nearest the hunter, or stop", keys: "f" },
+  Command { id: :trails, label: "Turn trails on or off", keys: "t" },
   Command { id: :pause, label: "Pause or play", keys: "p" },
   Command { id: :help, label: "How it works", keys: "?" },
 ]
@@ -38,6 +50,7 @@ pub fn press_key(event: KeyEvent) {
     :wind_right => play.blow(1)
     :lightning => play.strike_lightning()
     :follow => play.toggle_following()
+    :trails => if not event.repeat { play.toggle_trails() }
     :pause => play.toggle_pause()
     :help => @shows_help = true
   }
@@ -64,6 +77,15 @@ pub view Toolbar() {
     >
       <Icon name={icons.search}/>
       <span class="wide-only">"Follow a squid"</span>
+    </button>
+    <button
+      class="ghost trails"
+      data-tip="See where each mistake began"
+      aria-pressed={play.shows_trails}
+      on.click={play.toggle_trails()}
+    >
+      <Icon name={icons.waypoints}/>
+      "Trails"
     </button>
     <button
       class="ghost icon"
@@ -112,6 +134,12 @@ view Help() {
     <p>"Hunters go for the starkest error overhead. A perfect match is invisible to them."</p>
     <p>
       "Drag in the sky to slide a cloud, and in the water to lead your hunter. Shift-click a squid to follow it."
+    </p>
+    <p>
+      "Trails trace each mistake back to where it began. A thread runs up from each squid that shows to "
+      "whatever it's copying, and on to the cause, which has an arrowhead over it: a squid that's out of "
+      "energy, a lamp that's catching up, a hunter's shadow, or ink. With trails on, Follow picks your "
+      "hunter's target, if it has one."
     </p>
     <shortcuts.Sheet commands={commands}/>
     <footer><button on.click={@shows_help = false}>"Close"</button></footer>

@@ -43,5 +43,7 @@ pub view Hint() {
     <p class="hint">"Drag a cloud across the moon"</p>
   } else if not play.has_moved_hunter {
     <p class="hint">"Now drag your hunter under the squid, and let go"</p>
+  } else if not play.has_seen_trails {
+    <p class="hint">"Turn on Trails to see where mistakes begin"</p>
   }
 }

@@ -10,7 +10,10 @@ import ./draw/inset
 import ./draw/picture
 import ./report { Report }
 import ./rules/energy { SquidId }
+import ./rules/tally { Tally }
+import ./rules/trail { Trail }
 import ./sea/extent { tick_seconds }
+import ./sea/trails as tracing
 import ./sea/world { World }
 
 // A hidden tab gets no frames, and a slow device gets few, so no frame makes up more than this.
@@ -34,15 +37,23 @@ var lens = Lens()
 var followed: SquidId? = none
 pub var diary: Diary? = none
 
+// `trails` has one for each squid that showed at the last reading, or none while they're off.
+pub var shows_trails = false
+var trails: List<Trail> = []
+pub live showing = Tally.of(@trails)
+pub var caught = Tally()
+
 // The page gives a hint for each of these until the viewer has done it.
 pub var has_moved_cloud = false
 pub var has_moved_hunter = false
+pub var has_seen_trails = false
 
 pub fn show_on(canvas: HTMLCanvasElement) { @screen = canvas }
 pub fn show_inset_on(canvas: HTMLCanvasElement) { @inset_screen = canvas }
 
 fn take_readings() {
   @report = Report.of(@world)
+  @trails = if @shows_trails { tracing.showing(@world) } else { [] }
   @diary = @followed.map(id => Diary.of(@world, id))
 }
 
@@ -90,6 +101,12 @@ task animate {
 
 fn step() {
   @world.step_unless_paused()
+  if @world.just_eaten.is_empty() { return }
+
+  @caught.add(tracing.of_catches(@world))
+
+  // Older trails would lead to the hatchling, which now has the eaten squid's id.
+  if @shows_trails { take_readings() }
   if @followed is some(id) and @world.just_eaten.has(id) {
     follow(none)
     toasts.show("Your squid stood out, and was eaten.")
@@ -138,6 +155,12 @@ pub fn strike_lightning() { @world.strike_lightning() }
 pub fn set_moon(percent: Int) {
   @world.set_moon(F32(percent) / 100)
   @report.moon_percent = percent
+}
+
+pub fn toggle_trails() {
+  @shows_trails = not @shows_trails
+  @has_seen_trails = true
+  take_readings()
 }
 
 pub fn toggle_following() {

@@ -1,0 +1,89 @@
+import test_tabs { BrowserTab, becomes_true, css, open_tab, role, wait }
+import ./visit { open_sea }
+
+with test_tabs
+
+// The four numbers of a column: 2 for those showing, and 3 for those caught.
+fn numbers(tab: BrowserTab, column: Int) -> List<Int> {
+  tab.texts(css(".causes td:nth-child({column})"))
+    .map(text => text.replace(",", "").to_int() else panic("not a number"))
+}
+
+fn showing_in_title(tab: BrowserTab) -> Int { visit.counts(tab, ".title")[1..].sum() }
+
+test "trails start off, and the button or T turns them on and off, and leaves a pause as it is" {
+  tab = open_tab("/")
+  is_by_key = each(true, false)
+  tab.click("Pause")
+  before = tab.screen()
+  expect tab.count(css(".causes")) == 0 and tab.attribute("Trails", "aria-pressed") == "false"
+
+  if is_by_key { tab.press("t") } else { tab.click("Trails") }
+  expect tab.attribute("Trails", "aria-pressed") == "true" and tab.is_visible("Play")
+  expect tab.texts(css(".causes th")) == ["Cause", "Showing", "Caught"]
+  expect tab.texts(css(".causes td:first-child"))
+    == ["Out of energy", "Lamp catching up", "Hunter's shadow", "Ink"]
+  expect numbers(tab, 2) == [25, 0, 0, 0] and numbers(tab, 3) == [0, 0, 0, 0]
+  expect tab.texts(css(".causes > p")) == ["0 of the caught were only copying"]
+
+  if is_by_key { tab.press("t") } else { tab.click("Trails") }
+  expect tab.screen() == before
+}
+
+test "holding T down doesn't make the trails flicker" {
+  tab = open_tab("/")
+  tab.key_down("t")
+  tab.key_repeat("t")
+  expect tab.count(css(".causes")) == 1
+}
+
+test "the help explains trails, and a third hint points to them until they've been turned on" {
+  tab = open_tab("/")
+  tab.press("a")
+  tab.press("left")
+  expect tab.texts(css(".hint")) == ["Turn on Trails to see where mistakes begin"]
+  tab.press("t")
+  tab.press("t")
+  expect tab.count(css(".hint")) == 0
+
+  tab.click("How it works")
+  expect tab.has_text(role(:dialog), "Trails trace each mistake back to where it began.")
+  expect tab.texts(css("dialog dt")).has("Turn trails on or off")
+}
+
+test "after lightning, the table counts all that the title does, and mostly as lamps catching up" {
+  set_time_limit(5m)
+  tab = open_sea()
+  tab.press("t")
+  wait(1s)
+  tab.press("l")
+  wait(500ms)
+  tab.press("p")
+  wait(500ms)
+
+  showing = numbers(tab, 2)
+  expect showing.sum() == showing_in_title(tab) and showing.sum() > 3000 and showing[1] > 2500
+
+  // They're already those of the paused moment, so a fresh reading is the same.
+  tab.press("t")
+  tab.press("t")
+  expect numbers(tab, 2) == showing
+}
+
+test "all three hunters' catches are counted once, with trails off or on" {
+  set_time_limit(5m)
+  tab = open_sea()
+  wait(6s)
+  tab.press("t")
+  expect numbers(tab, 3) == [3, 0, 0, 0] and tab.texts(css(".meals")) == ["1 caught"]
+
+  expect becomes_true(20s, () => numbers(tab, 3).sum() > 3)
+  expect numbers(tab, 2).sum() == showing_in_title(tab)
+  tab.press("p")
+  caught = numbers(tab, 3)
+  expect caught.sum() == 4
+  tab.press("t")
+  wait(1s)
+  tab.press("t")
+  expect numbers(tab, 3) == caught
+}
