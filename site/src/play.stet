@@ -10,6 +10,7 @@ import ./draw/inset
 import ./draw/picture
 import ./report { Report }
 import ./rules/energy { SquidId }
+import ./rules/roots { Roots }
 import ./rules/tally { Tally }
 import ./rules/trail { Trail }
 import ./sea/extent { tick_seconds }
@@ -40,6 +41,7 @@ pub var diary: Diary? = none
 // `trails` has one for each squid that showed at the last reading, or none while they're off.
 pub var shows_trails = false
 var trails: List<Trail> = []
+live roots = Roots.of(@trails)
 pub live showing = Tally.of(@trails)
 pub var caught = Tally()
 
@@ -117,7 +119,7 @@ fn draw(lag: F32) {
   if @screen is some(canvas) {
     graphics.resize_to_display(canvas)
     @shown = @lens.camera(F32(canvas.width) / F32(max(canvas.height, 1)))
-    picture.draw(canvas, @world, @shown, @followed, lag)
+    picture.draw(canvas, @world, @shown, @followed, @roots, lag)
   }
 
   if @inset_screen is some(canvas) {

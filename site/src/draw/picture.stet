@@ -4,11 +4,13 @@ import graphics { Fragment, Frame, RenderPass, Texture }
 import shading { Camera2d, Rgb, Vec2, black, direction, exp, fract, transparent, vec2 }
 import ../rules/energy { SquidId }
 import ../rules/glare
+import ../rules/roots { Roots }
 import ../sea/squid as animal { Squid }
 import ../sea/world { World }
 import ./barreleye
 import ./hunt
 import ./night
+import ./roots as trails
 import ./scene { Scene, grid_of }
 import ./specks
 import ./squid
@@ -25,13 +27,14 @@ pub fn draw(
   world: World,
   camera: Camera2d,
   followed: SquidId?,
+  roots: Roots,
   lag: F32,
 ) {
   var frame = Frame.new(canvas)
   scene = Scene.new(world, camera, frame.height, lag)
   sharp = frame.render_to_texture(frame.width, frame.height, transparent, (edit pass) => {
     pass.camera = camera
-    draw_sea(edit pass, scene, world)
+    draw_sea(edit pass, scene, world, roots)
     if followed is some(id) { mark(edit pass, scene, world.swarm.squid[id]) }
   })
 
@@ -48,19 +51,22 @@ pub fn draw(
       develop(light.rgb() * (vignette * grain(pixel)))
     })
 
-    // The hunters' rings go over the glow, so the viewer's looks just as it does in the inset.
     pass.camera = camera
+    trails.draw_marks(edit pass, scene, roots, world)
+
+    // The hunters' rings go over the glow, so the viewer's looks just as it does in the inset.
     hunt.draw_rings(edit pass, scene, hunt.target_rings(world.hunters, world.swarm.squid, scene))
   })
 }
 
-fn draw_sea(edit pass: RenderPass, scene: Scene, world: World) {
+fn draw_sea(edit pass: RenderPass, scene: Scene, world: World, roots: Roots) {
   surface = grid_of(world.sky.surface, world.sky.surface.size)
   plumes = grid_of(world.swarm.glare.map(contrast => F32(contrast) / 1000), glare.columns)
   pass.fill(pixel => water.backdrop(scene, surface, plumes, pixel.position_2d()))
   night.draw_moon_and_clouds(edit pass, scene, world.sky)
   specks.draw(edit pass, scene, surface, world.swarm.ledger)
   hunt.draw_wedges(edit pass, scene, world.hunters)
+  trails.draw_threads(edit pass, scene, roots, world)
   squid.draw(edit pass, scene, world.swarm, world.hunters[0].target?.squid)
   barreleye.draw(edit pass, scene, world.hunters, world.sky)
   hunt.draw_ink(edit pass, world.ink)

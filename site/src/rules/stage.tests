@@ -5,7 +5,7 @@ import ./excuse { Excuse }
 import ./glare { Belly, cell_at }
 import ./lamp
 import ./light { Light }
-import ./source { Cast }
+import ./source { Cast, Caster }
 import ./trail { Tracer, Trail, Witness }
 
 pub const water = 970
@@ -63,6 +63,15 @@ pub fn Stage.trails(self) -> List<Trail> {
 
 pub fn Stage.id(self, name: Str) -> SquidId {
   @actors.find_where(actor => actor.name == name) else panic("no such actor")
+}
+
+pub fn Stage.name_of(self, caster: Caster) -> Text {
+  match caster {
+    :squid(id) => @actors[id].name
+    :eaten(id, _) => "({@actors[id].name})"
+    :hunter(_) => "hunter"
+    :ink(_, _) => "puff"
+  }
 }
 
 // A is out of energy, and B, C, D and E have settled under it.

@@ -1,16 +1,7 @@
 import ./stage { Stage, lit, spent }
 
-fn name_of(sea: Stage, caster: Caster) -> Text {
-  match caster {
-    :squid(id) => sea.actors[id].name
-    :eaten(id, _) => "({sea.actors[id].name})"
-    :hunter(_) => "hunter"
-    :ink(_, _) => "puff"
-  }
-}
-
 fn describe(sea: Stage, trail: Trail) -> Text {
-  names = [sea.actors[trail.squid].name] + trail.steps.map(step => name_of(sea, step.by))
+  names = [sea.actors[trail.squid].name] + trail.steps.map(step => sea.name_of(step.by))
   "{names.join(" ")}: {trail.shade.name}, {trail.cause.name}"
 }
 

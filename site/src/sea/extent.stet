@@ -20,10 +20,15 @@ pub fn cell_of(at: Vec2) -> glare.Cell {
   glare.cell_at(at.x.to_int_clamped(), at.y.to_int_clamped())
 }
 
+pub fn middle_of(cell: glare.Cell) -> Vec2 {
+  vec2(F32(cell % glare.columns), F32(cell / glare.columns)) + 0.5
+}
+
 // The nearest place that's under the waves and within the sea.
 pub fn inside(at: Vec2) -> Vec2 { at.max(vec2(0, 1)).min(vec2(width, depth)) }
 
 expect cell_of(vec2(0.9, 0.9)) == 0
 expect cell_of(vec2(3.5, 2)) == 403
+expect middle_of(403) == vec2(3.5, 2.5)
 expect cell_of(vec2(-4, 1.5)) == 200
 expect cell_of(vec2(width, depth)) == glare.cell_count - 1

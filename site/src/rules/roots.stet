@@ -1,0 +1,30 @@
+// The trails joined together, as they're drawn. Where several share a step, it has one thread.
+import ./energy { SquidId, squid_count }
+import ./source { Caster, Shade }
+import ./trail { Trail }
+
+// `load` is how many trails run along it.
+pub data Thread { from: Caster, to: Caster, shade: Shade, load: Size }
+
+// A cause that misleads some squid.
+pub data Mark { on: Caster, shade: Shade }
+
+pub data Roots { threads: List<Thread> = [], marks: List<Mark> = [] }
+
+pub fn Roots.of(trails: [Trail]) -> Roots {
+  // A squid has one source, so there's at most one thread up from each.
+  var threads = List<Thread?>.filled(squid_count, none), marks = Set<Mark>()
+  for trail in trails {
+    var from = Caster.squid(trail.squid)
+    for step in trail.steps {
+      (:squid(id) | :eaten(id, _)) = from else break
+      load = (threads[id]?.load else 0) + 1
+      threads[id] = Thread { from, to: step.by, shade: trail.shade, load }
+      from = step.by
+    }
+
+    if not trail.steps.is_empty() { marks.add(Mark { on: from, shade: trail.shade }) }
+  }
+
+  Roots { threads: threads.filter_map(thread => thread), marks: marks.keys() }
+}
