@@ -40,6 +40,11 @@ main { color: #e4f1f8; }
 .diary dl { display: block; margin: 0; --bar: #56cdf2; }
 .diary dl.energy { --bar: #b6dc7a; }
 .diary .verdict { color: #e4f1f8; }
+
+/* The trail's lines keep their room as they come and go, so the card holds still. */
+.diary .origin { min-height: 2lh; color: #e4f1f8; }
+.diary footer { display: flex; justify-content: space-between; align-items: center; gap: 6px; height: 28px; margin: 0; white-space: nowrap; }
+.diary footer button { height: 28px; min-height: 0; padding: 0 8px; border-color: #3b6088; background: #12304f; color: #e4f1f8; font: inherit; pointer-events: auto; }
 .gauge { display: grid; grid-template-columns: 4.4rem 1fr 3rem; align-items: center; gap: 8px; }
 .gauge dt, .gauge dd { margin: 0; font-weight: 400; }
 .gauge dt { color: var(--soft); }

@@ -1,9 +1,9 @@
 // The card that shows what the followed squid sees, shines and has left to spend.
 import ./diary { Diary, describe_mood }
-import ./rules/energy { full_gut, full_reserve }
+import ./rules/energy { SquidId, full_gut, full_reserve }
 import ./rules/lamp
 
-pub view Card(diary: Diary) {
+pub view Card(diary: Diary, on.follow: SquidId) {
   // The three lights share a scale, so that a mismatch shows as bars of different lengths.
   brightest = max(max(diary.water, diary.seen), max(diary.account.lamp, 1))
 
@@ -22,6 +22,15 @@ pub view Card(diary: Diary) {
       "Its lamp burns {lamp.cost(diary.account.lamp).with_noun("unit", "units")} a tick"
     </p>
     <p class="verdict">{diary.verdict()}</p>
+    if diary.story is some(story) {
+      <p class="origin">{story.origin() else ""}</p>
+      <footer>
+        <p class="reach">{story.reach()}</p>
+        if story.culprit() is some(id) {
+          <button class="small" on.click={on.follow(id)}>"Follow the cause"</button>
+        }
+      </footer>
+    }
   </section>
 }
 

@@ -6,16 +6,19 @@ import ./rules/gaze
 import ./rules/light { Light }
 import ./sea/squid { Mood }
 import ./sea/world { World }
+import ./story { Story }
 
-pub data Diary { mood: Mood, water: Light, seen: Light, account: Account }
+// It only has a `story` while trails are on.
+pub data Diary { mood: Mood, water: Light, seen: Light, account: Account, story: Story? = none }
 
-pub fn Diary.of(world: World, id: SquidId) -> Diary {
+pub fn Diary.of(world: World, id: SquidId, take story: Story?) -> Diary {
   squid = world.swarm.squid[id]
   Diary {
     mood: squid.mood,
     water: world.sky.water_light(squid.at),
     seen: squid.seen,
     account: world.swarm.ledger.squid[id],
+    story,
   }
 }
 
@@ -30,7 +33,16 @@ pub fn Diary.verdict(self) -> Text {
   contrast = light.contrast(@account.lamp, @water)
   if contrast == 0 { return "A perfect match" }
   if not gaze.stands_out(contrast) { return "Close enough to stay hidden" }
-  "{describe_error(contrast)}: {describe_excuse(Excuse.of(@account, @seen, @water))}"
+  "{describe_error(contrast)}: {describe_excuse(@excuse())}"
+}
+
+// A hatchling has yet to see anything, which looks like copying. Its trail knows better.
+fn Diary.excuse(self) -> Excuse {
+  if @story?.trail is some(trail) and trail.steps.is_empty() and trail.cause == :slow_lamp {
+    return :slow
+  }
+
+  Excuse.of(@account, @seen, @water)
 }
 
 table describe_excuse(excuse: Excuse) -> Str {

@@ -16,6 +16,7 @@ import ./rules/trail { Trail }
 import ./sea/extent { tick_seconds }
 import ./sea/trails as tracing
 import ./sea/world { World }
+import ./story { Story, describe_fate }
 
 // A hidden tab gets no frames, and a slow device gets few, so no frame makes up more than this.
 const longest_frame_seconds: F32 = 0.1
@@ -56,7 +57,9 @@ pub fn show_inset_on(canvas: HTMLCanvasElement) { @inset_screen = canvas }
 fn take_readings() {
   @report = Report.of(@world)
   @trails = if @shows_trails { tracing.showing(@world) } else { [] }
-  @diary = @followed.map(id => Diary.of(@world, id))
+  @diary = @followed.map(
+    id => Diary.of(@world, id, if @shows_trails { Story.of(@trails, id) } else { none })
+  )
 }
 
 // The numbers change at every tick, which is too fast to read.
@@ -105,13 +108,15 @@ fn step() {
   @world.step_unless_paused()
   if @world.just_eaten.is_empty() { return }
 
-  @caught.add(tracing.of_catches(@world))
+  catches = tracing.of_catches(@world)
+  @caught.add(catches)
 
   // Older trails would lead to the hatchling, which now has the eaten squid's id.
   if @shows_trails { take_readings() }
-  if @followed is some(id) and @world.just_eaten.has(id) {
+  if catches.first_where(trail => trail.squid == @followed) is some(trail) {
     follow(none)
-    toasts.show("Your squid stood out, and was eaten.")
+    cause = if @shows_trails { " {describe_fate(trail)}" } else { "" }
+    toasts.show("Your squid stood out, and was eaten.{cause}")
   }
 }
 
@@ -166,10 +171,14 @@ pub fn toggle_trails() {
 }
 
 pub fn toggle_following() {
-  follow(if @followed is none { @world.swarm.nearest(@world.hunters[0].at) } else { none })
+  if @followed is not none { return follow(none) }
+
+  hunter = @world.hunters[0]
+  target = if @shows_trails { hunter.target?.squid } else { none }
+  follow(target else @world.swarm.nearest(hunter.at))
 }
 
-fn follow(squid: SquidId?) {
+pub fn follow(squid: SquidId?) {
   @followed = squid
   take_readings()
 }

@@ -1,6 +1,6 @@
-import test_tabs { BrowserTab, TestColor, css, wait }
+import test_tabs { BrowserTab, TestColor, becomes_true, css, open_tab, wait }
 import ./draw/roots as drawing
-import ./rules/source { Shade }
+import ./rules/source { Caster, Shade }
 import ./visit { brightness, look, open_sea }
 
 with test_tabs
@@ -65,4 +65,76 @@ test "trails draw purple and gold threads and mark their causes, and leave the i
   tab.press("t")
   look(tab)
   expect places.map(at => colors_at(tab, at)) == before
+}
+
+test "with trails on, F follows my hunter's target, and the message says why it was eaten" {
+  set_time_limit(5m)
+  tab = open_sea()
+  wait(300ms)
+  tab.press("t")
+  if each(true, false) { tab.press("f") } else { tab.click("Follow a squid") }
+  error = tab.texts(css(".doing"))[0].replace("Staring at one ", "")
+  expect tab.texts(css(".verdict")) == ["{error}: it's out of energy"]
+  expect tab.texts(css(".origin")).all(text => text == "")
+    and not tab.is_visible("Follow the cause")
+
+  expect becomes_true(4s, () => tab.count(css(".diary")) == 0)
+  expect tab.texts(css(".meals")) == ["1 caught"]
+  expect tab.is_visible("Your squid stood out, and was eaten. It was out of energy.")
+}
+
+test "with no target, F follows the nearest squid, whose card only tells of trails while they're on" {
+  tab = open_tab("/")
+  tab.press("f")
+  plain = tab.texts(css(".diary p, .diary .amount"))
+  tab.press("f")
+
+  tab.press("t")
+  tab.press("f")
+  expect tab.texts(css(".diary p:not(.origin), .diary .amount")) == plain + ["It misleads none"]
+  tab.press("t")
+  expect tab.texts(css(".diary p, .diary .amount")) == plain
+}
+
+fn cause_of(trail: Trail) -> Caster { trail.steps.last()?.by else :squid(trail.squid) }
+
+// The trail that reaches the farthest up, of those that have several steps and end at a squid.
+fn tallest_trail(twin: World) -> Trail {
+  tracing.showing(twin)
+      .filter(trail => trail.steps.size >= 3 and cause_of(trail) is :squid(_))
+      .max_by(
+        trail => twin.swarm.squid[trail.squid].at.y - drawing.place_of(cause_of(trail), twin, 0).y
+      )
+    else panic("there's no such trail")
+}
+
+fn shift_click(tab: BrowserTab, at: Vec2) {
+  visit.point_at(tab, F64(at.x), F64(at.y))
+  tab.key_down("shift")
+  tab.pointer_down()
+  tab.pointer_up()
+  tab.key_up("shift")
+}
+
+test "the card of a squid that's copying leads to its cause, and the sea stays paused" {
+  set_time_limit(5m)
+  tab = open_sea()
+  twin = paused_sea(tab)
+  trail = tallest_trail(twin)
+  tab.press("t")
+  shift_click(tab, twin.swarm.squid[trail.squid].at)
+  expect tab.has_text(css(".verdict"), "it's copying what's above it")
+  expect tab.has_text(css(".origin"), "It began {trail.steps.size} steps up, with a squid")
+
+  tab.click("Follow the cause")
+  :squid(cause) = cause_of(trail) else panic("it's a squid")
+  misled =
+    tracing.showing(twin).count(other => cause_of(other) == :squid(cause) and other.squid != cause)
+  expect misled >= 1 and tab.texts(css(".reach")) == ["It misleads {misled} squid"]
+  expect tab.texts(css(".verdict")) == [Diary.of(twin, cause, none).verdict()]
+  expect tab.is_visible("Play") and not tab.is_visible("Follow the cause")
+
+  // The keys still work, though the button that had the focus has gone.
+  tab.press("p")
+  expect tab.is_visible("Pause")
 }
