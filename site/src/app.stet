@@ -30,7 +30,11 @@ view Page() {
     ></canvas>
     if play.diary is none { <Hint/> }
     <div class="panels">
-      if play.diary is some(diary) { <Card diary={diary} on.follow={play.follow(value)}/> } else { <Title/> }
+      if play.diary is some(diary) {
+        <Card diary={diary} on.follow={play.follow(value)}/>
+      } else {
+        <Title/>
+      }
       <div class="beside">
         if play.shows_trails { <Causes showing={play.showing} caught={play.caught}/> }
         <Inset/>

@@ -42,7 +42,8 @@ pub var diary: Diary? = none
 // `trails` has one for each squid that showed at the last reading, or none while they're off.
 pub var shows_trails = false
 var trails: List<Trail> = []
-live roots = Roots.of(@trails)
+live all_roots = Roots.of(@trails)
+live chosen_roots = Roots.of(if @followed is some(id) { roots.through(id, @trails) } else { [] })
 pub live showing = Tally.of(@trails)
 pub var caught = Tally()
 
@@ -124,7 +125,7 @@ fn draw(lag: F32) {
   if @screen is some(canvas) {
     graphics.resize_to_display(canvas)
     @shown = @lens.camera(F32(canvas.width) / F32(max(canvas.height, 1)))
-    picture.draw(canvas, @world, @shown, @followed, @roots, lag)
+    picture.draw(canvas, @world, @shown, @followed, @all_roots, @chosen_roots, lag)
   }
 
   if @inset_screen is some(canvas) {

@@ -22,19 +22,22 @@ const glow_samples = 24
 // Turning by this much each time spreads samples evenly around a point.
 const golden_angle: F32 = 2.4
 
+// `chosen` has the trails through the followed squid, and the rest of the `roots` fade beside them.
 pub fn draw(
   canvas: HTMLCanvasElement,
   world: World,
   camera: Camera2d,
   followed: SquidId?,
   roots: Roots,
+  chosen: Roots,
   lag: F32,
 ) {
   var frame = Frame.new(canvas)
   scene = Scene.new(world, camera, frame.height, lag)
+  strength: F32 = if followed is none { 1 } else { 0.35 }
   sharp = frame.render_to_texture(frame.width, frame.height, transparent, (edit pass) => {
     pass.camera = camera
-    draw_sea(edit pass, scene, world, roots)
+    draw_sea(edit pass, scene, world, roots, strength)
     if followed is some(id) { mark(edit pass, scene, world.swarm.squid[id]) }
   })
 
@@ -52,21 +55,23 @@ pub fn draw(
     })
 
     pass.camera = camera
-    trails.draw_marks(edit pass, scene, roots, world)
+    trails.draw_marks(edit pass, scene, roots, world, strength)
+    trails.draw_bold_threads(edit pass, scene, chosen, world)
+    trails.draw_marks(edit pass, scene, chosen, world, 1)
 
     // The hunters' rings go over the glow, so the viewer's looks just as it does in the inset.
     hunt.draw_rings(edit pass, scene, hunt.target_rings(world.hunters, world.swarm.squid, scene))
   })
 }
 
-fn draw_sea(edit pass: RenderPass, scene: Scene, world: World, roots: Roots) {
+fn draw_sea(edit pass: RenderPass, scene: Scene, world: World, roots: Roots, strength: F32) {
   surface = grid_of(world.sky.surface, world.sky.surface.size)
   plumes = grid_of(world.swarm.glare.map(contrast => F32(contrast) / 1000), glare.columns)
   pass.fill(pixel => water.backdrop(scene, surface, plumes, pixel.position_2d()))
   night.draw_moon_and_clouds(edit pass, scene, world.sky)
   specks.draw(edit pass, scene, surface, world.swarm.ledger)
   hunt.draw_wedges(edit pass, scene, world.hunters)
-  trails.draw_threads(edit pass, scene, roots, world)
+  trails.draw_threads(edit pass, scene, roots, world, strength)
   squid.draw(edit pass, scene, world.swarm, world.hunters[0].target?.squid)
   barreleye.draw(edit pass, scene, world.hunters, world.sky)
   hunt.draw_ink(edit pass, world.ink)

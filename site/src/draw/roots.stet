@@ -1,7 +1,7 @@
 // Trails, which hang from their causes like roots.
 import gpu
 import graphics { RenderPass }
-import shading { Quad, Rgb, Rgba, Vec2, abs, clamp, ln, rgb, saturate, vec2 }
+import shading { Quad, Rgb, Rgba, Vec2, abs, black, clamp, ln, rgb, saturate, vec2, white }
 import ../rules/roots { Roots }
 import ../rules/source { Caster, Shade }
 import ../sea/extent
@@ -14,6 +14,8 @@ table color_of(shade: Shade) -> Rgb {
   :dark   => rgb(0.55, 0.12, 1)
   :bright => too_bright
 }
+
+fn pale(shade: Shade) -> Rgb { color_of(shade).mix(white, 0.25) }
 
 // `radius` is half of its width.
 data Stroke { from: Vec2, to: Vec2, radius: F32, color: Rgba }
@@ -33,21 +35,46 @@ pub fn place_of(caster: Caster, world: World, lag: F32) -> Vec2 {
   }
 }
 
-// A thread is thicker the more trails run along it, but it's always fainter than a squid.
-fn strokes_of(roots: Roots, world: World, scene: Scene) -> List<Stroke> {
+// These go under the squid, and are fainter than they are. A thread is thicker the more trails run
+// along it.
+pub fn draw_threads(
+  edit pass: RenderPass,
+  scene: Scene,
+  roots: Roots,
+  world: World,
+  strength: F32,
+) {
   finest = clamp(0.055, scene.pixel * 0.25, scene.pixel * 0.9)
-  roots.threads.map(thread => Stroke {
+  draw_strokes(edit pass, scene, roots.threads.map(thread => Stroke {
     from: place_of(thread.from, world, scene.lag),
     to: place_of(thread.to, world, scene.lag),
     radius: finest * (1 + ln(F32(thread.load)) * 0.3),
-    color: (color_of(thread.shade) * 0.5).with_alpha(0.65),
-  })
+    color: (color_of(thread.shade) * 0.5).with_alpha(0.65 * strength),
+  }))
 }
 
-pub fn draw_threads(edit pass: RenderPass, scene: Scene, roots: Roots, world: World) {
-  if roots.threads.is_empty() { return }
+// The followed squid's threads are pale, with a black border that keeps them plain in a crowd.
+pub fn draw_bold_threads(edit pass: RenderPass, scene: Scene, roots: Roots, world: World) {
+  lines = roots.threads.map(thread => Stroke {
+    from: place_of(thread.from, world, scene.lag),
+    to: place_of(thread.to, world, scene.lag),
+    radius: (0.025 + scene.pixel * 0.6) * (1 + ln(F32(thread.load)) * 0.15),
+    color: pale(thread.shade).opaque(),
+  })
+
+  borders = lines.map(line => Stroke {
+    ..line,
+    radius: line.radius + scene.pixel * 1.2,
+    color: black.opaque(),
+  })
+
+  draw_strokes(edit pass, scene, borders + lines)
+}
+
+fn draw_strokes(edit pass: RenderPass, scene: Scene, strokes: [Stroke]) {
+  if strokes.is_empty() { return }
   pass.draw_quads(
-    gpu.Buffer.of(strokes_of(roots, world, scene)),
+    gpu.Buffer.of(strokes),
     :alpha,
     stroke => Quad.stroke(stroke.from, stroke.to, stroke.radius + scene.pixel),
     (pixel, stroke) => stroke.color_at(pixel.position_2d(), scene),
@@ -61,12 +88,12 @@ fn Stroke.color_at(self, at: Vec2, scene: Scene) -> Rgba {
 }
 
 // Each mark hangs just over its cause, and leaves that in sight.
-pub fn draw_marks(edit pass: RenderPass, scene: Scene, roots: Roots, world: World) {
+pub fn draw_marks(edit pass: RenderPass, scene: Scene, roots: Roots, world: World, strength: F32) {
   if roots.marks.is_empty() { return }
   arrowheads = roots.marks.map(mark => Arrowhead {
     tip: place_of(mark.on, world, scene.lag) - vec2(0, 0.45),
     height: 0.35 + scene.pixel * 3.5,
-    color: color_of(mark.shade).mix(shading.white, 0.45).opaque(),
+    color: pale(mark.shade).mix(white, 0.25).with_alpha(strength),
   })
 
   pass.draw_quads(

@@ -28,3 +28,18 @@ pub fn Roots.of(trails: [Trail]) -> Roots {
 
   Roots { threads: threads.filter_map(thread => thread), marks: marks.keys() }
 }
+
+// The squid's own trail, and those that reach it.
+pub fn through(id: SquidId, trails: [Trail]) -> List<Trail> {
+  trails.filter(trail => trail.squid == id or trail.reaches(id))
+}
+
+// What the threads pass through from this squid up to its cause. A hidden squid only has any if
+// another's trail goes through it.
+pub fn above(id: SquidId, trails: [Trail]) -> List<Caster> {
+  trail = trails.first_where(trail => trail.squid == id)
+    else trails.first_where(trail => trail.reaches(id))
+    else return []
+  start = if trail.steps.find_where(step => step.by == :squid(id)) is some(k) { k + 1 } else { 0 }
+  trail.steps[start..].map(step => step.by)
+}
