@@ -43,8 +43,8 @@ main { color: #e4f1f8; }
 
 /* The trail's lines keep their room as they come and go, so the card holds still. */
 .diary .origin { min-height: 2lh; color: #e4f1f8; }
-.diary footer { display: flex; justify-content: space-between; align-items: center; gap: 6px; height: 28px; margin: 0; white-space: nowrap; }
-.diary footer button { height: 28px; min-height: 0; padding: 0 8px; border-color: #3b6088; background: #12304f; color: #e4f1f8; font: inherit; pointer-events: auto; }
+.diary footer { display: flex; justify-content: space-between; align-items: center; gap: 6px; height: 28px; margin: 0; }
+.diary footer button { flex: none; height: 28px; min-height: 0; padding: 0 8px; border-color: #3b6088; background: #12304f; color: #e4f1f8; font: inherit; pointer-events: auto; }
 .gauge { display: grid; grid-template-columns: 4.4rem 1fr 3rem; align-items: center; gap: 8px; }
 .gauge dt, .gauge dd { margin: 0; font-weight: 400; }
 .gauge dt { color: var(--soft); }
@@ -62,10 +62,13 @@ main { color: #e4f1f8; }
 
 /* The table of causes sits over the inset, unless there's room for it in the sky. */
 .beside { display: flex; flex-direction: column; gap: 10px; }
-.causes { align-self: end; padding: 4px 8px; border: 1px solid #1c3550; border-radius: 10px; background: #030a18dd; font-size: 12px; line-height: 1.25; font-variant-numeric: tabular-nums; white-space: nowrap; user-select: none; }
+.causes { position: relative; z-index: 1; align-self: end; padding: 4px 8px; border: 1px solid #1c3550; border-radius: 10px; background: #030a18dd; font-size: 12px; line-height: 1.25; font-variant-numeric: tabular-nums; white-space: nowrap; user-select: none; }
 .causes .data-table, .causes .data-table :is(table, thead, tbody, tr, th, td) { height: auto; min-width: 0; margin: 0; padding: 0; border: 0; background: none; box-shadow: none; font: inherit; pointer-events: none; }
 .causes .data-table :is(th, td):not(:first-child) { padding-left: 0.5em; }
 .causes .data-table th, .causes p { margin: 0; color: var(--soft); }
+
+/* The part of the window that the panels leave clear, where the view keeps a followed trail. */
+.clearing { position: fixed; inset: 56px 240px 200px 270px; pointer-events: none; }
 
 .hint { position: fixed; top: 17.5%; left: 50%; translate: -50%; margin: 0; padding: 3px 14px; border-radius: 1rem; background: #02040c88; white-space: nowrap; pointer-events: none; }
 
@@ -73,6 +76,7 @@ main { color: #e4f1f8; }
 .tools button { flex: none; color: #c5d9e8; }
 .tools button:is(:hover, [aria-pressed=true]) { background: #ffffff1c; }
 .tools .trails { position: fixed; top: 6px; left: 10px; border-radius: 10px; background: #030a1899; }
+.tools .trails:is(:hover, [aria-pressed=true]) { background: #1c3550; }
 .tools .moon { min-width: 0; display: flex; align-items: center; gap: 8px; margin: 0 8px; color: #c5d9e8; }
 .tools .moon input { width: 6.5rem; min-width: 0; }
 
@@ -85,6 +89,15 @@ dialog p { color: #bcd2e2; }
 
 @media (min-width: 900px) and (min-height: 600px) {
   .causes { position: fixed; top: 56px; left: 10px; padding: 8px 12px; font-size: 14px; line-height: 1.35; }
+  .clearing { inset: 56px calc(var(--inset-size) + 240px) 12px 390px; }
+}
+
+/* Any other window needs a smaller card once it tells of trails, and the message where the card was. */
+@media not ((min-width: 900px) and (min-height: 600px)) {
+  .diary:has(.origin) { flex: none; width: 240px; gap: 0; padding: 6px 10px; font-size: 12px; line-height: 1.25; }
+  .diary:has(.origin) h2 { font-size: 14px; }
+  .diary:has(.origin) :is(dt, dd) { font-size: inherit; line-height: inherit; }
+  main:has(.causes) .toasts { --toasts-inset: auto auto var(--edge) var(--edge); max-width: 290px; }
 }
 
 /* A narrow window has no room for the Trails button in the top row. */
@@ -101,6 +114,9 @@ dialog p { color: #bcd2e2; }
   .inset .counts, .inset .meals { display: none; }
   .hint { top: 21%; }
   .diary { width: auto; gap: 2px; }
+  .diary:has(.origin) { width: auto; }
+  .clearing { inset: 56px 235px 330px 6px; }
+  .panels:has(.origin) { gap: 6px; }
 }
 
 /* In a short window the moon is level with the controls, so they part to either side of it. */
@@ -111,4 +127,5 @@ dialog p { color: #bcd2e2; }
   .title h1 { font-size: 1.2rem; }
   .title:not(.diary) p, .inset .counts, .inset .meals { display: none; }
   .diary { gap: 0; }
+  .clearing { bottom: 110px; }
 }

@@ -250,7 +250,7 @@ test "in any window from a small phone's up, the panels fit, and keep clear of e
 
 fn expect_room(tab: BrowserTab, width: Int, height: Int) {
   tab.resize(width, height)
-  panels = [".title", ".inset", ".tools"].map(name => tab.bounding_box(css(name)))
+  panels = [".title", ".inset", ".tools", ".trails"].map(name => tab.bounding_box(css(name)))
   for k, panel in panels {
     expect panel.x >= 0.0 and panel.x + panel.width <= F64(width)
     expect panel.y >= 0.0 and panel.y + panel.height <= F64(height)

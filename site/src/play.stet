@@ -5,9 +5,10 @@ import graphics
 import shading { Vec2, vec2 }
 import widgets/toasts
 import ./diary { Diary }
-import ./draw/camera { Lens }
+import ./draw/camera { Lens, Span }
 import ./draw/inset
 import ./draw/picture
+import ./draw/roots as drawing
 import ./report { Report }
 import ./rules/energy { SquidId }
 import ./rules/roots { Roots }
@@ -27,6 +28,7 @@ pub var has_gpu: Bool? = none
 pub var report = Report {}
 var screen: HTMLCanvasElement? = none
 var inset_screen: HTMLCanvasElement? = none
+var clearing: HTMLDivElement? = none
 
 // The world lives on the CPU, so it's still there after the GPU has been lost.
 var world = World()
@@ -43,6 +45,7 @@ pub var diary: Diary? = none
 pub var shows_trails = false
 var trails: List<Trail> = []
 live all_roots = Roots.of(@trails)
+live way_up = if @followed is some(id) { roots.above(id, @trails) } else { [] }
 live chosen_roots = Roots.of(if @followed is some(id) { roots.through(id, @trails) } else { [] })
 pub live showing = Tally.of(@trails)
 pub var caught = Tally()
@@ -54,6 +57,7 @@ pub var has_seen_trails = false
 
 pub fn show_on(canvas: HTMLCanvasElement) { @screen = canvas }
 pub fn show_inset_on(canvas: HTMLCanvasElement) { @inset_screen = canvas }
+pub fn keep_trail_within(element: HTMLDivElement) { @clearing = element }
 
 fn take_readings() {
   @report = Report.of(@world)
@@ -101,6 +105,7 @@ task animate {
 
     subject = @followed.map(id => @world.swarm.squid[id].at - @world.swarm.squid[id].velocity * lag)
     @lens.track(subject, seconds)
+    frame_trail(subject else Vec2.zero(), lag, seconds)
     draw(lag)
   }
 }
@@ -118,6 +123,19 @@ fn step() {
     follow(none)
     cause = if @shows_trails { " {describe_fate(trail)}" } else { "" }
     toasts.show("Your squid stood out, and was eaten.{cause}")
+  }
+}
+
+fn frame_trail(subject: Vec2, lag: F32, seconds: F32) {
+  if not @shows_trails { return @lens.frame(none, seconds) }
+
+  @lens.frame(@way_up.map(caster => drawing.place_of(caster, @world, lag) - subject), seconds)
+  if @clearing is some(element) {
+    (width, height) = Window.size()
+    window = vec2(F32(max(width, 1)), F32(max(height, 1)))
+    corner = vec2(F32(element.offset_left), F32(element.offset_top))
+    size = vec2(F32(element.offset_width), F32(element.offset_height))
+    @lens.clearing = Span { low: corner / window, high: (corner + size) / window }
   }
 }
 
@@ -181,6 +199,7 @@ pub fn toggle_following() {
 
 pub fn follow(squid: SquidId?) {
   @followed = squid
+  @lens.forget_trail()
   take_readings()
 }
 

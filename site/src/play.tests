@@ -138,3 +138,81 @@ test "the card of a squid that's copying leads to its cause, and the sea stays p
   tab.press("p")
   expect tab.is_visible("Pause")
 }
+
+test "the window comes to hold a followed squid and its cause, with a bold trail between them" {
+  set_time_limit(5m)
+  tab = open_sea()
+  twin = paused_sea(tab)
+  trail = tallest_trail(twin)
+  squid = twin.swarm.squid[trail.squid].at
+  tab.press("t")
+  shift_click(tab, squid)
+  wait(4s)
+  look(tab)
+
+  // The same lens as the page's, to say where the trail is in the window.
+  (box, window) = (tab.bounding_box(css(".clearing")), vec2(960, 630))
+  (corner, size) = (vec2(F32(box.x), F32(box.y)), vec2(F32(box.width), F32(box.height)))
+  places = [squid] + trail.steps.map(step => drawing.place_of(step.by, twin, 0))
+  var same_lens = Lens()
+  same_lens.clearing = Span { low: corner / window, high: (corner + size) / window }
+  same_lens.track(squid, 4)
+  same_lens.frame(places.map(at => at - squid), 4)
+  view_now = same_lens.camera(window.x / window.y)
+  pixels = places.map(at => (at - view_now.top_left) / view_now.size * window)
+
+  // The close view alone is 29 units tall, with the squid in its middle.
+  expect squid.y - (places.last() else squid).y > 20
+  expect pixels.all(at => at == at.max(corner).min(corner + size))
+  for k in 1..pixels.size {
+    middle = pixels[k - 1].mix(pixels[k], 0.5)
+    across =
+      List.filled_by(9, x => tab.color_at(css(".sea"), F64(middle.x) + F64(x - 4), F64(middle.y)))
+    expect across.any(color => brightness(color) > 550)
+      and across.any(color => brightness(color) < 150)
+  }
+}
+
+test "with trails on, the button, the table and the longer card fit any window, and cover nothing" {
+  set_time_limit(5m)
+  tab = open_sea()
+  twin = paused_sea(tab)
+  tab.press("t")
+  is_following = each(true, false)
+  if is_following {
+    shift_click(tab, twin.swarm.squid[tallest_trail(twin).squid].at)
+  }
+
+  expect tab.is_visible("Follow the cause") == is_following
+
+  // These include the sizes on each side of the style sheet's limits.
+  for width in [320, 460, 461, 568, 860, 861, 899, 900, 1280] {
+    for height in [320, 540, 541, 568, 599, 600, 720, 1000] {
+      if max(width, height) >= 568 { expect_room(tab, width, height, is_following) }
+    }
+  }
+}
+
+fn expect_room(tab: BrowserTab, width: Int, height: Int, is_following: Bool) {
+  tab.resize(width, height)
+  names = [".title", ".inset", ".causes", ".tools", ".trails"]
+  panels = names.map(name => tab.bounding_box(css(name)))
+  for k, panel in panels {
+    expect panel.x >= 0.0 and panel.x + panel.width <= F64(width)
+    expect panel.y >= 0.0 and panel.y + panel.height <= F64(height)
+    expect not panels[..k].any(other => other.overlaps(panel))
+  }
+
+  expect not tab.bounding_box(css(".moon")).overlaps(panels[4])
+  expect not [".causes", ".data-table"].any(name => tab.overflows_horizontally(css(name)))
+  if is_following {
+    expect not tab.overflows_horizontally(css(".diary"))
+    clear = tab.bounding_box(css(".clearing"))
+    expect clear.width >= 50.0 and clear.height >= 150.0
+    covers = tab.bounding_boxes(css(".diary, .causes, .tools, .trails, .inset > *"))
+    expect not covers.any(cover => cover.overlaps(clear))
+  } else if tab.is_visible(css(".hint")) {
+    hint = tab.bounding_box(css(".hint"))
+    expect not panels.any(panel => panel.overlaps(hint))
+  }
+}

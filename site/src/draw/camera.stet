@@ -1,5 +1,5 @@
 // Which part of the sea the window shows.
-import shading { Camera2d, Vec2, exp, mix, smoothstep, vec2 }
+import shading { Camera2d, Vec2, exp, mix, saturate, smoothstep, vec2 }
 import ../sea/extent
 
 const narrowest: F32 = 70
@@ -14,8 +14,24 @@ fn whole_sea(aspect: F32) -> Camera2d {
   Camera2d { top_left: vec2((extent.width - size.x) / 2, top), size }
 }
 
-// `closeness` runs from 0, for the whole sea, to 1, for a close view of `focus`.
-pub type Lens { focus: Vec2 = Vec2.zero(), closeness: F32 = 0 }
+// A rectangle, by its top left and bottom right corners.
+pub data Span { low: Vec2 = Vec2.zero(), high: Vec2 = Vec2.zero() }
+Span is vector
+
+// The water that's kept in view around a trail.
+const margin = vec2(2.5, 3.5)
+
+// `closeness` runs from 0, for the whole sea, to 1, for a close view of `focus`. As `framing` goes
+// from 0 to 1, that view also takes in `span`, which is measured from the focus, and puts it in the
+// `clearing`. That's the part of the window that no panel covers, in shares of the whole.
+pub type Lens {
+  focus: Vec2 = Vec2.zero(),
+  closeness: F32 = 0,
+  framing: F32 = 0,
+  span: Span = Span {},
+  wanted: Span = Span {},
+  pub clearing: Span = Span { high: vec2(1, 1) },
+}
 
 pub fn Lens.new() -> Lens { Lens {} }
 
@@ -25,18 +41,43 @@ pub fn Lens.track(edit self, subject: Vec2?, seconds: F32) {
     @focus = if @closeness == 0 { place } else { place.mix(@focus, exp(-seconds * 3)) }
   }
 
-  @closeness =
-    shading.saturate(@closeness + (if subject is none { -seconds } else { seconds }) / 1.5)
+  @closeness = saturate(@closeness + (if subject is none { -seconds } else { seconds }) / 1.5)
 }
+
+// Widens to hold a `trail`, which is none while trails are off. Its places are measured from the
+// subject. The lens is slow to give up room, so it holds steady while the trail keeps changing.
+pub fn Lens.frame(edit self, trail: List<Vec2>?, seconds: F32) {
+  @framing = saturate(@framing + (if trail is none { -seconds } else { seconds }) / 1.5)
+  @wanted = @wanted * exp(-seconds * 0.25)
+  for place in trail else [] {
+    @wanted = Span { low: @wanted.low.min(place), high: @wanted.high.max(place) }
+  }
+
+  @span += (@wanted - @span) * (1 - exp(-seconds * 2))
+}
+
+// A new subject has no need of the room that the last one's trail took.
+pub fn Lens.forget_trail(edit self) { @wanted = Span {} }
 
 pub fn Lens.camera(self, aspect: F32) -> Camera2d {
   far = whole_sea(aspect)
   near_size = far.size / magnification
-  eased = smoothstep(0, 1, @closeness)
-  Camera2d {
-    top_left: far.top_left.mix(@focus - near_size / 2, eased),
-    size: far.size.mix(near_size, eased),
-  }
+  near = Camera2d { top_left: @focus - near_size / 2, size: near_size }
+  blend(far, blend(near, @widened(near_size), @framing), @closeness)
+}
+
+fn Lens.widened(self, near_size: Vec2) -> Camera2d {
+  room = (@clearing.high - @clearing.low).max(vec2(0.1, 0.1))
+  needed = (@span.high - @span.low + margin * 2) / (near_size * room)
+  size = near_size * max(1, max(needed.x, needed.y))
+  Camera2d { top_left: @focus + @span.middle() - @clearing.middle() * size, size }
+}
+
+fn Span.middle(self) -> Vec2 { @low.mix(@high, 0.5) }
+
+fn blend(from: Camera2d, to: Camera2d, progress: F32) -> Camera2d {
+  eased = smoothstep(0, 1, progress)
+  Camera2d { top_left: from.top_left.mix(to.top_left, eased), size: from.size.mix(to.size, eased) }
 }
 
 test "the lens closes in on its subject, and goes back to the whole sea" {

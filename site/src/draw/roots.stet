@@ -64,7 +64,7 @@ pub fn draw_bold_threads(edit pass: RenderPass, scene: Scene, roots: Roots, worl
 
   borders = lines.map(line => Stroke {
     ..line,
-    radius: line.radius + scene.pixel * 1.2,
+    radius: line.radius + scene.pixel * 1.5,
     color: black.opaque(),
   })
 

@@ -1,0 +1,52 @@
+const subject = vec2(100, 70)
+const frame_seconds: F32 = 1.0 / 60.0
+
+fn run_for(edit lens: Lens, trail: List<Vec2>?, frames: Size) {
+  for _ in 0..frames {
+    lens.track(subject, frame_seconds)
+    lens.frame(trail, frame_seconds)
+  }
+}
+
+// Where a place is in the window, in shares of its width and height.
+fn share_of(camera: Camera2d, place: Vec2) -> Vec2 { (place - camera.top_left) / camera.size }
+
+test "the view widens until the clearing holds the subject and all of its trail" {
+  (aspect, clearing) = each(
+    (1.78, Span { low: vec2(0.31, 0.08), high: vec2(0.65, 0.98) }),
+    (1.78, Span { low: vec2(0.48, 0.18), high: vec2(0.58, 0.96) }),
+    (0.56, Span { low: vec2(0.02, 0.1), high: vec2(0.27, 0.6) }),
+  )
+
+  trail = [vec2(-6, -4), each(vec2(1, -9), vec2(9, -68))]
+  var lens = Lens { clearing }
+  run_for(edit lens, trail, 150)
+  for place in trail[..] + [Vec2.zero()] {
+    at = share_of(lens.camera(F32(aspect)), subject + place)
+    expect at == at.max(clearing.low).min(clearing.high)
+  }
+}
+
+test "the view holds steady while the trail changes at each reading, and never jumps" {
+  long: List<Vec2> = [vec2(3, -60)]
+  short: List<Vec2> = if each(true, false) { [vec2(-2, -3)] } else { [] }
+  var lens = Lens(), heights = List<F32>()
+  run_for(edit lens, short, 120)
+  for frame in 0..600 {
+    before = share_of(lens.camera(1.6), subject)
+    run_for(edit lens, if frame / 15 % 2 == 0 { long } else { short }, 1)
+    expect (share_of(lens.camera(1.6), subject) - before).length() < 0.04
+    if frame >= 240 { heights.push(lens.camera(1.6).size.y) }
+  }
+
+  expect heights.all(height => 65 < height < 67)
+}
+
+test "once trails are off, the view goes back to just what it is without them" {
+  var framed = Lens { clearing: Span { high: vec2(0.3, 0.5) } }, plain = Lens()
+  run_for(edit framed, [vec2(0, -50)], 120)
+  run_for(edit framed, none, 120)
+  plain.track(subject, 4)
+  expect (framed.camera(1.6).top_left - plain.camera(1.6).top_left).length() < 0.001
+  expect framed.camera(1.6).size == plain.camera(1.6).size
+}
