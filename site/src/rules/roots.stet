@@ -18,8 +18,12 @@ pub fn Roots.of(trails: [Trail]) -> Roots {
     var from = Caster.squid(trail.squid)
     for step in trail.steps {
       (:squid(id) | :eaten(id, _)) = from else break
-      load = (threads[id]?.load else 0) + 1
-      threads[id] = Thread { from, to: step.by, shade: trail.shade, load }
+      if edit threads[id] is some(thread) {
+        thread.load += 1
+      } else {
+        threads[id] = Thread { from, to: step.by, shade: trail.shade, load: 1 }
+      }
+
       from = step.by
     }
 

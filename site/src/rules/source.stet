@@ -27,7 +27,7 @@ pub data Cast { by: Caster, belly: Belly }
 // All that cast the glare of one tick. `shown` has the one that's seen in each cell.
 pub type Casts { pub readonly all: List<Cast>, shown: List<Cast?> } where shown.size == cell_count
   claim every cell in 0..cell_count {
-    if @shown[cell] is some(cast) { cast.belly.cell == cell and @all.has(cast) }
+    if @shown[cell] is some(cast) { cast.belly.cell == cell and is_seen(cast, @all) }
   }
 
 pub fn Casts.new(take all: List<Cast>) -> Casts {
@@ -120,9 +120,16 @@ fn Beam.weight(self, column: Size) -> Weight {
   if @first <= column < @first + @weights.size { @weights[column - @first] } else { 0 }
 }
 
+// It's one of them `all`, and nothing starker in its cell hides it.
+spec fn is_seen(cast: Cast, all: [Cast]) -> Bool {
+  all.has(cast) and every other in all {
+    other.belly.cell != cast.belly.cell or other.belly.contrast.abs() <= cast.belly.contrast.abs()
+  }
+}
+
 // It's higher up than the eye, and really cast an error of this shade.
 pub spec fn Casts.could_mislead(self, cast: Cast, eye: Cell, shade: Shade) -> Bool {
-  @all.has(cast)
+  is_seen(cast, @all)
     and cast.belly.cell / columns < eye / columns
     and if shade == :dark { cast.belly.contrast < 0 } else { cast.belly.contrast > 0 }
 }

@@ -236,8 +236,14 @@ pub spec fn Swarm.is_hatchling(self, id: SquidId, dregs: Int) -> Bool {
     and (@ledger.squid[id].reserve == yolk or @ledger.dissolved <= dregs)
 }
 
-pub spec fn Swarm.remains_of(self, id: SquidId) -> Remains {
+spec fn Swarm.remains_of(self, id: SquidId) -> Remains {
   Remains { id, squid: @squid[id], account: @ledger.squid[id] }
+}
+
+// Its remains are just the `eaten`, each as it was `before`.
+pub spec fn Swarm.keeps_remains(self, eaten: [SquidId], before: Swarm) -> Bool {
+  @remains.size == eaten.size
+    and every k, id in eaten { identical(@remains[k], before.remains_of(id)) }
 }
 
 // It's the same as it was `before`, apart from these squid.

@@ -16,6 +16,11 @@ pub fn showing(world: World) -> List<Trail> {
   claim result.map(trail => Int(trail.squid))
     == range_list(0, squid_count).filter(id => gaze.stands_out(world.swarm.squid[id].contrast))
 
+  spec evidence = tracer_of(world)
+  claim every trail in result {
+    evidence.squid[trail.squid].hatchling is not none or evidence.is_true(trail)
+  }
+
   // A hatchling is a lamp that's catching up, and no trail leads to it.
   claim every eaten in world.swarm.remains {
     every trail in result {
@@ -31,6 +36,7 @@ pub fn showing(world: World) -> List<Trail> {
 // The trails that the squid which were just eaten had when they were caught.
 pub fn of_catches(world: World) -> List<Trail> {
   claim result.map(trail => trail.squid) == world.swarm.remains.map(eaten => eaten.id)
+  claim every trail in result { tracer_of(world).is_true(trail) }
 
   var tracer = tracer_of(world), trails = List<Trail>()
   for eaten in world.swarm.remains { trails.push(tracer.trace(eaten.id)) }

@@ -88,8 +88,16 @@ pub fn World.step(edit self) {
     @swarm.is_same_but_for(lit, @just_eaten)
       and lit.has_true_glare(old @swarm, @shadows_and_glows(old self))
       and @has_eaten_fairly(lit, old self)
+      and @swarm.keeps_remains(@just_eaten, lit)
       and are_meals(@just_eaten, old @hunters, @hunters, lit.squid)
   }
+
+  // It keeps what trails are traced from: the error that each squid cast, and each hunter's shadow.
+  claim every id in 0..squid_count {
+    @just_eaten.has(id) or @swarm.squid[id].cast == (old @swarm).squid[id].contrast
+  }
+
+  claim every k in 0..3 { @shadows[k] == (old @hunters)[k].shadow() }
 
   // Ink only comes from a catch.
   claim @older_ink().size <= old @ink.size
@@ -132,13 +140,14 @@ fn hunt(
   sky: Sky,
   time: F32,
 ) -> List<SquidId> {
+  proved require swarm.remains.is_empty()
   claim every k in 0..hunters.size {
     hunters[k].has_looked((old hunters)[k].target_unless(result), swarm.squid)
   }
 
   claim are_meals(result, old hunters, hunters, old swarm.squid)
   claim every id in result { gaze.stands_out(old swarm.squid[id].contrast) }
-  claim swarm.is_same_but_for(old swarm, result)
+  claim swarm.is_same_but_for(old swarm, result) and swarm.keeps_remains(result, old swarm)
   claim every id in result {
     swarm.is_hatchling(id, energy.supply / 1000) and swarm.has_true_contrast(id, sky)
   }
@@ -157,7 +166,7 @@ fn hunt(
 
     invariant are_meals(eaten, old hunters, hunters, old swarm.squid)
     invariant every k in turn..hunters.size { hunters[k].meals == (old hunters)[k].meals }
-    invariant swarm.is_same_but_for(old swarm, eaten)
+    invariant swarm.is_same_but_for(old swarm, eaten) and swarm.keeps_remains(eaten, old swarm)
     invariant every id in eaten {
       swarm.is_hatchling(id, (turn - 1) * (energy.full_gut + energy.full_reserve))
         and swarm.has_true_contrast(id, sky)
@@ -275,6 +284,7 @@ spec fn World.has_eaten_fairly(self, lit: Swarm, before: World) -> Bool {
     lit.sees_its_own_light(id, @sky)
       and lit.has_shone_once(id, before.swarm)
       and lit.has_true_contrast(id, @sky)
+      and lit.squid[id].cast == before.swarm.squid[id].contrast
       and gaze.stands_out(lit.squid[id].contrast)
       and identical(@ink[@ink.size - @just_eaten.size + k].at, lit.squid[id].at)
   }
