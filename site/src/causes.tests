@@ -1,4 +1,6 @@
 import test_tabs { BrowserTab, becomes_true, css, open_tab, role, wait }
+import ./sea/trails
+import ./sea/world { World }
 import ./visit { open_sea }
 
 with test_tabs
@@ -86,4 +88,16 @@ test "all three hunters' catches are counted once, with trails off or on" {
   wait(1s)
   tab.press("t")
   expect numbers(tab, 3) == caught
+}
+
+test "a catch brings the trails up to date at once, so none is left leading to the hatchling" {
+  set_time_limit(5m)
+  tab = open_sea()
+  tab.press("t")
+  expect becomes_true(5s, () => numbers(tab, 3).sum() > 0)
+
+  var twin = World()
+  while twin.just_eaten.is_empty() { twin.step() }
+  expected = Tally.of(trails.showing(twin))
+  expect numbers(tab, 2) == Cause.all.map(cause => Int(expected.under(cause)))
 }
