@@ -190,7 +190,7 @@ test "one finger can hold a cloud while another leads the hunter" {
   wait(3s)
   look(tab)
 
-  expect tab.texts(css(".hint")) == ["Turn on Trails to see where mistakes begin"]
+  expect tab.texts(css(".hint")) == ["Turn on Trails to trace the mistakes"]
   expect brightness(color_at(tab, 100.0, -14.0)) < 450
   expect visit.colors_across(tab, 68.5, 39.5, 7).any(visit.is_hunter_green)
   expect not visit.colors_across(tab, 94.5, 62.5, 7).any(visit.is_hunter_green)

@@ -43,7 +43,7 @@ test "the help explains trails, and a third hint points to them until they've be
   tab = open_tab("/")
   tab.press("a")
   tab.press("left")
-  expect tab.texts(css(".hint")) == ["Turn on Trails to see where mistakes begin"]
+  expect tab.texts(css(".hint")) == ["Turn on Trails to trace the mistakes"]
   tab.press("t")
   tab.press("t")
   expect tab.count(css(".hint")) == 0
@@ -51,6 +51,28 @@ test "the help explains trails, and a third hint points to them until they've be
   tab.click("How it works")
   expect tab.has_text(role(:dialog), "Trails trace each mistake back to where it began.")
   expect tab.texts(css("dialog dt")).has("Turn trails on or off")
+}
+
+test "on a small phone the hint fits, and the message for an eaten squid leaves the table in sight" {
+  set_time_limit(5m)
+  tab = open_sea()
+  wait(300ms)
+  tab.press("t")
+  tab.press("f")
+  expect becomes_true(4s, () => tab.count(css(".toast")) == 1)
+  for (width, height) in [(320, 568), (568, 320)] {
+    tab.resize(width, height)
+    message = tab.bounding_box(css(".toast"))
+    expect message.x >= 0.0 and message.x + message.width <= F64(width)
+    expect not tab.bounding_boxes(css(".causes, .trails, .inset canvas"))
+      .any(box => box.overlaps(message))
+  }
+
+  tab.reload()
+  tab.resize(320, 568)
+  tab.press("a")
+  tab.press("left")
+  expect tab.bounding_box(css(".hint")).width < 320.0
 }
 
 test "after lightning, the table counts all that the title does, and mostly as lamps catching up" {

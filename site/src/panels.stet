@@ -44,6 +44,6 @@ pub view Hint() {
   } else if not play.has_moved_hunter {
     <p class="hint">"Now drag your hunter under the squid, and let go"</p>
   } else if not play.has_seen_trails {
-    <p class="hint">"Turn on Trails to see where mistakes begin"</p>
+    <p class="hint">"Turn on Trails to trace the mistakes"</p>
   }
 }

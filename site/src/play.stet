@@ -130,9 +130,8 @@ fn frame_trail(subject: Vec2, lag: F32, seconds: F32) {
   if not @shows_trails { return @lens.frame(none, seconds) }
 
   @lens.frame(@way_up.map(caster => drawing.place_of(caster, @world, lag) - subject), seconds)
-  if @clearing is some(element) {
-    (width, height) = Window.size()
-    window = vec2(F32(max(width, 1)), F32(max(height, 1)))
+  if @clearing is some(element) and @screen is some(canvas) {
+    window = vec2(F32(max(canvas.offset_width, 1)), F32(max(canvas.offset_height, 1)))
     corner = vec2(F32(element.offset_left), F32(element.offset_top))
     size = vec2(F32(element.offset_width), F32(element.offset_height))
     @lens.clearing = Span { low: corner / window, high: (corner + size) / window }
