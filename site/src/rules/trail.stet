@@ -93,7 +93,6 @@ pub fn Tracer.trace(edit self, id: SquidId) -> Trail {
   start = Cast { by: :squid(id), belly: @squid[id].belly }
   var steps = List<Cast>(), last = start
   while is_copying(last.by, shade, @squid) and @source(last.belly.cell, shade) is some(source) {
-    invariant @squid == old @squid and @casts == old @casts
     invariant last == below(steps.size, start, steps)
     invariant every k, step in steps { @is_step(below(k, start, steps), step, shade) }
     decreases last.belly.cell
