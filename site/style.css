@@ -63,9 +63,9 @@ main { color: #e4f1f8; }
 /* The table of causes sits over the inset, unless there's room for it in the sky. */
 .beside { display: flex; flex-direction: column; gap: 10px; }
 .causes { position: relative; z-index: 1; align-self: end; padding: 4px 8px; border: 1px solid #1c3550; border-radius: 10px; background: #030a18dd; font-size: 12px; line-height: 1.25; font-variant-numeric: tabular-nums; white-space: nowrap; user-select: none; }
-.causes .data-table, .causes .data-table :is(table, thead, tbody, tr, th, td) { height: auto; min-width: 0; margin: 0; padding: 0; border: 0; background: none; box-shadow: none; font: inherit; pointer-events: none; }
-.causes .data-table :is(th, td):not(:first-child) { padding-left: 0.5em; }
-.causes .data-table th, .causes p { margin: 0; color: var(--soft); }
+.causes :is(table, th, td) { height: auto; margin: 0; padding: 0; border: 0; font: inherit; }
+.causes :is(th, td):not(:first-child) { padding-left: 0.5em; text-align: right; }
+.causes th, .causes p { margin: 0; color: var(--soft); }
 
 /* The part of the window that the panels leave clear, where the view keeps a followed trail. */
 .clearing { position: fixed; inset: 56px 240px 200px 270px; pointer-events: none; }

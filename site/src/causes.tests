@@ -22,7 +22,8 @@ test "trails start off, and the button or T turns them on and off, and leaves a 
 
   if is_by_key { tab.press("t") } else { tab.click("Trails") }
   expect tab.attribute("Trails", "aria-pressed") == "true" and tab.is_visible("Play")
-  expect tab.texts(css(".causes th")) == ["Cause", "Showing", "Caught"]
+  expect tab.name_of(role(:table)) == "Where the mistakes began"
+  expect tab.texts(css(".causes th[scope=col]")) == ["Cause", "Showing", "Caught"]
   expect tab.texts(css(".causes td:first-child"))
     == ["Out of energy", "Lamp catching up", "Hunter's shadow", "Ink"]
   expect numbers(tab, 2) == [25, 0, 0, 0] and numbers(tab, 3) == [0, 0, 0, 0]

@@ -204,7 +204,7 @@ fn expect_room(tab: BrowserTab, width: Int, height: Int, is_following: Bool) {
   }
 
   expect not tab.bounding_box(css(".moon")).overlaps(panels[4])
-  expect not [".causes", ".data-table"].any(name => tab.overflows_horizontally(css(name)))
+  expect not [".causes", ".causes table"].any(name => tab.overflows_horizontally(css(name)))
   if is_following {
     expect not tab.overflows_horizontally(css(".diary"))
     clear = tab.bounding_box(css(".clearing"))
