@@ -24,6 +24,7 @@ fn Hold.goal(self) -> Vec2 {
 // Each thing follows the latest hold on it, and goes free when there's none.
 pub fn obey(holds: [Hold], edit hunter: Hunter, edit sky: Sky) {
   claim hunter.is_led == holds.any(hold => hold.is_on_hunter())
+  claim hunter.quarry == (if hunter.is_led { none } else { old hunter.quarry })
   claim every k, cloud in sky.clouds {
     (cloud.goal is not none) == holds.any(hold => hold.is_on_cloud(k))
   }

@@ -16,6 +16,11 @@ const striking_speed: F32 = 27
 const led_speed: F32 = 55
 const swimming_speed: F32 = 9
 
+// On a hunt it keeps this far below its quarry, which is too far to scare it and near enough to be
+// in a close view. It has arrived once it's within `leeway` of there.
+const stalking_depth: F32 = 10
+const leeway: F32 = 5
+
 // How dark its underside is, from its snout to its tail.
 const shade: [Contrast; _] = [-300, -600, -750, -750, -650, -450, -200]
 
@@ -29,7 +34,8 @@ pub table Move | seconds: F32 {
 }
 
 // `at` is where its eyes are, and `post` is the place that it roams around. `timer` has the seconds
-// that are left of its move. `facing` turns from -1, for left, to 1.
+// that are left of its move. `facing` turns from -1, for left, to 1. `quarry` is the squid that it
+// has been sent after, which says where it swims and has no say in its `target`.
 pub type Hunter {
   pub readonly at: Vec2,
   pub readonly velocity: Vec2 = Vec2.zero(),
@@ -43,9 +49,10 @@ pub type Hunter {
   roaming: F32 = 0,
   pub readonly is_led: Bool = false,
   is_just_released: Bool = false,
+  pub readonly quarry: SquidId? = none,
 }
   claim if @move == :sated { @target is none }
-  claim if @is_led { @move != :striking }
+  claim if @is_led { @move != :striking and @quarry is none }
   claim if @target is some(target) { @in_view.has(target) and gaze.stands_out(target.contrast) }
 
 pub fn Hunter.new(post: Vec2) -> Hunter { Hunter { at: post, post } }
@@ -54,6 +61,7 @@ pub fn Hunter.new(post: Vec2) -> Hunter { Hunter { at: post, post } }
 pub fn Hunter.lead(edit self, to: Vec2) {
   @post = extent.inside(to)
   @roaming = 0
+  @quarry = none
   if @move == :striking { @begin(:staring) }
   @is_led = true
 }
@@ -64,6 +72,24 @@ pub fn Hunter.lead(edit self, to: Vec2) {
 pub fn Hunter.release(edit self) {
   @is_led = false
   @is_just_released = true
+}
+
+// It gives up a strike at any other squid, so that it can set off at once.
+pub fn Hunter.send_after(edit self, quarry: SquidId) {
+  proved require not @is_led
+
+  @quarry = quarry
+  if @move == :striking and @target?.squid != quarry { @begin(:staring) }
+}
+
+// Ends a hunt, as if it had been led to where it is and let go.
+pub fn Hunter.call_off(edit self) {
+  if @quarry is none { return }
+
+  @quarry = none
+  @post = @at
+  @roaming = 0
+  @release()
 }
 
 // Half the width of its view, at this height above its eyes.
@@ -77,16 +103,21 @@ pub fn Hunter.can_see(self, place: Vec2) -> Bool {
 // Swims for one tick, and returns the squid that it catches, if it catches one.
 pub fn Hunter.chase(edit self, swarm: [Squid], time: F32) -> SquidId? {
   proved require if @target is some(target) { target.squid < swarm.size }
-  claim @is_led == old @is_led
+  proved require if @quarry is some(quarry) { quarry < swarm.size }
+  claim @is_led == old @is_led and @quarry == old @quarry
   claim if result is some(prey) {
     @has_caught(old self, prey, swarm)
   } else {
     @has_gone_without(old self) and @target == old @target
   }
 
-  if @is_just_released and @move == :staring { @begin(:staring) }
+  if @is_just_released and @move is (:staring | :striking) { @begin(:staring) }
   @is_just_released = false
   @timer -= tick_seconds
+  if @quarry is some(quarry) {
+    @post = extent.inside(swarm[quarry].at + vec2(0, stalking_depth))
+  }
+
   @swim(@target.map(target => swarm[target.squid].at), time)
 
   prey = (try @target).squid
@@ -105,9 +136,11 @@ fn Hunter.can_bite(self, squid: Squid) -> Bool {
 // after.
 pub fn Hunter.lose(edit self, eaten: SquidId) {
   claim @target?.squid == (old self).target_unless([eaten])
+  claim @quarry == (old self).quarry_unless([eaten])
   claim (@move == :sated) == old (@move == :sated)
   claim @meals == old @meals and @is_led == old @is_led and identical(@at, old @at)
 
+  if @quarry == eaten { @call_off() }
   if @target?.squid == eaten {
     @target = none
     @begin(:watching)
@@ -126,6 +159,7 @@ pub fn Hunter.look(edit self, swarm: [Squid]) {
   proved require swarm.size <= squid_count
   claim @has_looked((old @target)?.squid, swarm)
   claim (@move == :sated) == old (@move == :sated and @timer > 0)
+  claim @quarry == old @quarry
   claim @meals == old @meals and @is_led == old @is_led and identical(@at, old @at)
 
   before = @target.take()?.squid
@@ -143,25 +177,31 @@ pub fn Hunter.look(edit self, swarm: [Squid]) {
     @begin(:watching)
   } else if target?.squid != before {
     @begin(:staring)
-  } else if @timer <= 0 and not @is_led {
+  } else if @timer <= 0 and not @is_led and not @is_on_its_way() {
     @begin(if @move == :staring { :striking } else { :staring })
   }
 
   @target = target
 }
 
+// Until it reaches its quarry it begins no strike, just as when it's led.
+fn Hunter.is_on_its_way(self) -> Bool {
+  @quarry is not none and @move != :striking and (@post - @at).length() > leeway
+}
+
 fn Hunter.swim(edit self, prey: Vec2?, time: F32) {
   if not @is_led { @roaming = min(@roaming + tick_seconds / 30, 1) }
   phase = time * 0.11 + @post.x
   haunt = @post + vec2(sin(phase) * 20, sin(phase * 2.3) * 3) * smoothstep(0.3, 1, @roaming)
+  is_steered = @is_led or (@quarry is not none and @move != :striking)
   wanted = match (@move, prey) {
-    _ if @is_led => toward((@post - @at) * 2.5, led_speed)
+    _ if is_steered => toward((@post - @at) * 2.5, led_speed)
     (:striking, some(place)) => ((place - @at) * vec2(2, 1)).normalize_or_zero() * striking_speed
     (:staring, some(place)) => toward(vec2(place.x - @at.x, 0), swimming_speed / 2)
     else => toward(haunt - @at, swimming_speed)
   }
 
-  eagerness: F32 = if @is_led or @move == :striking { 9 } else { 3.5 }
+  eagerness: F32 = if is_steered or @move == :striking { 9 } else { 3.5 }
   @velocity = @velocity.mix(wanted, tick_seconds * eagerness)
   @at = extent.inside(@at + @velocity * tick_seconds)
   @facing =
@@ -201,6 +241,11 @@ pub spec fn Hunter.target_unless(self, eaten: [SquidId]) -> SquidId? {
   if @target is some(target) and not eaten.has(target.squid) { target.squid } else { none }
 }
 
+// The squid that it has been sent after, unless that's one of the `eaten`.
+pub spec fn Hunter.quarry_unless(self, eaten: [SquidId]) -> SquidId? {
+  if @quarry is some(quarry) and not eaten.has(quarry) { quarry } else { none }
+}
+
 // It has made a meal of the squid that it `was` after, which stood out within its reach, and it
 // isn't being led.
 pub spec fn Hunter.has_caught(self, was: Hunter, prey: SquidId, swarm: [Squid]) -> Bool {
@@ -217,7 +262,7 @@ pub spec fn Hunter.has_gone_without(self, was: Hunter) -> Bool {
   @meals == was.meals and if @move == :sated { was.move == :sated }
 }
 
-// It's just as it `was`, but for whether it's led, and where to.
+// It's just as it `was`, but for whether it's led or sent after a squid, and where to.
 pub spec fn Hunter.looks_like(self, was: Hunter) -> Bool {
   identical(
     (@at, @velocity, @facing, @move, @timer),

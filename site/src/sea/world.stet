@@ -43,7 +43,12 @@ pub type World {
     (cloud.goal is not none) == @holds.any(one => one.is_on_cloud(k))
   }
 
+  // Only the viewer's hunter is ever sent after a squid.
+  claim every k in 1..3 { @hunters[k].quarry is none }
+
 pub fn World.new() -> World {
+  claim result.quarry() is none
+
   sky = Sky()
   World {
     sky,
@@ -54,6 +59,9 @@ pub fn World.new() -> World {
 
 // The seconds that drive whatever wanders or sways.
 pub fn World.time(self) -> F32 { F32(@ticks % ticks_per_lap) * extent.tick_seconds }
+
+// The squid that the viewer's hunter has been sent after, for as long as that hunt lasts.
+pub fn World.quarry(self) -> SquidId? { @hunters[0].quarry }
 
 pub fn World.step_unless_paused(edit self) {
   claim if old @is_paused { identical(self, old self) }
@@ -105,6 +113,10 @@ pub fn World.step(edit self) {
     any was in old @ink { identical(puff.at, was.at) }
   }
 
+  // A hunt goes on until its squid is eaten, by any hunter, and never passes to the hatchling.
+  claim @quarry() == (old @hunters)[0].quarry_unless(@just_eaten)
+  claim every id in @just_eaten { @quarry() != id }
+
   // Only the viewer takes hold of anything, lets go of it, or pauses.
   claim identical(@holds, old @holds) and not @is_paused
 
@@ -145,6 +157,7 @@ fn hunt(
     hunters[k].has_looked((old hunters)[k].target_unless(result), swarm.squid)
   }
 
+  claim every k in 0..hunters.size { hunters[k].quarry == (old hunters)[k].quarry_unless(result) }
   claim are_meals(result, old hunters, hunters, old swarm.squid)
   claim every id in result { gaze.stands_out(old swarm.squid[id].contrast) }
   claim swarm.is_same_but_for(old swarm, result) and swarm.keeps_remains(result, old swarm)
@@ -162,6 +175,10 @@ fn hunt(
   for turn in 0..hunters.size {
     invariant every k in 0..hunters.size {
       hunters[k].target?.squid == (old hunters)[k].target_unless(eaten)
+    }
+
+    invariant every k in 0..hunters.size {
+      hunters[k].quarry == (old hunters)[k].quarry_unless(eaten)
     }
 
     invariant are_meals(eaten, old hunters, hunters, old swarm.squid)
@@ -214,6 +231,7 @@ pub fn World.toggle_pause(edit self) {
 pub fn World.hold(edit self, holder: Holder, grip: Grip, at: Vec2) {
   claim @is_undisturbed(old self) and not @is_paused
   claim identical(@holds, (old self).holds_but_for(holder) + [Hold { holder, grip, at }])
+  claim @quarry() == (if grip is :hunter { none } else { old @quarry() })
 
   @is_paused = false
   @put_hold(Hold { holder, grip, at })
@@ -222,7 +240,7 @@ pub fn World.hold(edit self, holder: Holder, grip: Grip, at: Vec2) {
 // Moves whatever the holder has hold of.
 pub fn World.drag(edit self, holder: Holder, to: Vec2) {
   claim @is_undisturbed(old self) and @is_paused == old @is_paused
-  claim @looks_like(old self)
+  claim @looks_like(old self) and @quarry() == old @quarry()
 
   grip = (@holds.first_where(one => one.holder == holder) else return).grip
   @put_hold(Hold { holder, grip, at: to })
@@ -232,6 +250,7 @@ fn World.put_hold(edit self, latest: Hold) {
   claim @is_undisturbed(old self) and @is_paused == old @is_paused
   claim identical(@holds, (old self).holds_but_for(latest.holder) + [latest])
   claim if old @hunters[0].is_led or not latest.is_on_hunter() { @looks_like(old self) }
+  claim @quarry() == (if latest.is_on_hunter() { none } else { old @quarry() })
 
   @holds.retain(one => one.holder != latest.holder)
   @holds.push(latest)
@@ -241,14 +260,41 @@ fn World.put_hold(edit self, latest: Hold) {
 pub fn World.release(edit self, holder: Holder) {
   claim @is_undisturbed(old self) and @is_paused == old @is_paused
   claim identical(@holds, (old self).holds_but_for(holder))
-  claim @looks_like(old self)
+  claim @looks_like(old self) and @quarry() == old @quarry()
 
   @holds.retain(one => one.holder != holder)
   hold.obey(@holds, edit @hunters[0], edit @sky)
 }
 
+// Sends the viewer's hunter after a squid, and ends a pause, unless something has hold of it.
+pub fn World.start_hunt(edit self, quarry: SquidId) {
+  claim @is_undisturbed(old self) and identical(@holds, old @holds)
+  claim if old @holds.any(one => one.is_on_hunter()) {
+    identical(self, old self)
+  } else {
+    @quarry() == quarry and not @is_paused
+  }
+
+  // It takes nothing off a rest, and adds nothing to one.
+  claim if old @hunters[0].move == :sated { @looks_like(old self) }
+
+  if @hunters[0].is_led { return }
+
+  @is_paused = false
+  @hunters[0].send_after(quarry)
+}
+
+pub fn World.call_off_hunt(edit self) {
+  claim @quarry() is none and @is_paused == old @is_paused
+  claim @looks_like(old self) and identical(@holds, old @holds)
+  claim if old @quarry() is none { identical(self, old self) }
+
+  @hunters[0].call_off()
+}
+
 pub fn World.blow(edit self, direction: F32) {
   claim @is_undisturbed(old self) and identical(@holds, old @holds) and not @is_paused
+  claim @quarry() == old @quarry()
 
   @is_paused = false
   @sky.blow(direction)
@@ -256,6 +302,7 @@ pub fn World.blow(edit self, direction: F32) {
 
 pub fn World.set_moon(edit self, fullness: F32) {
   claim @is_undisturbed(old self) and identical(@holds, old @holds) and not @is_paused
+  claim @quarry() == old @quarry()
 
   @is_paused = false
   @sky.set_fullness(fullness)
@@ -263,6 +310,7 @@ pub fn World.set_moon(edit self, fullness: F32) {
 
 pub fn World.strike_lightning(edit self) {
   claim @is_undisturbed(old self) and identical(@holds, old @holds) and not @is_paused
+  claim @quarry() == old @quarry()
 
   @is_paused = false
   @sky.strike_lightning()

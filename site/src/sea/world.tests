@@ -284,6 +284,8 @@ type Deed =
   | blow(is_rightward: Bool)
   | set_moon(Percent)
   | lightning
+  | start_hunt(SquidId)
+  | call_off_hunt
 
 type Deeds = List<Deed> where it.size <= 10
 
@@ -316,6 +318,8 @@ test "whatever the viewer does, all stay in the sea, and hunters see each squid 
       :blow(is_rightward) => world.blow(if is_rightward { 1 } else { -1 })
       :set_moon(percent) => world.set_moon(F32(percent) / 100)
       :lightning => world.strike_lightning()
+      :start_hunt(id) => world.start_hunt(id)
+      :call_off_hunt => world.call_off_hunt()
     }
 
     for _ in 0..20 {
@@ -347,6 +351,71 @@ test "three hunters in one place catch a squid once between them, and each catch
   }
 
   expect catches >= 3
+}
+
+// The sea as it is 0.3 seconds in, and the starving squid that's far off to the right or the left.
+fn sea_and_quarry(is_right: Bool) -> (World, SquidId) {
+  var world = World()
+  for _ in 0..9 { world.step() }
+
+  quarry = world.swarm.nearest(if is_right { vec2(166.4, 14.1) } else { vec2(20.5, 12.2) })
+  (world, quarry)
+}
+
+// Steps until that squid is eaten, and returns whether it was in time.
+fn is_eaten_within(edit world: World, id: SquidId, seconds: Size) -> Bool {
+  for _ in 0..seconds * extent.ticks_per_second {
+    world.step()
+    if world.just_eaten.has(id) { return true }
+  }
+
+  false
+}
+
+test "a hunt catches a far squid that would have lived, and the hunter then stays by the catch" {
+  (start, quarry) = sea_and_quarry(each(true, false))
+  var world = copy start, left_alone = copy start
+  expect not is_eaten_within(edit left_alone, quarry, 6)
+
+  world.start_hunt(quarry)
+  expect is_eaten_within(edit world, quarry, 5)
+  expect world.quarry() is none and world.hunters[0].meals == 1
+  place = copy world.hunters[0].at
+  for _ in 0..3 * extent.ticks_per_second {
+    world.step()
+    expect (world.hunters[0].at - place).length() < 10
+  }
+}
+
+test "a hunt ends when another hunter gets there first, and mine doesn't go after the hatchling" {
+  (start, quarry) = sea_and_quarry(true)
+  var world = copy start
+  rival = each(1, 2)
+  world.hunters[rival] = Hunter(world.swarm.squid[quarry].at + vec2(0, 10))
+  world.start_hunt(quarry)
+  expect is_eaten_within(edit world, quarry, 3)
+  expect world.quarry() is none and world.hunters[0].meals == 0 and world.hunters[rival].meals == 1
+
+  run_for(edit world, 2)
+  expect world.hunters[0].at.y < 30
+}
+
+test "taking hold of the hunter ends a hunt and bars another, but holding a cloud does neither" {
+  (start, quarry) = sea_and_quarry(true)
+  var world = copy start
+  world.start_hunt(quarry)
+  cover_moon(edit world)
+  expect world.quarry() == quarry
+
+  world.hold(:keys, :hunter, vec2(90, 60))
+  world.toggle_pause()
+  world.start_hunt(quarry)
+  expect world.quarry() is none and world.is_paused
+
+  world.release(:keys)
+  expect world.quarry() is none
+  world.start_hunt(quarry)
+  expect world.quarry() == quarry and not world.is_paused
 }
 
 // These figures were recorded from a run. Only a change that's meant to alter the sea may move
