@@ -43,8 +43,9 @@ main { color: #e4f1f8; }
 
 /* The trail's lines keep their room as they come and go, so the card holds still. */
 .diary .origin { min-height: 2lh; color: #e4f1f8; }
-.diary footer { display: flex; justify-content: space-between; align-items: center; gap: 6px; height: 28px; margin: 0; }
+.diary footer { display: flex; justify-content: space-between; align-items: center; gap: 6px; height: 28px; margin: 2px 0 0; }
 .diary footer button { flex: none; height: 28px; min-height: 0; padding: 0 8px; border-color: #3b6088; background: #12304f; color: #e4f1f8; font: inherit; pointer-events: auto; }
+.diary footer button[aria-pressed=true] { border-color: #9af0a4; background: #9af0a4; color: #02040c; }
 .gauge { display: grid; grid-template-columns: 4.4rem 1fr 3rem; align-items: center; gap: 8px; }
 .gauge dt, .gauge dd { margin: 0; font-weight: 400; }
 .gauge dt { color: var(--soft); }
@@ -116,7 +117,7 @@ dialog p { color: #bcd2e2; }
   .diary { width: auto; gap: 2px; }
   .diary:has(.origin) { width: auto; }
   .clearing { inset: 56px 235px 330px 6px; }
-  .panels:has(.origin) { gap: 6px; }
+  .panels:has(.origin), .panels:has(.origin) .beside { gap: 6px; }
 }
 
 /* In a short window the moon is level with the controls, so they part to either side of it. */
@@ -126,6 +127,8 @@ dialog p { color: #bcd2e2; }
   main:has(.causes) .hint { display: none; }
   .title h1 { font-size: 1.2rem; }
   .title:not(.diary) p, .inset .counts, .inset .meals { display: none; }
-  .diary { gap: 0; }
+  .diary { gap: 0; padding-block: 6px; line-height: 1.25; }
+  .diary h2 { font-size: 1.1rem; }
+  .diary :is(dt, dd) { line-height: inherit; }
   .clearing { bottom: 110px; }
 }

@@ -32,7 +32,12 @@ view Page() {
     if play.diary is none { <Hint/> }
     <div class="panels">
       if play.diary is some(diary) {
-        <Card diary={diary} on.follow={play.follow(value)}/>
+        <Card
+          diary={diary}
+          is_hunted={play.is_hunting}
+          on.hunt={play.toggle_hunt()}
+          on.follow={play.follow(value)}
+        />
       } else {
         <Title/>
       }

@@ -3,7 +3,7 @@ import ./diary { Diary, describe_mood }
 import ./rules/energy { SquidId, full_gut, full_reserve }
 import ./rules/lamp
 
-pub view Card(diary: Diary, on.follow: SquidId) {
+pub view Card(diary: Diary, is_hunted: Bool, on.hunt, on.follow: SquidId) {
   // The three lights share a scale, so that a mismatch shows as bars of different lengths.
   brightest = max(max(diary.water, diary.seen), max(diary.account.lamp, 1))
 
@@ -24,13 +24,14 @@ pub view Card(diary: Diary, on.follow: SquidId) {
     <p class="verdict">{diary.verdict()}</p>
     if diary.story is some(story) {
       <p class="origin">{story.origin() else ""}</p>
-      <footer>
-        <p class="reach">{story.reach()}</p>
-        if story.culprit() is some(id) {
-          <button class="small" on.click={on.follow(id)}>"Follow the cause"</button>
-        }
-      </footer>
+      <p class="reach">{story.reach()}</p>
     }
+    <footer>
+      <button class="small" aria-pressed={is_hunted} on.click={on.hunt()}>"Hunt it"</button>
+      if diary.story?.culprit() is some(id) {
+        <button class="small" on.click={on.follow(id)}>"Follow the cause"</button>
+      }
+    </footer>
   </section>
 }
 

@@ -15,6 +15,7 @@ type Order =
   | wind_right
   | lightning
   | follow
+  | hunt
   | trails
   | pause
   | help
@@ -28,6 +29,7 @@ const commands: List<Command<Order>> = [
   Command { id: :wind_right, label: "Blow the clouds right", keys: "d" },
   Command { id: :lightning, label: "Lightning", keys: "l" },
   Command { id: :follow, label: "Follow the squid nearest the hunter, or stop", keys: "f" },
+  Command { id: :hunt, label: "Hunt the squid that you're following, or stop", keys: "h" },
   Command { id: :trails, label: "Turn trails on or off", keys: "t" },
   Command { id: :pause, label: "Pause or play", keys: "p" },
   Command { id: :help, label: "How it works", keys: "?" },
@@ -50,6 +52,7 @@ pub fn press_key(event: KeyEvent) {
     :wind_right => play.blow(1)
     :lightning => play.strike_lightning()
     :follow => play.toggle_following()
+    :hunt => if not event.repeat { play.toggle_hunt() }
     :trails => if not event.repeat { play.toggle_trails() }
     :pause => play.toggle_pause()
     :help => @shows_help = true
@@ -133,7 +136,8 @@ view Help() {
     </p>
     <p>"Hunters go for the starkest error overhead. A perfect match is invisible to them."</p>
     <p>
-      "Drag in the sky to slide a cloud, and in the water to lead your hunter. Shift-click a squid to follow it."
+      "Drag in the sky to slide a cloud, and in the water to lead your hunter. Shift-click a squid to follow it. "
+      "Hunt it sends your hunter there, where it still goes by what stands out."
     </p>
     <p>
       "Trails trace each mistake back to where it began. A thread runs up from each squid that shows to "

@@ -40,6 +40,7 @@ var lens = Lens()
 
 var followed: SquidId? = none
 pub var diary: Diary? = none
+pub live is_hunting = @world.quarry() is not none
 
 // `trails` has one for each squid that showed at the last reading, or none while they're off.
 pub var shows_trails = false
@@ -197,9 +198,15 @@ pub fn toggle_following() {
 }
 
 pub fn follow(squid: SquidId?) {
+  if squid != @followed { @world.call_off_hunt() }
   @followed = squid
   @lens.forget_trail()
   take_readings()
+}
+
+pub fn toggle_hunt() {
+  squid = @followed else return
+  if @is_hunting { @world.call_off_hunt() } else { @world.start_hunt(squid) }
 }
 
 pub fn blow(direction: F32) {
@@ -207,13 +214,18 @@ pub fn blow(direction: F32) {
   @has_moved_cloud = true
 }
 
-// A key leads the hunter as a short drag would, and never out of the window.
+// A key leads the hunter as a short drag would, and never out of the window. But one that ends a
+// hunt doesn't bring it in from outside, since that would take it the rest of the way to the squid.
 pub action nudge_hunter(direction: Vec2) {
   restart if running
 
-  goal = @world.hunters[0].at + direction * nudge_distance
-  @world.hold(:keys, :hunter, goal.max(@shown.top_left).min(@shown.top_left + @shown.size))
+  at = @world.hunters[0].at
+  goal = at + direction * nudge_distance
+  is_on_its_way = @is_hunting and in_window(at) != at
+  @world.hold(:keys, :hunter, if is_on_its_way { goal } else { in_window(goal) })
   @has_moved_hunter = true
   await sleep(500ms)
   @world.release(:keys)
 }
+
+fn in_window(at: Vec2) -> Vec2 { at.max(@shown.top_left).min(@shown.top_left + @shown.size) }

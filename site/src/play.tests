@@ -207,6 +207,7 @@ fn expect_room(tab: BrowserTab, width: Int, height: Int, is_following: Bool) {
   expect not [".causes", ".causes table"].any(name => tab.overflows_horizontally(css(name)))
   if is_following {
     expect not tab.overflows_horizontally(css(".diary"))
+    expect not tab.bounding_box("Hunt it").overlaps(tab.bounding_box("Follow the cause"))
     clear = tab.bounding_box(css(".clearing"))
     expect clear.width >= 50.0 and clear.height >= 150.0
     covers = tab.bounding_boxes(css(".diary, .causes, .tools, .trails, .inset > *"))
@@ -215,4 +216,27 @@ fn expect_room(tab: BrowserTab, width: Int, height: Int, is_following: Bool) {
     hint = tab.bounding_box(css(".hint"))
     expect not panels.any(panel => panel.overlaps(hint))
   }
+}
+
+test "both of the card's buttons can be pressed in a small window, and Follow the cause ends a hunt" {
+  set_time_limit(5m)
+  (width, height) = each((1280, 720), (320, 568), (568, 320))
+  tab = open_sea()
+  twin = paused_sea(tab)
+  tab.press("t")
+  shift_click(tab, twin.swarm.squid[tallest_trail(twin).squid].at)
+  tab.resize(width, height)
+
+  tab.click("Hunt it")
+  tab.press("p")
+  expect tab.attribute("Hunt it", "aria-pressed") == "true"
+  expect_room(tab, width, height, true)
+  tab.click("Follow the cause")
+  expect tab.attribute("Hunt it", "aria-pressed") == "false" and tab.is_visible("Play")
+
+  // With trails off, the card's words are larger.
+  tab.press("t")
+  card = tab.bounding_box(css(".diary"))
+  expect not tab.bounding_boxes(css(".tools, .trails, .moon, .inset"))
+    .any(box => box.overlaps(card))
 }

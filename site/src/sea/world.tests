@@ -387,6 +387,23 @@ test "a hunt catches a far squid that would have lived, and the hunter then stay
   }
 }
 
+test "a hunt that's called off after half a second leaves its squid alive" {
+  (start, quarry) = sea_and_quarry(true)
+  var world = copy start
+  (from, to) = (start.hunters[0].at, start.swarm.squid[quarry].at)
+  world.start_hunt(quarry)
+  for _ in 0..15 { world.step() }
+
+  // It glides on a little, and has yet to finish a fresh stare at anything.
+  world.call_off_hunt()
+  for _ in 0..45 {
+    world.step()
+    expect (world.hunters[0].at - to).length() > (from - to).length() / 2
+  }
+
+  expect not is_eaten_within(edit world, quarry, 2)
+}
+
 test "a hunt ends when another hunter gets there first, and mine doesn't go after the hatchling" {
   (start, quarry) = sea_and_quarry(true)
   var world = copy start
