@@ -200,6 +200,7 @@ fn hunt(
     swarm.replace_eaten(prey, sky)
     for edit hunter in hunters { hunter.lose(prey) }
     prove every k in 0..hunters.size { hunters[k].target?.squid == chased[k].target_unless([prey]) }
+    prove every k in 0..hunters.size { hunters[k].quarry == chased[k].quarry_unless([prey]) }
     prove every id: SquidId { eaten.has(id) == (earlier.has(id) or id == prey) }
   }
 
