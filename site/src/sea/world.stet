@@ -140,7 +140,12 @@ pub fn World.step(edit self) {
     @swarm.glare[cell] == 0 or has_mistake_above(cell / glare.columns, old self, @swarm, @ink)
   }
 
+  spec (uneaten, older) = (@swarm, @ink)
   @just_eaten = hunt(edit @hunters, edit @swarm, edit @ink, @sky, time)
+  prove every k in 0..older.size { identical(@ink[k].at, older[k].at) }
+  prove every id in @just_eaten {
+    any puff in @ink { identical(puff.at, uneaten.squid[id].at) }
+  }
 }
 
 // Gives each hunter its turn, and returns the squid that were eaten. The hunters only look once all
