@@ -1,4 +1,4 @@
-// Hunts, as they're started and ended from the card and the keys.
+// The card and its hunts, and the presses and keys that mustn't disturb them.
 import test_tabs { BrowserTab, becomes_true, css, open_tab, wait }
 import ./visit { look, open_sea }
 
@@ -191,4 +191,83 @@ test "holding H down counts as one press, and the help lists it" {
   tab.key_up("h")
   tab.click("How it works")
   expect tab.texts(css("dialog dt")).has("Hunt the squid that you're following, or stop")
+}
+
+// Presses at a pixel of the window, whatever is there.
+fn press_at(tab: BrowserTab, at: (F64, F64)) {
+  tab.point_at(css("body"), at.0, at.1)
+  tab.pointer_down()
+  tab.pointer_up()
+}
+
+fn touch_at(tab: BrowserTab, at: (F64, F64)) {
+  tab.finger_down(css("body"), at.0, at.1)
+  tab.finger_up()
+}
+
+test "a second click or tap on Follow the cause, once that has gone, changes nothing" {
+  set_time_limit(5m)
+  is_touch = each(false, true)
+  tab = open_sea()
+  tab.resize(1280, 720)
+  wait(2s)
+  tab.press("p")
+  tab.press("t")
+  shift_click(tab, (785.0, 560.0))
+  expect tab.has_text(css(".origin"), "steps up")
+
+  button = tab.bounding_box("Follow the cause")
+  at = (button.x + button.width / 2.0, button.y + button.height / 2.0)
+  if is_touch { touch_at(tab, at) } else { press_at(tab, at) }
+  card = tab.texts(css(".diary"))
+  expect not tab.is_visible("Follow the cause") and not tab.has_text(css(".reach"), "none")
+
+  if is_touch { touch_at(tab, at) } else { press_at(tab, at) }
+  expect tab.is_visible("Play")
+  wait(1s)
+  expect tab.texts(css(".diary")) == card
+}
+
+test "a press or a shift-click on the card, the inset or the table leaves a paused hunt as it is" {
+  set_time_limit(5m)
+  tab = open_paused_hunt()
+  card = (200.0, 665.0)
+  inset = (1140.0, 580.0)
+  causes = (100.0, 120.0)
+  wait(300ms)
+  expect_no_change(tab, [card, inset])
+  tab.press("t")
+  expect_no_change(tab, [causes])
+  tab.key_down("shift")
+  expect_no_change(tab, [card, inset, causes])
+  tab.key_up("shift")
+
+  press_at(tab, (640.0, 200.0))
+  expect tab.is_visible("Pause") and not is_pressed(tab)
+}
+
+fn expect_no_change(tab: BrowserTab, places: [(F64, F64)]) {
+  before = tab.screen()
+  for at in places {
+    press_at(tab, at)
+    expect tab.is_visible("Play") and is_pressed(tab) and tab.screen() == before
+  }
+}
+
+test "a press on the title takes hold of my hunter, and the drag goes on over the inset and ends there" {
+  set_time_limit(5m)
+  tab = open_paused()
+  tab.point_at(css("body"), 150.0, 640.0)
+  tab.pointer_down()
+  expect tab.is_visible("Pause")
+  tab.point_at(css("body"), 1140.0, 580.0)
+  wait(2s)
+  tab.pointer_up()
+  tab.press("p")
+  look(tab)
+  expect any y in 572..588 by 4 { has_green(tab, 1125, y, 30) }
+
+  tab.press("f")
+  tab.press("h")
+  expect is_pressed(tab)
 }
