@@ -20,6 +20,9 @@ main { color: #e4f1f8; }
 .panels { position: fixed; inset: auto var(--edge) var(--edge); display: flex; justify-content: space-between; align-items: end; gap: 14px; pointer-events: none; }
 .title, .inset { user-select: none; position: relative; margin: 0; text-shadow: 0 0 3px #02040c, 0 0 10px #02040c; }
 
+/* What hides the water stops a press. */
+.diary, .inset canvas, .causes { pointer-events: auto; touch-action: none; }
+
 .title::before, .inset figcaption::before { content: ""; position: absolute; inset: -14px; z-index: -1; background: #02040cb8; filter: blur(18px); }
 
 .title { display: grid; gap: 6px; max-width: 25rem; }
@@ -44,7 +47,7 @@ main { color: #e4f1f8; }
 /* The trail's lines keep their room as they come and go, so the card holds still. */
 .diary .origin { min-height: 2lh; color: #e4f1f8; }
 .diary footer { display: flex; justify-content: space-between; align-items: center; gap: 6px; height: 28px; margin: 2px 0 0; }
-.diary footer button { flex: none; height: 28px; min-height: 0; padding: 0 8px; border-color: #3b6088; background: #12304f; color: #e4f1f8; font: inherit; pointer-events: auto; }
+.diary footer button { flex: none; height: 28px; min-height: 0; padding: 0 8px; border-color: #3b6088; background: #12304f; color: #e4f1f8; font: inherit; }
 .diary footer button[aria-pressed=true] { border-color: #9af0a4; background: #9af0a4; color: #02040c; }
 .gauge { display: grid; grid-template-columns: 4.4rem 1fr 3rem; align-items: center; gap: 8px; }
 .gauge dt, .gauge dd { margin: 0; font-weight: 400; }
