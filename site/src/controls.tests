@@ -1,4 +1,4 @@
-import test_tabs { BrowserTab, becomes_true, css, open_tab, role, wait }
+import test_tabs { BrowserTab, becomes_true, css, open_blank_tab, open_tab, role, wait }
 import ./visit { brightness, color_at, look, open_sea, water_at }
 
 with test_tabs
@@ -268,4 +268,35 @@ test "resting the pointer on a control says what it's for" {
   tab.hover("Lightning")
   wait(1s)
   expect tab.texts(role(:tooltip)) == ["Too quick for any lamp"]
+}
+
+// Whether all of the help's heading, and the first line under it, are in the part that shows.
+fn is_at_heading(tab: BrowserTab) -> Bool {
+  help = tab.bounding_box(role(:dialog))
+  (heading, first) = (tab.bounding_box(css("dialog h2")), tab.bounding_boxes(css("dialog p"))[0])
+  0.0 <= help.y <= heading.y and first.y + 24.0 <= help.y + help.height
+}
+
+fn open_window(width: Int, height: Int, has_touch: Bool) -> BrowserTab {
+  tab = open_blank_tab()
+  if has_touch { tab.add_touch_screen() }
+  tab.resize(width, height)
+  tab.visit("/")
+  tab
+}
+
+test "the help opens at its heading, and does again after it was scrolled to its end and closed" {
+  set_time_limit(5m)
+  (width, height, has_touch) = each((1280, 720, false), (1920, 950, false), (320, 568, true))
+  tab = open_window(width, height, has_touch)
+  if has_touch { tab.tap("How it works") } else { tab.click("How it works") }
+  expect is_at_heading(tab)
+
+  tab.scroll_by(role(:dialog), 0.0, 5000.0)
+  expect becomes_true(1s, () => not is_at_heading(tab))
+  tab.click("Close")
+  tab.press("?")
+  expect is_at_heading(tab)
+  tab.press("escape")
+  expect tab.count(role(:dialog)) == 0
 }
