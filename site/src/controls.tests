@@ -300,3 +300,22 @@ test "the help opens at its heading, and does again after it was scrolled to its
   tab.press("escape")
   expect tab.count(role(:dialog)) == 0
 }
+
+test "the help opens at its heading in any window, however it's opened and was last closed" {
+  set_time_limit(5m)
+  tab = open_window(1280, 720, each(false, true))
+  for width in [320, 568, 860, 1920] {
+    for height in [320, 568, 950, 1400] {
+      tab.resize(width, height)
+      tab.click("How it works")
+      expect is_at_heading(tab)
+      tab.click("Close")
+      tab.press("?")
+      expect is_at_heading(tab)
+      tab.press("escape")
+      tab.press_in("How it works", "enter")
+      expect is_at_heading(tab)
+      tab.press("escape")
+    }
+  }
+}
