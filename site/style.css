@@ -85,7 +85,7 @@ main { color: #e4f1f8; }
 .tools .moon input { width: 6.5rem; min-width: 0; }
 
 dialog { background: #061226; border-color: #1c3550; color: #e4f1f8; }
-dialog h2 { font-size: 1.5rem; font-weight: 400; }
+dialog h2 { font-size: 1.5rem; font-weight: 400; outline: none; }
 dialog p { color: #bcd2e2; }
 
 .toasts { --toasts-inset: 3.5rem 1rem auto auto; }

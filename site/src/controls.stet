@@ -123,7 +123,8 @@ view MoonSlider() {
 
 view Help() {
   <dialog.Dialog class="dark" aria-label="How it works" on.close={@shows_help = false}>
-    <h2>"How it works"</h2>
+    // The focus would otherwise start at Close, and scroll the dialog to its end.
+    <h2 tabindex="-1" autofocus>"How it works"</h2>
     <p>
       "Each squid has a lamp on its belly, and tries to match the light that reaches its eyes. "
       "Bright water costs more to match, so the squid rise to the plankton for as long as they can "
