@@ -1,5 +1,5 @@
 // The things that lie over the sea: which of them stop a press, and what they may cover.
-import test_tabs { BoundingBox, BrowserTab, TestColor, css, wait }
+import test_tabs { BoundingBox, BrowserTab, TestColor, becomes_true, css, wait }
 import ./visit { look, open_sea }
 
 with test_tabs
@@ -131,4 +131,57 @@ test "on a phone with trails off, the followed squid and all of its ring are in 
   expect not tab.overflows_horizontally(css(".diary"))
   tab.tap("Hunt it")
   expect tab.attribute("Hunt it", "aria-pressed") == "true"
+}
+
+// The view keeps the ring in the clearing, which draw/camera.tests tries.
+fn expect_clearing(tab: BrowserTab, width: Int, height: Int) {
+  tab.resize(width, height)
+  clearing = tab.bounding_box(css(".clearing"))
+  expect is_in_clear_water(tab, clearing)
+
+  // With trails on the view widens to fit. Without them, it's at least 19 units by 29.
+  if tab.count(css(".causes")) == 0 {
+    ring = 2.5 * min(F64(width) / 19.0, F64(height) / 29.0) + 4.0
+    expect min(clearing.width, clearing.height) >= ring
+  }
+}
+
+test "in any window, with trails on or off, nothing covers the clearing, and it has room for the ring" {
+  set_time_limit(5m)
+  tab = open_sea()
+  tab.resize(1280, 720)
+  wait(2s)
+  tab.press("p")
+  if each(false, true) { tab.press("t") }
+
+  // This squid's verdict is the longest kind, which makes its card taller.
+  expect not is_ignored(tab, :shift_click, 785.0, 560.0)
+  expect tab.has_text(css(".verdict"), "it's copying what's above it")
+
+  // These include the sizes on each side of the style sheet's limits.
+  for width in [320, 460, 568, 860, 861, 899, 900, 2560] {
+    for height in [320, 540, 541, 568, 599, 600, 1400] {
+      if max(width, height) >= 568 { expect_clearing(tab, width, height) }
+    }
+  }
+}
+
+test "the message for an eaten squid doesn't cover the next one that's followed" {
+  set_time_limit(5m)
+  tab = open_sea()
+  wait(300ms)
+  tab.press("t")
+  tab.press("f")
+  expect becomes_true(4s, () => tab.count(css(".toast")) == 1)
+  tab.press("f")
+  for _ in 0..2 {
+    tab.press("t")
+    for (width, height) in [
+      (320, 568), (568, 320), (667, 375), (768, 1024), (900, 600), (1280, 720),
+    ] {
+      expect_clearing(tab, width, height)
+    }
+  }
+
+  expect tab.is_visible(css(".toast"))
 }

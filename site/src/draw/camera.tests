@@ -50,3 +50,36 @@ test "once trails are off, the view goes back to just what it is without them" {
   expect (framed.camera(1.6).top_left - plain.camera(1.6).top_left).length() < 0.001
   expect framed.camera(1.6).size == plain.camera(1.6).size
 }
+
+// A squid that flees can reach 19 units a second.
+type Speed = Int where -20 <= it <= 20
+
+test "however the subject darts about, its ring never leaves the clearing, with trails on or off" (
+  darts: [(Speed, Speed)],
+) {
+  (aspect, clearing) = each(
+    (1.78, Span { low: vec2(0.66, 0.18), high: vec2(0.99, 0.47) }),
+    (1.78, Span { low: vec2(0.48, 0.18), high: vec2(0.58, 0.66) }),
+    (0.56, Span { low: vec2(0.02, 0.1), high: vec2(0.27, 0.23) }),
+  )
+
+  trail: List<Vec2>? = match each(0..3) {
+    0 => none
+    1 => []
+    else => [vec2(14, -20)]
+  }
+
+  var lens = Lens { clearing }, at = subject
+  run_for(edit lens, trail, 100)
+  for (across, down) in darts {
+    for _ in 0..30 {
+      at += vec2(F32(across), F32(down)) * frame_seconds
+      lens.track(at, frame_seconds)
+      lens.frame(trail, frame_seconds)
+      for corner in [at - 1.25, at + 1.25] {
+        share = share_of(lens.camera(F32(aspect)), corner)
+        expect share == share.max(clearing.low).min(clearing.high)
+      }
+    }
+  }
+}
