@@ -71,8 +71,9 @@ main { color: #e4f1f8; }
 .causes :is(th, td):not(:first-child) { padding-left: 0.5em; text-align: right; }
 .causes th, .causes p { margin: 0; color: var(--soft); }
 
-/* The part of the window that the panels leave clear, where the view keeps a followed trail. */
+/* The part of the window that the panels leave clear, where the view keeps a followed squid and its trail. With trails off it's .close, and has to miss a larger card but no table. */
 .clearing { position: fixed; inset: 56px 240px 200px 270px; pointer-events: none; }
+.clearing.close { inset: 56px 6px calc(var(--inset-size) + 70px) 376px; }
 
 .hint { position: fixed; top: 17.5%; left: 50%; translate: -50%; margin: 0; padding: 3px 14px; border-radius: 1rem; background: #02040c88; white-space: nowrap; pointer-events: none; }
 
@@ -94,6 +95,7 @@ dialog p { color: #bcd2e2; }
 @media (min-width: 900px) and (min-height: 600px) {
   .causes { position: fixed; top: 56px; left: 10px; padding: 8px 12px; font-size: 14px; line-height: 1.35; }
   .clearing { inset: 56px calc(var(--inset-size) + 240px) 12px 390px; }
+  .clearing.close { inset: 175px calc(var(--inset-size) + 40px) 175px 376px; }
 }
 
 /* Any other window needs a smaller card once it tells of trails, and the message where the card was. */
@@ -102,6 +104,9 @@ dialog p { color: #bcd2e2; }
   .diary:has(.origin) h2 { font-size: 14px; }
   .diary:has(.origin) :is(dt, dd) { font-size: inherit; line-height: inherit; }
   main:has(.causes) .toasts { --toasts-inset: auto auto var(--edge) var(--edge); max-width: 290px; }
+
+  /* There's no room for the message beside the next squid and its card. */
+  main:has(.diary) .toast { display: none; }
 }
 
 /* A narrow window has no room for the Trails button in the top row. */
@@ -120,6 +125,7 @@ dialog p { color: #bcd2e2; }
   .diary { width: auto; gap: 2px; }
   .diary:has(.origin) { width: auto; }
   .clearing { inset: 56px 235px 330px 6px; }
+  .clearing.close { inset: 56px 110px calc(var(--inset-size) + 310px) 6px; }
   .panels:has(.origin), .panels:has(.origin) .beside { gap: 6px; }
 }
 
@@ -134,4 +140,5 @@ dialog p { color: #bcd2e2; }
   .diary h2 { font-size: 1.1rem; }
   .diary :is(dt, dd) { line-height: inherit; }
   .clearing { bottom: 110px; }
+  .clearing.close { bottom: calc(var(--inset-size) + 40px); }
 }

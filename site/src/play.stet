@@ -58,7 +58,7 @@ pub var has_seen_trails = false
 
 pub fn show_on(canvas: HTMLCanvasElement) { @screen = canvas }
 pub fn show_inset_on(canvas: HTMLCanvasElement) { @inset_screen = canvas }
-pub fn keep_trail_within(element: HTMLDivElement) { @clearing = element }
+pub fn keep_squid_within(element: HTMLDivElement) { @clearing = element }
 
 fn take_readings() {
   @report = Report.of(@world)
@@ -107,6 +107,7 @@ task animate {
     subject = @followed.map(id => @world.swarm.squid[id].at - @world.swarm.squid[id].velocity * lag)
     @lens.track(subject, seconds)
     frame_trail(subject else Vec2.zero(), lag, seconds)
+    measure_clearing()
     draw(lag)
   }
 }
@@ -131,11 +132,15 @@ fn frame_trail(subject: Vec2, lag: F32, seconds: F32) {
   if not @shows_trails { return @lens.frame(none, seconds) }
 
   @lens.frame(@way_up.map(caster => drawing.place_of(caster, @world, lag) - subject), seconds)
+}
+
+fn measure_clearing() {
   if @clearing is some(element) and @screen is some(canvas) {
     window = vec2(F32(max(canvas.offset_width, 1)), F32(max(canvas.offset_height, 1)))
     corner = vec2(F32(element.offset_left), F32(element.offset_top))
     size = vec2(F32(element.offset_width), F32(element.offset_height))
-    @lens.clearing = Span { low: corner / window, high: (corner + size) / window }
+    span = Span { low: corner / window, high: (corner + size) / window }
+    if @shows_trails { @lens.clearing = span } else { @lens.close_clearing = span }
   }
 }
 
@@ -200,7 +205,7 @@ pub fn toggle_following() {
 pub fn follow(squid: SquidId?) {
   if squid != @followed { @world.call_off_hunt() }
   @followed = squid
-  @lens.forget_trail()
+  @lens.forget_subject()
   take_readings()
 }
 

@@ -21,16 +21,24 @@ Span is vector
 // The water that's kept in view around a trail.
 const margin = vec2(2.5, 3.5)
 
+// The radius of the white ring around the subject.
+pub const ring_radius: F32 = 1.25
+
 // `closeness` runs from 0, for the whole sea, to 1, for a close view of `focus`. As `framing` goes
 // from 0 to 1, that view also takes in `span`, which is measured from the focus, and puts it in the
-// `clearing`. That's the part of the window that no panel covers, in shares of the whole.
+// `clearing`. That's the part of the window that no panel covers, in shares of the whole, and
+// `close_clearing` is the same with trails off. The focus lags behind a subject that swims, by
+// `lead`.
 pub type Lens {
   focus: Vec2 = Vec2.zero(),
+  lead: Vec2 = Vec2.zero(),
+  last_place: Vec2? = none,
   closeness: F32 = 0,
   framing: F32 = 0,
   span: Span = Span {},
   wanted: Span = Span {},
   pub clearing: Span = Span { high: vec2(1, 1) },
+  pub close_clearing: Span = Span { high: vec2(1, 1) },
 }
 
 pub fn Lens.new() -> Lens { Lens {} }
@@ -38,9 +46,12 @@ pub fn Lens.new() -> Lens { Lens {} }
 // Glides toward the subject, or back out if there's none.
 pub fn Lens.track(edit self, subject: Vec2?, seconds: F32) {
   if subject is some(place) {
-    @focus = if @closeness == 0 { place } else { place.mix(@focus, exp(-seconds * 3)) }
+    left_to_go: F32 = if @closeness == 0 { 0 } else { exp(-seconds * 3) }
+    @focus = place.mix(@focus, left_to_go)
+    @lead = (@lead + place - (@last_place else place)) * left_to_go
   }
 
+  @last_place = subject
   @closeness = saturate(@closeness + (if subject is none { -seconds } else { seconds }) / 1.5)
 }
 
@@ -56,14 +67,27 @@ pub fn Lens.frame(edit self, trail: List<Vec2>?, seconds: F32) {
   @span += (@wanted - @span) * (1 - exp(-seconds * 2))
 }
 
-// A new subject has no need of the room that the last one's trail took.
-pub fn Lens.forget_trail(edit self) { @wanted = Span {} }
+// A new subject has no need of the room that the last one's trail took. The way over to it
+// isn't counted as a lead, so the view glides there.
+pub fn Lens.forget_subject(edit self) {
+  @wanted = Span {}
+  @last_place = none
+}
 
 pub fn Lens.camera(self, aspect: F32) -> Camera2d {
   far = whole_sea(aspect)
   near_size = far.size / magnification
-  near = Camera2d { top_left: @focus - near_size / 2, size: near_size }
-  blend(far, blend(near, @widened(near_size), @framing), @closeness)
+  centered = Camera2d { top_left: @focus - near_size / 2, size: near_size }
+  near = @with_ring_in(@close_clearing, centered)
+  wide = @with_ring_in(@clearing, @widened(near_size))
+  blend(far, blend(near, wide, @framing), @closeness)
+}
+
+// Moves a view by as little as brings the subject's ring, and the line around it, into a clearing.
+fn Lens.with_ring_in(self, clearing: Span, view: Camera2d) -> Camera2d {
+  (at, reach) = (@focus + @lead, ring_radius + view.size.y * 0.008)
+  (least, most) = (at + reach - clearing.high * view.size, at - reach - clearing.low * view.size)
+  Camera2d { ..view, top_left: view.top_left.max(least).min(most) }
 }
 
 fn Lens.widened(self, near_size: Vec2) -> Camera2d {

@@ -69,7 +69,7 @@ test "however the subject darts about, its ring never leaves the clearing, with 
     else => [vec2(14, -20)]
   }
 
-  var lens = Lens { clearing }, at = subject
+  var lens = Lens { clearing, close_clearing: clearing }, at = subject
   run_for(edit lens, trail, 100)
   for (across, down) in darts {
     for _ in 0..30 {
@@ -81,5 +81,19 @@ test "however the subject darts about, its ring never leaves the clearing, with 
         expect share == share.max(clearing.low).min(clearing.high)
       }
     }
+  }
+}
+
+test "with room to spare, the clearing changes nothing, even on the way to another subject" {
+  // This is the clearing of a window of 1280 by 720.
+  var roomy = Lens { close_clearing: Span { low: vec2(0.3, 0.25), high: vec2(0.78, 0.75) } }
+  run_for(edit roomy, none, 100)
+  roomy.forget_subject()
+
+  var at = subject + each(vec2(-24, 13), vec2(24, -13))
+  for _ in 0..120 {
+    at += vec2(6, 6) * frame_seconds
+    roomy.track(at, frame_seconds)
+    expect (share_of(roomy.camera(1.78), roomy.focus) - 0.5).length() < 0.0001
   }
 }

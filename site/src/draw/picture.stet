@@ -8,6 +8,7 @@ import ../rules/roots { Roots }
 import ../sea/squid as animal { Squid }
 import ../sea/world { World }
 import ./barreleye
+import ./camera { ring_radius }
 import ./hunt
 import ./night
 import ./roots as trails
@@ -80,7 +81,7 @@ fn draw_sea(edit pass: RenderPass, scene: Scene, world: World, roots: Roots, str
 fn mark(edit pass: RenderPass, scene: Scene, followed: Squid) {
   ring = hunt.Ring {
     at: followed.at - followed.velocity * scene.lag,
-    radius: 1.25,
+    radius: ring_radius,
     line: hunt.Line { color: shading.gray(0.9), width: 1.6 },
   }
 
