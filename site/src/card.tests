@@ -271,3 +271,48 @@ test "a press on the title takes hold of my hunter, and the drag goes on over th
   tab.press("h")
   expect is_pressed(tab)
 }
+
+// The figure that the card gives for the water, the eyes, the lamp, the reserve or the gut.
+fn figure(tab: BrowserTab, label: Str) -> Int {
+  row = tab.texts(css(".diary dt")).find_where(text => text == label) else panic("no such row")
+  tab.texts(css(".diary .amount"))[row].replace(",", "").to_int() else panic("not a number")
+}
+
+// The card has this heading, and shows all of it on the smallest phone.
+fn expect_heading(tab: BrowserTab, words: Str) {
+  for (width, height) in [(320, 568), (568, 320)] {
+    tab.resize(width, height)
+    for _ in 0..2 {
+      tab.press("t")
+      expect tab.texts(css(".diary h2")) == [words]
+      expect not tab.overflows_horizontally(css(".diary, .diary h2"))
+      heading = tab.bounding_box(css(".diary h2"))
+      expect heading.y >= 0.0 and heading.x + heading.width <= F64(width)
+      expect not tab.bounding_boxes(css(".tools, .trails, .moon, .inset, .causes"))
+        .any(box => box.overlaps(heading))
+    }
+  }
+}
+
+test "a squid that rests with nothing in its gut isn't said to be digesting" {
+  set_time_limit(5m)
+  tab = open_sea()
+  tab.resize(1280, 720)
+  wait(1m)
+  tab.press("p")
+  shift_click(tab, (750.0, 500.0))
+  expect figure(tab, "Gut") == 0
+  expect_heading(tab, "Resting, with an empty gut")
+}
+
+test "a full squid that's still in bright water is only said to be seeking the dark" {
+  set_time_limit(5m)
+  tab = open_sea()
+  tab.resize(1280, 720)
+  wait(300ms)
+  tab.press("f")
+  wait(14s)
+  tab.press("p")
+  expect figure(tab, "The water") > 300 and figure(tab, "Gut") > 8000
+  expect_heading(tab, "Digesting, and seeking the dark")
+}
