@@ -28,7 +28,11 @@ view Page() {
       on.pointerup={play.release(event)}
       on.pointercancel={play.release(event)}
     ></canvas>
-    <div class="clearing" class.close={not play.shows_trails} on.mount={play.keep_squid_within(element)}></div>
+    <div
+      class="clearing"
+      class.close={not play.shows_trails}
+      on.mount={play.keep_squid_within(element)}
+    ></div>
     if play.diary is none { <Hint/> }
     <div class="panels">
       if play.diary is some(diary) {

@@ -1,5 +1,5 @@
 // The card that shows what the followed squid sees, shines and has left to spend.
-import ./diary { Diary, describe_mood }
+import ./diary { Diary }
 import ./rules/energy { SquidId, full_gut, full_reserve }
 import ./rules/lamp
 
@@ -8,7 +8,7 @@ pub view Card(diary: Diary, is_hunted: Bool, on.hunt, on.follow: SquidId) {
   brightest = max(max(diary.water, diary.seen), max(diary.account.lamp, 1))
 
   <section class="title diary" aria-label="Your squid">
-    <h2>{describe_mood(diary.mood)}</h2>
+    <h2>{diary.heading()}</h2>
     <dl>
       <Gauge label="The water" amount={diary.water} most={brightest}/>
       <Gauge label="Its eyes" amount={diary.seen} most={brightest}/>

@@ -22,7 +22,16 @@ pub fn Diary.of(world: World, id: SquidId, take story: Story?) -> Diary {
   }
 }
 
-pub table describe_mood(mood: Mood) -> Str {
+// What the squid is doing, in words that the figures under them bear out.
+pub fn Diary.heading(self) -> Str {
+  // Only a squid with food in its gut is said to digest it, and only one with none to be empty.
+  claim result.starts_with("Digesting") == (@mood == :resting and @account.gut > 0)
+  claim result.ends_with("empty gut") == (@mood == :resting and @account.gut == 0)
+
+  describe_mood(@mood)
+}
+
+table describe_mood(mood: Mood) -> Str {
   :feeding  => "Going as high as it can afford"
   :resting  => "Digesting in the cheap dark"
   :starving => "Starving, and going up regardless"
