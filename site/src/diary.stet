@@ -28,13 +28,12 @@ pub fn Diary.heading(self) -> Str {
   claim result.starts_with("Digesting") == (@mood == :resting and @account.gut > 0)
   claim result.ends_with("empty gut") == (@mood == :resting and @account.gut == 0)
 
-  describe_mood(@mood)
-}
-
-table describe_mood(mood: Mood) -> Str {
-  :feeding  => "Going as high as it can afford"
-  :resting  => "Digesting in the cheap dark"
-  :starving => "Starving, and going up regardless"
+  match @mood {
+    :feeding => "Going as high as it can afford"
+    :resting if @account.gut == 0 => "Resting, with an empty gut"
+    :resting => "Digesting, and seeking the dark"
+    :starving => "Starving, and going up regardless"
+  }
 }
 
 // How the squid looks from below, and why, if it shows.
