@@ -319,3 +319,31 @@ test "the help opens at its heading in any window, however it's opened and was l
     }
   }
 }
+
+test "holding P down counts as one press, whether that pauses or plays" {
+  tab = open_tab("/")
+  for pauses in [true, false] {
+    tab.key_down("p")
+    expect is_paused(tab) == pauses
+    for _ in 0..5 {
+      tab.key_repeat("p")
+      expect is_paused(tab) == pauses
+    }
+
+    tab.key_up("p")
+  }
+}
+
+test "holding F down keeps the card open on one squid, and doesn't end its hunt" {
+  tab = open_tab("/")
+  tab.key_down("f")
+  card = tab.texts(css(".diary"))
+  for _ in 0..5 {
+    tab.key_repeat("f")
+    expect card.size == 1 and tab.texts(css(".diary")) == card
+  }
+
+  tab.press("h")
+  tab.key_repeat("f")
+  expect tab.attribute("Hunt it", "aria-pressed") == "true"
+}
