@@ -347,3 +347,56 @@ test "holding F down keeps the card open on one squid, and doesn't end its hunt"
   tab.key_repeat("f")
   expect tab.attribute("Hunt it", "aria-pressed") == "true"
 }
+
+// The key goes down while the help is open, so the page only hears it repeat.
+fn hold_unheard(tab: BrowserTab, key: Str) {
+  tab.click("How it works")
+  tab.key_down(key)
+  tab.click("Close")
+}
+
+test "whatever came before, no repeat changes a paused page, and only the arrows, A, D and L change one in play" (
+  earlier: [Order],
+  held: Order,
+) {
+  tab = open_tab("/")
+  for order in earlier {
+    if order != :help { tab.press(key_of(order)) }
+  }
+
+  key = key_of(held)
+  if ["left", "right", "up", "down", "a", "d", "l"].has(key) and not is_paused(tab) {
+    tab.press("p")
+  }
+
+  hold_unheard(tab, key)
+  before = tab.screen()
+  tab.key_repeat(key)
+  expect tab.screen() == before
+}
+
+fn key_of(order: Order) -> Text {
+  (commands.first_where(command => command.id == order) else panic("it has no key")).keys
+}
+
+test "an arrow that repeats takes hold of the hunter again, and A and D blow again" {
+  tab = open_tab("/")
+  key = each("a", "d")
+  hold_unheard(tab, key)
+  expect tab.texts(css(".hint")) == ["Drag a cloud across the moon"]
+  tab.key_repeat(key)
+  expect tab.texts(css(".hint")) == ["Now drag your hunter under the squid, and let go"]
+
+  arrow = each("left", "right", "up", "down")
+  hold_unheard(tab, arrow)
+  tab.key_repeat(arrow)
+  expect tab.texts(css(".hint")) == ["Turn on Trails to trace the mistakes"]
+}
+
+test "L that repeats sets off lightning again" {
+  set_time_limit(5m)
+  tab = open_sea()
+  hold_unheard(tab, "l")
+  tab.key_repeat("l")
+  expect becomes_true(500ms, () => visit.counts(tab, ".title")[1] > 3000)
+}
