@@ -6,19 +6,21 @@ import widgets/shortcuts { Command }
 import widgets/tooltips
 import ./play
 
-type Order =
-  | left
-  | right
-  | up
-  | down
-  | wind_left
-  | wind_right
-  | lightning
-  | follow
-  | hunt
-  | trails
-  | pause
-  | help
+// Holding a key down counts as one press, unless its order `repeats`.
+table Order  | repeats: Bool {
+  left       | true
+  right      | true
+  up         | true
+  down       | true
+  wind_left  | true
+  wind_right | true
+  lightning  | true
+  follow     | false
+  hunt       | false
+  trails     | false
+  pause      | false
+  help       | false
+}
 
 const commands: List<Command<Order>> = [
   Command { id: :left, label: "Lead the hunter left", keys: "left" },
@@ -42,7 +44,7 @@ pub fn press_key(event: KeyEvent) {
   order = @listener.press(event, commands) else return
 
   // A key that was already down when the sea was paused doesn't start it again.
-  if event.repeat and play.is_paused and order is not (:follow | :pause | :help) { return }
+  if event.repeat and (play.is_paused or not order.repeats) { return }
   match order {
     :left => play.nudge_hunter(vec2(-1, 0))
     :right => play.nudge_hunter(vec2(1, 0))
@@ -52,8 +54,8 @@ pub fn press_key(event: KeyEvent) {
     :wind_right => play.blow(1)
     :lightning => play.strike_lightning()
     :follow => play.toggle_following()
-    :hunt => if not event.repeat { play.toggle_hunt() }
-    :trails => if not event.repeat { play.toggle_trails() }
+    :hunt => play.toggle_hunt()
+    :trails => play.toggle_trails()
     :pause => play.toggle_pause()
     :help => @shows_help = true
   }
