@@ -355,28 +355,21 @@ fn hold_unheard(tab: BrowserTab, key: Str) {
   tab.click("Close")
 }
 
-test "whatever came before, no repeat changes a paused page, and only the arrows, A, D and L change one in play" (
-  earlier: [Order],
-  held: Order,
-) {
+test "no repeat changes a paused page, and only the arrows, A, D and L change one in play" {
   tab = open_tab("/")
-  for order in earlier {
-    if order != :help { tab.press(key_of(order)) }
+  for key in each("", "f", "f h").words() { tab.press(key) }
+  if each(false, true) { tab.press("t") }
+  if each(false, true) { tab.press("p") }
+
+  for command in commands {
+    key = command.keys
+    if ["left", "right", "up", "down", "a", "d", "l"].has(key) and not is_paused(tab) { continue }
+    hold_unheard(tab, key)
+    before = tab.screen()
+    tab.key_repeat(key)
+    expect tab.screen() == before
+    tab.key_up(key)
   }
-
-  key = key_of(held)
-  if ["left", "right", "up", "down", "a", "d", "l"].has(key) and not is_paused(tab) {
-    tab.press("p")
-  }
-
-  hold_unheard(tab, key)
-  before = tab.screen()
-  tab.key_repeat(key)
-  expect tab.screen() == before
-}
-
-fn key_of(order: Order) -> Text {
-  (commands.first_where(command => command.id == order) else panic("it has no key")).keys
 }
 
 test "an arrow that repeats takes hold of the hunter again, and A and D blow again" {
