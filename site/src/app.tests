@@ -1,9 +1,10 @@
 import shading { vec2 }
-import test_tabs { BrowserTab, TestColor, becomes_true, css, open_blank_tab, open_tab, role, wait }
+import test_tabs { BrowserTab, TestColor, becomes_true, css, open_tab, role, wait }
 import ./draw/camera { Lens }
+import ./pixels { brightness, color_at, look, spoke, water_at }
 import ./sea/sky { moon_at }
 import ./sea/world { World }
-import ./visit { brightness, color_at, look, open_sea, water_at }
+import ./visit { counts_in, drag, hold_at, laptop, open_sea, open_without_gpu, pixel_of, to_pixels }
 
 with test_tabs
 
@@ -32,8 +33,8 @@ test "schools of squid glimmer in the water" {
   look(tab)
 
   // One school starts near (106, 47), and there are none at the bottom.
-  expect visit.colors_across(tab, 100.0, 47.0, 30).any(visit.is_hidden_squid)
-  expect not visit.colors_across(tab, 100.0, 78.0, 30).any(visit.is_hidden_squid)
+  expect pixels.colors_across(tab, 100.0, 47.0, 30).any(pixels.is_hidden_squid)
+  expect not pixels.colors_across(tab, 100.0, 78.0, 30).any(pixels.is_hidden_squid)
 }
 
 test "plankton sparkle near the surface, and not in the deep" {
@@ -41,8 +42,8 @@ test "plankton sparkle near the surface, and not in the deep" {
   tab = open_sea()
   look(tab)
 
-  expect visit.colors_across(tab, 60.0, 5.0, 80).any(visit.is_plankton)
-  expect not visit.colors_across(tab, 60.0, 45.0, 80).any(visit.is_plankton)
+  expect pixels.colors_across(tab, 60.0, 5.0, 80).any(pixels.is_plankton)
+  expect not pixels.colors_across(tab, 60.0, 45.0, 80).any(pixels.is_plankton)
 }
 
 test "each hunter is drawn with its green eyes on top, and watches a wedge of water above it" {
@@ -51,8 +52,8 @@ test "each hunter is drawn with its green eyes on top, and watches a wedge of wa
   look(tab)
 
   for (x, y) in [(96.0, 63.0), (46.0, 58.0), (140.0, 50.0)] {
-    expect visit.colors_across(tab, x - 1.5, y - 0.5, 7).any(visit.is_hunter_green)
-    expect not visit.colors_across(tab, x - 1.5, y + 2.0, 7).any(visit.is_hunter_green)
+    expect pixels.colors_across(tab, x - 1.5, y - 0.5, 7).any(pixels.is_hunter_green)
+    expect not pixels.colors_across(tab, x - 1.5, y + 2.0, 7).any(pixels.is_hunter_green)
   }
 
   // The wedge is greener than the water beside it.
@@ -67,13 +68,13 @@ test "the inset shows dark squid against the water, and a ring around the target
   look(tab)
 
   // The nearest unlit squid is just below the middle, and the target is a small one higher up.
-  through_nearest = visit.inset_colors(tab, 0.54)
+  through_nearest = pixels.inset_colors(tab, 0.54)
   expect through_nearest.any(color => brightness(color) < 100)
   expect through_nearest.count(color => color.b > 110 and color.b > color.r + 40) > 25
-  expect visit.inset_colors(tab, 0.275).any(visit.is_hunter_green)
+  expect pixels.inset_colors(tab, 0.275).any(pixels.is_hunter_green)
 
   // The target has a ring around it in the sea.
-  expect visit.colors_across(tab, 86.0, 32.8, 16).any(visit.is_hunter_green)
+  expect pixels.colors_across(tab, 86.0, 32.8, 16).any(pixels.is_hunter_green)
   expect tab.texts(css(".doing")) == ["Staring at one 90% too dark"]
   expect tab.texts(css(".inset li")) == ["405 hidden", "11 too dark", "0 too bright"]
 }
@@ -91,7 +92,7 @@ test "of the three rings in the sea, just the one around my hunter's target is l
   match each(Weather.calm, :clouded, :stormy) {
     :calm => {}
     :clouded => {
-      visit.drag(tab, (73.0, -15.0), (100.0, -15.0))
+      drag(tab, to_pixels(73.0, -15.0), to_pixels(100.0, -15.0))
       world.hold(:pointer(1), world.grip_at(vec2(73, -15)), vec2(100, -15))
     }
     :stormy => {
@@ -104,18 +105,15 @@ test "of the three rings in the sea, just the one around my hunter's target is l
   look(tab)
   for _ in 0..21 { world.step() }
 
-  in_inset = greenest(visit.across_inset_ring(tab))
+  in_inset = greenest(pixels.across_inset_ring(tab))
   for k, hunter in world.hunters {
     at = world.swarm.squid[(hunter.target else panic("it has no target")).squid].at
-    spokes = List.filled_by(
-      5,
-      turn => visit.spoke(tab, ".sea", visit.to_pixels(F64(at.x), F64(at.y)), F64(turn) * 1.3),
-    )
+    spokes = List.filled_by(5, turn => pixels.spoke(tab, ".sea", pixel_of(at), F64(turn) * 1.3))
 
     if k == 0 {
       expect spokes.all(spoke => difference(greenest(spoke), in_inset) < 15)
     } else {
-      expect not spokes.any(spoke => spoke.any(visit.is_hunter_green))
+      expect not spokes.any(spoke => spoke.any(pixels.is_hunter_green))
       expect spokes.any(spoke => spoke.any(color => difference(color, rivals_gray) < 25))
     }
   }
@@ -140,15 +138,15 @@ test "a cloud that's dragged over the moon hides it, and turns the squid gold in
   set_time_limit(5m)
   tab = open_sea()
   expect tab.texts(css(".hint")) == ["Drag a cloud across the moon"]
-  visit.drag(tab, (73.0, -15.0), (100.0, -15.0))
+  drag(tab, to_pixels(73.0, -15.0), to_pixels(100.0, -15.0))
   wait(600ms)
   look(tab)
 
   expect brightness(color_at(tab, 101.0, -15.0)) < 450
-  expect visit.colors_across(tab, 100.0, 30.0, 30).any(visit.is_gold)
-  expect visit.inset_colors(tab, 0.5).any(visit.is_gold)
-  expect visit.counts(tab, ".title")[2] > 1600 and visit.counts(tab, ".inset")[2] > 100
-  expect visit.counts(tab, ".title").sum() == 3200 and visit.counts(tab, ".inset").sum() < 600
+  expect pixels.colors_across(tab, 100.0, 30.0, 30).any(pixels.is_gold)
+  expect pixels.inset_colors(tab, 0.5).any(pixels.is_gold)
+  expect counts_in(tab, ".title")[2] > 1600 and counts_in(tab, ".inset")[2] > 100
+  expect counts_in(tab, ".title").sum() == 3200 and counts_in(tab, ".inset").sum() < 600
 
   // Their glare tints the empty water below them.
   plume = water_at(tab, 112.0, 62.0)
@@ -157,43 +155,40 @@ test "a cloud that's dragged over the moon hides it, and turns the squid gold in
 
 test "a dark target shows in the inset's ring, in a crowd of gold squid" {
   set_time_limit(5m)
-  tab = open_sea()
-  tab.resize(1280, 720)
-  tab.point_at(css(".sea"), 455.0, 69.0)
-  tab.pointer_down()
-  tab.point_at(css(".sea"), 640.0, 69.0)
+  tab = open_sea(window: laptop)
+  drag(tab, (455.0, 69.0), (640.0, 69.0))
   wait(800ms)
   look(tab)
 
-  expect tab.has_text(css(".doing"), "too dark") and visit.counts(tab, ".inset")[2] > 300
-  (x, y) = visit.ring_middle(tab, ".inset canvas", 94.0, 63.0) else panic("there's no ring")
+  expect tab.has_text(css(".doing"), "too dark") and counts_in(tab, ".inset")[2] > 300
+  (x, y) = pixels.ring_middle(tab, ".inset canvas", 94.0, 63.0) else panic("there's no ring")
   expect brightness(tab.color_at(css(".inset canvas"), x, y)) < 150
 }
 
 test "squid that a cloud's shadow has just left are drawn as wine-dark shapes" {
   set_time_limit(5m)
   tab = open_sea()
-  visit.drag(tab, (73.0, -15.0), (30.0, -15.0))
+  drag(tab, to_pixels(73.0, -15.0), to_pixels(30.0, -15.0))
   wait(600ms)
   look(tab)
 
-  expect visit.colors_across(tab, 50.0, 33.0, 30).any(visit.is_wine)
-  expect not visit.colors_across(tab, 50.0, 33.0, 30).any(visit.is_gold)
+  expect pixels.colors_across(tab, 50.0, 33.0, 30).any(pixels.is_wine)
+  expect not pixels.colors_across(tab, 50.0, 33.0, 30).any(pixels.is_gold)
 }
 
 test "one finger can hold a cloud while another leads the hunter" {
   set_time_limit(5m)
   tab = open_sea()
-  visit.touch(tab, 95.0, -15.0, finger: 1)
+  hold_at(tab, :touch, to_pixels(95.0, -15.0), finger: 1)
   expect tab.texts(css(".hint")) == ["Now drag your hunter under the squid, and let go"]
-  visit.touch(tab, 70.0, 40.0, finger: 2)
+  hold_at(tab, :touch, to_pixels(70.0, 40.0), finger: 2)
   wait(3s)
   look(tab)
 
   expect tab.texts(css(".hint")) == ["Turn on Trails to trace the mistakes"]
   expect brightness(color_at(tab, 100.0, -14.0)) < 450
-  expect visit.colors_across(tab, 68.5, 39.5, 7).any(visit.is_hunter_green)
-  expect not visit.colors_across(tab, 94.5, 62.5, 7).any(visit.is_hunter_green)
+  expect pixels.colors_across(tab, 68.5, 39.5, 7).any(pixels.is_hunter_green)
+  expect not pixels.colors_across(tab, 94.5, 62.5, 7).any(pixels.is_hunter_green)
   expect tab.texts(css(".meals")) == ["0 caught"]
 
   tab.finger_up(finger: 2)
@@ -203,9 +198,9 @@ test "one finger can hold a cloud while another leads the hunter" {
 test "a hunter that's still held doesn't strike when a second finger or a key lets go of it" {
   set_time_limit(5m)
   tab = open_sea()
-  visit.touch(tab, 96.0, 60.0, finger: 1)
+  hold_at(tab, :touch, to_pixels(96.0, 60.0), finger: 1)
   if each(true, false) {
-    visit.touch(tab, 97.0, 60.0, finger: 2)
+    hold_at(tab, :touch, to_pixels(97.0, 60.0), finger: 2)
     tab.finger_up(finger: 2)
   } else {
     tab.press("left")
@@ -222,7 +217,7 @@ test "a hunter that's still held doesn't strike when a second finger or a key le
 test "a touch that's interrupted lets go of the hunter" {
   set_time_limit(5m)
   tab = open_sea()
-  visit.touch(tab, 96.0, 63.0, finger: 1)
+  hold_at(tab, :touch, to_pixels(96.0, 63.0), finger: 1)
   wait(10s)
   expect tab.texts(css(".meals")) == ["0 caught"]
 
@@ -232,11 +227,9 @@ test "a touch that's interrupted lets go of the hunter" {
 
 test "in any window from a small phone's up, the panels fit, and keep clear of each other and the moon" {
   set_time_limit(5m)
-  tab = open_blank_tab()
 
   // The controls are larger on a touch screen.
-  if each(false, true) { tab.add_touch_screen() }
-  tab.visit("/")
+  tab = open_without_gpu(laptop, has_touch: each(false, true))
   if each(false, true) { tab.click("Follow a squid") }
 
   // These include the sizes on each side of the style sheet's limits.
@@ -284,7 +277,7 @@ test "a catch leaves a puff of glowing ink" {
   // The hunter catches its first squid at (85, 21).
   expect tab.texts(css(".meals")) == ["1 caught"]
   expect tab.texts(css(".doing")) == ["Swallowing its catch"]
-  expect visit.colors_across(tab, 84.0, 21.0, 5).all(color => color.r > 170 and color.r > color.b)
+  expect pixels.colors_across(tab, 84.0, 21.0, 5).all(color => color.r > 170 and color.r > color.b)
 }
 
 test "the same sea comes back after the GPU is lost" {

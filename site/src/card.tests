@@ -1,6 +1,10 @@
 // The card and its hunts, and the presses and keys that mustn't disturb them.
 import test_tabs { BrowserTab, becomes_true, css, open_tab, wait }
-import ./visit { look, open_sea }
+import ./pixels { look }
+import ./visit {
+  Press, hold_at, is_following, is_hunting, is_ignored, is_paused, laptop, numbers, open_paused,
+  open_sea, point_at, press_at,
+}
 
 with test_tabs
 
@@ -10,40 +14,19 @@ const left = (95.0, 255.0)
 
 const eaten = "Your squid stood out, and was eaten."
 
-// A fresh page of 1280 by 720, paused 0.3 seconds after it opens.
-fn open_paused() -> BrowserTab {
-  tab = open_sea()
-  tab.resize(1280, 720)
-  wait(300ms)
-  tab.press("p")
-  tab
-}
-
-fn shift_click(tab: BrowserTab, at: (F64, F64)) {
-  tab.point_at(css(".sea"), at.0, at.1)
-  tab.key_down("shift")
-  tab.pointer_down()
-  tab.pointer_up()
-  tab.key_up("shift")
-}
-
-fn is_pressed(tab: BrowserTab) -> Bool { tab.attribute("Hunt it", "aria-pressed") == "true" }
-
-fn is_following(tab: BrowserTab) -> Bool { tab.count(css(".diary")) == 1 }
-
 test "Hunt it brings my hunter to a far squid, which it rings and eats" {
   set_time_limit(5m)
-  tab = open_paused()
-  shift_click(tab, right)
-  expect tab.texts(css(".verdict")) == ["97% too dark: it's out of energy"] and not is_pressed(tab)
+  tab = open_paused(after: 300ms)
+  press_at(tab, :shift_click, right)
+  expect tab.texts(css(".verdict")) == ["97% too dark: it's out of energy"] and not is_hunting(tab)
   tab.click("Hunt it")
-  expect tab.is_visible("Pause") and is_pressed(tab)
+  expect not is_paused(tab) and is_hunting(tab)
 
   // The squid is in the middle of the close view, where a unit is 25 pixels.
   wait(2600ms)
   look(tab)
   expect tab.texts(css(".verdict")) == ["93% too dark: it's out of energy"]
-  expect tab.texts(css(".doing")) == ["Staring at one 93% too dark"] and is_pressed(tab)
+  expect tab.texts(css(".doing")) == ["Staring at one 93% too dark"] and is_hunting(tab)
   expect has_green(tab, 580, 360, 60) and has_green(tab, 640, 360, 60)
   expect any y in 58..64 { has_green(tab, 580, y * 10, 120) }
 
@@ -54,15 +37,15 @@ test "Hunt it brings my hunter to a far squid, which it rings and eats" {
 // Whether a row of pixels that starts here has the green of my hunter's eyes or its ring.
 fn has_green(tab: BrowserTab, x: Int, y: Int, width: Int) -> Bool {
   any k in 0..width {
-    visit.is_hunter_green(tab.color_at(css(".sea"), F64(x + k), F64(y)))
+    pixels.is_hunter_green(tab.color_at(css(".sea"), F64(x + k), F64(y)))
   }
 }
 
 test "H hunts with trails on too, and the catch is counted once, by its cause" {
   set_time_limit(5m)
-  tab = open_paused()
+  tab = open_paused(after: 300ms)
   tab.press("t")
-  shift_click(tab, left)
+  press_at(tab, :shift_click, left)
   tab.press("h")
   expect becomes_true(3300ms, () => tab.has_text(css(".doing"), "Striking"))
 
@@ -78,15 +61,15 @@ test "H, an arrow or F calls a hunt off, and my hunter gives up less than halfwa
 
   // Halfway is at x = 854, and the arrow takes it back about 70 pixels.
   (key, x) = each(("h", 720), ("left", 620), ("f", 720))
-  tab = open_paused()
-  shift_click(tab, right)
+  tab = open_paused(after: 300ms)
+  press_at(tab, :shift_click, right)
 
   // The view closes in meanwhile, so my hunter is outside the window.
   wait(2s)
   tab.press("h")
   wait(500ms)
   tab.press(key)
-  expect if key == "f" { not is_following(tab) } else { not is_pressed(tab) }
+  expect if key == "f" { not is_following(tab) } else { not is_hunting(tab) }
 
   wait(1s)
   tab.press("p")
@@ -98,19 +81,19 @@ test "H, an arrow or F calls a hunt off, and my hunter gives up less than halfwa
 
 test "a squid whose hunt was called off is still followed and uneaten" {
   set_time_limit(5m)
-  tab = open_paused()
-  shift_click(tab, right)
+  tab = open_paused(after: 300ms)
+  press_at(tab, :shift_click, right)
   tab.press("h")
   wait(500ms)
   tab.press(each("h", "left"))
   wait(3500ms)
-  expect is_following(tab) and not is_pressed(tab) and not tab.is_visible(eaten)
+  expect is_following(tab) and not is_hunting(tab) and not tab.is_visible(eaten)
 }
 
 // Starts a hunt, and pauses half a second later.
 fn open_paused_hunt() -> BrowserTab {
-  tab = open_paused()
-  shift_click(tab, right)
+  tab = open_paused(after: 300ms)
+  press_at(tab, :shift_click, right)
   tab.press("h")
   wait(500ms)
   tab.press("p")
@@ -123,8 +106,8 @@ test "a hunt waits out a pause, and a shift-click on the same squid doesn't end 
   wait(3s)
   before = tab.screen()
   wait(3s)
-  expect tab.screen() == before and is_pressed(tab)
-  shift_click(tab, (640.0, 360.0))
+  expect tab.screen() == before and is_hunting(tab)
+  press_at(tab, :shift_click, (640.0, 360.0))
   expect tab.screen() == before
 
   tab.press("p")
@@ -139,29 +122,29 @@ test "calling a hunt off in a pause leaves the sea paused" {
   match each(CallOff.key, :button, :another_squid, :unfollow) {
     :key => tab.press("h")
     :button => tab.click("Hunt it")
-    :another_squid => shift_click(tab, (640.0, 500.0))
+    :another_squid => press_at(tab, :shift_click, (640.0, 500.0))
     :unfollow => for _ in 0..2 { tab.press("f") }
   }
 
-  expect tab.is_visible("Play") and not is_pressed(tab)
+  expect is_paused(tab) and not is_hunting(tab)
 }
 
 test "H does nothing with no squid followed, and nor does the button while I hold my hunter" {
   set_time_limit(5m)
-  tab = open_paused()
+  tab = open_paused(after: 300ms)
   wait(300ms)
   before = tab.screen()
   tab.press("h")
-  expect tab.screen() == before and tab.is_visible("Play")
+  expect tab.screen() == before and is_paused(tab)
 
-  shift_click(tab, right)
-  tab.finger_down(css(".sea"), 400.0, 300.0)
+  press_at(tab, :shift_click, right)
+  hold_at(tab, :touch, (400.0, 300.0))
   tab.press("h")
-  expect not is_pressed(tab)
+  expect not is_hunting(tab)
   wait(2s)
   tab.press("p")
   tab.press_in("Hunt it", "enter")
-  expect not is_pressed(tab) and tab.is_visible("Play")
+  expect not is_hunting(tab) and is_paused(tab)
 
   tab.press("f")
   wait(2s)
@@ -174,11 +157,11 @@ test "taking hold of my hunter by a pointer ends a hunt, and letting go doesn't 
   tab.press("f")
   tab.click("Hunt it")
   tab.point_at(css(".sea"), 640.0, 400.0)
-  expect is_pressed(tab)
+  expect is_hunting(tab)
   tab.pointer_down()
-  expect not is_pressed(tab)
+  expect not is_hunting(tab)
   tab.pointer_up()
-  expect not is_pressed(tab)
+  expect not is_hunting(tab)
 }
 
 test "holding H down counts as one press, and the help lists it" {
@@ -186,44 +169,29 @@ test "holding H down counts as one press, and the help lists it" {
   tab.press("f")
   tab.key_down("h")
   tab.key_repeat("h")
-  expect is_pressed(tab)
+  expect is_hunting(tab)
 
   tab.key_up("h")
   tab.click("How it works")
   expect tab.texts(css("dialog dt")).has("Hunt the squid that you're following, or stop")
 }
 
-// Presses at a pixel of the window, whatever is there.
-fn press_at(tab: BrowserTab, at: (F64, F64)) {
-  tab.point_at(css("body"), at.0, at.1)
-  tab.pointer_down()
-  tab.pointer_up()
-}
-
-fn touch_at(tab: BrowserTab, at: (F64, F64)) {
-  tab.finger_down(css("body"), at.0, at.1)
-  tab.finger_up()
-}
-
 test "a second click or tap on Follow the cause, once that has gone, changes nothing" {
   set_time_limit(5m)
-  is_touch = each(false, true)
-  tab = open_sea()
-  tab.resize(1280, 720)
-  wait(2s)
-  tab.press("p")
+  how = each(Press.click, :touch)
+  tab = open_paused(after: 2s)
   tab.press("t")
-  shift_click(tab, (785.0, 560.0))
+  press_at(tab, :shift_click, (785.0, 560.0))
   expect tab.has_text(css(".origin"), "steps up")
 
   button = tab.bounding_box("Follow the cause")
   at = (button.x + button.width / 2.0, button.y + button.height / 2.0)
-  if is_touch { touch_at(tab, at) } else { press_at(tab, at) }
+  press_at(tab, how, at, on: "body")
   card = tab.texts(css(".diary"))
   expect not tab.is_visible("Follow the cause") and not tab.has_text(css(".reach"), "none")
 
-  if is_touch { touch_at(tab, at) } else { press_at(tab, at) }
-  expect tab.is_visible("Play")
+  press_at(tab, how, at, on: "body")
+  expect is_paused(tab)
   wait(1s)
   expect tab.texts(css(".diary")) == card
 }
@@ -235,32 +203,23 @@ test "a press or a shift-click on the card, the inset or the table leaves a paus
   inset = (1140.0, 580.0)
   causes = (100.0, 120.0)
   wait(300ms)
-  expect_no_change(tab, [card, inset])
+  expect is_paused(tab) and is_hunting(tab)
+  for at in [card, inset] { expect is_ignored(tab, :click, at) }
   tab.press("t")
-  expect_no_change(tab, [causes])
-  tab.key_down("shift")
-  expect_no_change(tab, [card, inset, causes])
-  tab.key_up("shift")
+  expect is_ignored(tab, :click, causes)
+  for at in [card, inset, causes] { expect is_ignored(tab, :shift_click, at) }
+  expect is_paused(tab) and is_hunting(tab)
 
-  press_at(tab, (640.0, 200.0))
-  expect tab.is_visible("Pause") and not is_pressed(tab)
-}
-
-fn expect_no_change(tab: BrowserTab, places: [(F64, F64)]) {
-  before = tab.screen()
-  for at in places {
-    press_at(tab, at)
-    expect tab.is_visible("Play") and is_pressed(tab) and tab.screen() == before
-  }
+  press_at(tab, :click, (640.0, 200.0))
+  expect not is_paused(tab) and not is_hunting(tab)
 }
 
 test "a press on the title takes hold of my hunter, and the drag goes on over the inset and ends there" {
   set_time_limit(5m)
-  tab = open_paused()
-  tab.point_at(css("body"), 150.0, 640.0)
-  tab.pointer_down()
-  expect tab.is_visible("Pause")
-  tab.point_at(css("body"), 1140.0, 580.0)
+  tab = open_paused(after: 300ms)
+  hold_at(tab, :click, (150.0, 640.0), on: "body")
+  expect not is_paused(tab)
+  point_at(tab, (1140.0, 580.0), on: "body")
   wait(2s)
   tab.pointer_up()
   tab.press("p")
@@ -269,13 +228,13 @@ test "a press on the title takes hold of my hunter, and the drag goes on over th
 
   tab.press("f")
   tab.press("h")
-  expect is_pressed(tab)
+  expect is_hunting(tab)
 }
 
 // The figure that the card gives for the water, the eyes, the lamp, the reserve or the gut.
 fn figure(tab: BrowserTab, label: Str) -> Int {
   row = tab.texts(css(".diary dt")).find_where(text => text == label) else panic("no such row")
-  tab.texts(css(".diary .amount"))[row].replace(",", "").to_int() else panic("not a number")
+  numbers(tab, ".diary .amount")[row]
 }
 
 // The card has this heading, and shows all of it on the smallest phone.
@@ -296,19 +255,15 @@ fn expect_heading(tab: BrowserTab, words: Str) {
 
 test "a squid that rests with nothing in its gut isn't said to be digesting" {
   set_time_limit(5m)
-  tab = open_sea()
-  tab.resize(1280, 720)
-  wait(1m)
-  tab.press("p")
-  shift_click(tab, (750.0, 500.0))
+  tab = open_paused(after: 1m)
+  press_at(tab, :shift_click, (750.0, 500.0))
   expect figure(tab, "Gut") == 0
   expect_heading(tab, "Resting, with an empty gut")
 }
 
 test "a full squid that's still in bright water is only said to be seeking the dark" {
   set_time_limit(5m)
-  tab = open_sea()
-  tab.resize(1280, 720)
+  tab = open_sea(window: laptop)
   wait(300ms)
   tab.press("f")
   wait(14s)

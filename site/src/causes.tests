@@ -1,17 +1,15 @@
 import test_tabs { BrowserTab, becomes_true, css, open_tab, role, wait }
 import ./sea/trails
 import ./sea/world { World }
-import ./visit { open_sea }
+import ./visit { counts_in, is_paused, numbers, open_sea }
 
 with test_tabs
 
-// The four numbers of a column: 2 for those showing, and 3 for those caught.
-fn numbers(tab: BrowserTab, column: Int) -> List<Int> {
-  tab.texts(css(".causes td:nth-child({column})"))
-    .map(text => text.replace(",", "").to_int() else panic("not a number"))
-}
+fn showing_by_cause(tab: BrowserTab) -> List<Int> { numbers(tab, ".causes td:nth-child(2)") }
 
-fn showing_in_title(tab: BrowserTab) -> Int { visit.counts(tab, ".title")[1..].sum() }
+fn caught_by_cause(tab: BrowserTab) -> List<Int> { numbers(tab, ".causes td:nth-child(3)") }
+
+fn showing_in_title(tab: BrowserTab) -> Int { counts_in(tab, ".title")[1..].sum() }
 
 test "trails start off, and the button or T turns them on and off, and leaves a pause as it is" {
   tab = open_tab("/")
@@ -21,12 +19,12 @@ test "trails start off, and the button or T turns them on and off, and leaves a 
   expect tab.count(css(".causes")) == 0 and tab.attribute("Trails", "aria-pressed") == "false"
 
   if is_by_key { tab.press("t") } else { tab.click("Trails") }
-  expect tab.attribute("Trails", "aria-pressed") == "true" and tab.is_visible("Play")
+  expect tab.attribute("Trails", "aria-pressed") == "true" and is_paused(tab)
   expect tab.name_of(role(:table)) == "Where the mistakes began"
   expect tab.texts(css(".causes th[scope=col]")) == ["Cause", "Showing", "Caught"]
   expect tab.texts(css(".causes td:first-child"))
     == ["Out of energy", "Lamp catching up", "Hunter's shadow", "Ink"]
-  expect numbers(tab, 2) == [25, 0, 0, 0] and numbers(tab, 3) == [0, 0, 0, 0]
+  expect showing_by_cause(tab) == [25, 0, 0, 0] and caught_by_cause(tab) == [0, 0, 0, 0]
   expect tab.texts(css(".causes > p")) == ["0 of the caught were only copying"]
 
   if is_by_key { tab.press("t") } else { tab.click("Trails") }
@@ -86,13 +84,13 @@ test "after lightning, the table counts all that the title does, and mostly as l
   tab.press("p")
   wait(500ms)
 
-  showing = numbers(tab, 2)
+  showing = showing_by_cause(tab)
   expect showing.sum() == showing_in_title(tab) and showing.sum() > 3000 and showing[1] > 2500
 
   // They're already those of the paused moment, so a fresh reading is the same.
   tab.press("t")
   tab.press("t")
-  expect numbers(tab, 2) == showing
+  expect showing_by_cause(tab) == showing
 }
 
 test "all three hunters' catches are counted once, with trails off or on" {
@@ -100,27 +98,27 @@ test "all three hunters' catches are counted once, with trails off or on" {
   tab = open_sea()
   wait(6s)
   tab.press("t")
-  expect numbers(tab, 3) == [3, 0, 0, 0] and tab.texts(css(".meals")) == ["1 caught"]
+  expect caught_by_cause(tab) == [3, 0, 0, 0] and tab.texts(css(".meals")) == ["1 caught"]
 
-  expect becomes_true(20s, () => numbers(tab, 3).sum() > 3)
-  expect numbers(tab, 2).sum() == showing_in_title(tab)
+  expect becomes_true(20s, () => caught_by_cause(tab).sum() > 3)
+  expect showing_by_cause(tab).sum() == showing_in_title(tab)
   tab.press("p")
-  caught = numbers(tab, 3)
+  caught = caught_by_cause(tab)
   expect caught.sum() == 4
   tab.press("t")
   wait(1s)
   tab.press("t")
-  expect numbers(tab, 3) == caught
+  expect caught_by_cause(tab) == caught
 }
 
 test "a catch brings the trails up to date at once, so none is left leading to the hatchling" {
   set_time_limit(5m)
   tab = open_sea()
   tab.press("t")
-  expect becomes_true(5s, () => numbers(tab, 3).sum() > 0)
+  expect becomes_true(5s, () => caught_by_cause(tab).sum() > 0)
 
   var twin = World()
   while twin.just_eaten.is_empty() { twin.step() }
   expected = Tally.of(trails.showing(twin))
-  expect numbers(tab, 2) == Cause.all.map(cause => Int(expected.under(cause)))
+  expect showing_by_cause(tab) == Cause.all.map(cause => Int(expected.under(cause)))
 }

@@ -1,5 +1,9 @@
-import test_tabs { BrowserTab, becomes_true, css, open_blank_tab, open_tab, role, wait }
-import ./visit { brightness, color_at, look, open_sea, water_at }
+import test_tabs { BrowserTab, becomes_true, css, open_tab, role, wait }
+import ./pixels { brightness, color_at, look, water_at }
+import ./visit {
+  counts_in, drag, hold_at, is_following, is_hunting, is_paused, laptop, open_sea, open_without_gpu,
+  point_at, press_at, small_phone, to_pixels,
+}
 
 with test_tabs
 
@@ -13,7 +17,7 @@ test "lightning draws a bolt, and shows nearly every squid as too dark" {
   expect shows_bolt(tab)
 
   wait(100ms)
-  expect visit.counts(tab, ".title")[1] > 3000
+  expect counts_in(tab, ".title")[1] > 3000
 }
 
 test "the slider thins the moon to a crescent, which dims the water" {
@@ -46,18 +50,13 @@ test "nothing changes while it's paused" {
 
   tab.press("p")
   wait(3s)
-  expect tab.is_visible("Pause") and visit.counts(tab, ".title").sum() == 3200
+  expect not is_paused(tab) and counts_in(tab, ".title").sum() == 3200
   expect tab.screen().replace("Pause", "Play") != before
-}
-
-fn is_paused(tab: BrowserTab) -> Bool {
-  expect tab.is_visible("Play") != tab.is_visible("Pause")
-  tab.is_visible("Play")
 }
 
 fn shows_bolt(tab: BrowserTab) -> Bool {
   look(tab)
-  visit.colors_across(tab, 85.0, -3.0, 20).any(color => brightness(color) > 600)
+  pixels.colors_across(tab, 85.0, -3.0, 20).any(color => brightness(color) > 600)
 }
 
 test "lightning ends a pause, and so does dragging a cloud, and each then acts as it always does" {
@@ -67,16 +66,16 @@ test "lightning ends a pause, and so does dragging a cloud, and each then acts a
   tab.click("Pause")
   tab.press("l")
   expect not is_paused(tab) and shows_bolt(tab)
-  expect becomes_true(300ms, () => visit.counts(tab, ".title")[1] > 3000)
+  expect becomes_true(300ms, () => counts_in(tab, ".title")[1] > 3000)
   wait(2s)
   expect not shows_bolt(tab) and brightness(color_at(tab, 101.0, -15.0)) > 550
 
   tab.click("Pause")
-  visit.point_at(tab, 77.0, -15.0)
+  point_at(tab, to_pixels(77.0, -15.0))
   expect is_paused(tab)
   tab.pointer_down()
   expect not is_paused(tab)
-  visit.point_at(tab, 100.0, -15.0)
+  point_at(tab, to_pixels(100.0, -15.0))
   wait(600ms)
   look(tab)
   expect brightness(color_at(tab, 101.0, -15.0)) < 450
@@ -107,35 +106,30 @@ test "the slider, the lightning button and taking hold of the hunter each end a 
   expect not is_paused(tab)
 
   tab.click("Pause")
-  tab.point_at(css(".sea"), 640.0, 500.0)
-  tab.pointer_down()
+  hold_at(tab, :click, (640.0, 500.0))
   expect not is_paused(tab)
 }
 
 test "moving or letting go of an earlier hold, following a squid and the help all leave it paused" {
   set_time_limit(5m)
   tab = open_sea()
-  visit.drag(tab, (73.0, -15.0), (100.0, -15.0))
+  drag(tab, to_pixels(73.0, -15.0), to_pixels(100.0, -15.0))
   wait(1s)
   tab.press("p")
   wait(500ms)
-  counts = visit.counts(tab, ".title")
+  counts = counts_in(tab, ".title")
 
-  visit.point_at(tab, 40.0, -15.0)
+  point_at(tab, to_pixels(40.0, -15.0))
   wait(500ms)
   tab.pointer_up()
-  visit.point_at(tab, 106.0, 47.0)
-  tab.key_down("shift")
-  tab.pointer_down()
-  tab.pointer_up()
-  tab.key_up("shift")
-  expect is_paused(tab) and tab.count(css(".diary")) == 1
+  press_at(tab, :shift_click, to_pixels(106.0, 47.0))
+  expect is_paused(tab) and is_following(tab)
   tab.press("f")
   tab.click("How it works")
   tab.click("Close")
   wait(1s)
   look(tab)
-  expect is_paused(tab) and visit.counts(tab, ".title") == counts
+  expect is_paused(tab) and counts_in(tab, ".title") == counts
   expect brightness(color_at(tab, 101.0, -15.0)) < 450
 
   // The cloud neither stays over the moon nor goes to where the pointer was, but drifts to the
@@ -152,15 +146,15 @@ test "moving or letting go of an earlier hold, following a squid and the help al
 test "letting go of the hunter in a pause leaves its ring as it was" {
   set_time_limit(5m)
   tab = open_sea()
-  visit.drag(tab, (96.0, 63.0), (96.0, 63.0))
+  drag(tab, to_pixels(96.0, 63.0), to_pixels(96.0, 63.0))
   wait(1400ms)
   tab.press("p")
   look(tab)
-  before = visit.across_inset_ring(tab)
+  before = pixels.across_inset_ring(tab)
 
   tab.pointer_up()
   look(tab)
-  expect is_paused(tab) and visit.across_inset_ring(tab) == before
+  expect is_paused(tab) and pixels.across_inset_ring(tab) == before
 }
 
 test "the keys lead the hunter and blow the clouds" {
@@ -176,7 +170,7 @@ test "the keys lead the hunter and blow the clouds" {
   look(tab)
   expect brightness(color_at(tab, 100.0, -15.0)) < 450
   expect any y in 52..57 {
-    visit.colors_across(tab, 77.0, F64(y), 14).any(visit.is_hunter_green)
+    pixels.colors_across(tab, 77.0, F64(y), 14).any(pixels.is_hunter_green)
   }
 }
 
@@ -208,7 +202,7 @@ test "each arrow key leads the hunter several units in its own direction" {
   // Its green eyes start at (96, 63).
   expect any distance in 6..=10 {
     (x, y) = (F64(96 + across * distance), F64(63 + down * distance))
-    visit.colors_across(tab, x - 1.5, y - 0.5, 7).any(visit.is_hunter_green)
+    pixels.colors_across(tab, x - 1.5, y - 0.5, 7).any(pixels.is_hunter_green)
   }
 }
 
@@ -242,7 +236,7 @@ test "following a squid closes in on it, and shows what it sees and spends" {
   tab.click("Follow a squid")
   wait(2s)
   look(tab)
-  expect tab.count(css(".diary")) == 0 and tab.is_visible("Hiding in the Light")
+  expect not is_following(tab) and tab.is_visible("Hiding in the Light")
   expect brightness(tab.color_at(css(".sea"), 486.0, 60.0)) > 550
 }
 
@@ -252,13 +246,11 @@ test "a shift-click follows the squid under it, until that one is eaten" {
   wait(800ms)
 
   // This is where the hunter's first target is.
-  visit.point_at(tab, 90.7, 32.9)
-  tab.key_down("shift")
-  tab.pointer_down()
+  hold_at(tab, :shift_click, to_pixels(90.7, 32.9))
   expect tab.texts(css(".diary h2")) == ["Starving, and going up regardless"]
   expect tab.has_text(css(".verdict"), "too dark: it's out of energy")
 
-  expect becomes_true(4s, () => tab.count(css(".diary")) == 0)
+  expect becomes_true(4s, () => not is_following(tab))
   expect tab.texts(css(".meals")) == ["1 caught"]
   expect tab.is_visible("Your squid stood out, and was eaten.")
 }
@@ -277,18 +269,10 @@ fn is_at_heading(tab: BrowserTab) -> Bool {
   0.0 <= help.y <= heading.y and first.y + 24.0 <= help.y + help.height
 }
 
-fn open_window(width: Int, height: Int, has_touch: Bool) -> BrowserTab {
-  tab = open_blank_tab()
-  if has_touch { tab.add_touch_screen() }
-  tab.resize(width, height)
-  tab.visit("/")
-  tab
-}
-
 test "the help opens at its heading, and does again after it was scrolled to its end and closed" {
   set_time_limit(5m)
-  (width, height, has_touch) = each((1280, 720, false), (1920, 950, false), (320, 568, true))
-  tab = open_window(width, height, has_touch)
+  (window, has_touch) = each((laptop, false), ((1920, 950), false), (small_phone, true))
+  tab = open_without_gpu(window, has_touch)
   if has_touch { tab.tap("How it works") } else { tab.click("How it works") }
   expect is_at_heading(tab)
 
@@ -303,7 +287,7 @@ test "the help opens at its heading, and does again after it was scrolled to its
 
 test "the help opens at its heading in any window, however it's opened and was last closed" {
   set_time_limit(5m)
-  tab = open_window(1280, 720, each(false, true))
+  tab = open_without_gpu(laptop, has_touch: each(false, true))
   for width in [320, 568, 860, 1920] {
     for height in [320, 568, 950, 1400] {
       tab.resize(width, height)
@@ -345,7 +329,7 @@ test "holding F down keeps the card open on one squid, and doesn't end its hunt"
 
   tab.press("h")
   tab.key_repeat("f")
-  expect tab.attribute("Hunt it", "aria-pressed") == "true"
+  expect is_hunting(tab)
 }
 
 // The key goes down while the help is open, so the page only hears it repeat.
@@ -391,5 +375,5 @@ test "L that repeats sets off lightning again" {
   tab = open_sea()
   hold_unheard(tab, "l")
   tab.key_repeat("l")
-  expect becomes_true(500ms, () => visit.counts(tab, ".title")[1] > 3000)
+  expect becomes_true(500ms, () => counts_in(tab, ".title")[1] > 3000)
 }

@@ -1,27 +1,12 @@
 // The things that lie over the sea: which of them stop a press, and what they may cover.
 import test_tabs { BoundingBox, BrowserTab, TestColor, becomes_true, css, wait }
-import ./visit { look, open_sea }
+import ./pixels { look }
+import ./visit {
+  Press, is_hunting, is_ignored, is_paused, laptop, open_paused, open_sea, press_at, small_phone,
+  small_phone_on_side,
+}
 
 with test_tabs
-
-type Press = click | shift_click | touch
-
-// Presses at a pixel of the window, and says whether the page was left just as it was.
-fn is_ignored(tab: BrowserTab, press: Press, x: F64, y: F64) -> Bool {
-  before = tab.screen()
-  if press == :touch {
-    tab.finger_down(css("body"), x, y)
-    tab.finger_up()
-  } else {
-    tab.point_at(css("body"), x, y)
-    if press == :shift_click { tab.key_down("shift") }
-    tab.pointer_down()
-    tab.pointer_up()
-    if press == :shift_click { tab.key_up("shift") }
-  }
-
-  tab.screen() == before
-}
 
 // The middle of a box, and eight places around the largest oval that's two pixels inside it.
 fn places_in(box: BoundingBox) -> List<(F64, F64)> {
@@ -35,19 +20,11 @@ fn places_in(box: BoundingBox) -> List<(F64, F64)> {
   })
 }
 
-fn open_paused(width: Int, height: Int) -> BrowserTab {
-  tab = open_sea()
-  tab.resize(width, height)
-  tab.press("p")
-  tab
-}
-
 test "no kind of press on a panel that hides the sea changes a paused hunt, even at the panel's edge" {
   set_time_limit(5m)
-  (width, height) = each((1280, 720), (320, 568), (568, 320))
-  tab = open_paused(width, height)
+  tab = open_paused(after: 0s, window: each(laptop, small_phone, small_phone_on_side))
   for key in ["t", "f", "h", "p"] { tab.press(key) }
-  expect tab.is_visible("Play") and tab.attribute("Hunt it", "aria-pressed") == "true"
+  expect is_paused(tab) and is_hunting(tab)
 
   // A browser gives a button any touch that comes close to it.
   button = tab.bounding_box("Hunt it")
@@ -57,20 +34,19 @@ test "no kind of press on a panel that hides the sea changes a paused hunt, even
         continue
       }
 
-      for press in Press.all { expect is_ignored(tab, press, x, y) }
+      for press in Press.all { expect is_ignored(tab, press, (x, y)) }
     }
   }
 }
 
 test "the title, the hint, the inset's caption and the corners around its picture let a press through" {
   set_time_limit(5m)
-  (width, height) = each((1280, 720), (320, 568), (568, 320))
-  tab = open_paused(width, height)
+  tab = open_paused(after: 0s, window: each(laptop, small_phone, small_phone_on_side))
   picture = tab.bounding_box(css(".inset canvas"))
   words = tab.bounding_boxes(css(".title, .hint, figcaption")).map(box => places_in(box)[8])
   for (x, y) in words + [(picture.x + 2.0, picture.y + 2.0)] {
     for press in [Press.click, :touch] {
-      expect not is_ignored(tab, press, x, y) and tab.is_visible("Pause")
+      expect not is_ignored(tab, press, (x, y)) and not is_paused(tab)
       tab.press("p")
     }
   }
@@ -121,8 +97,7 @@ fn white_ring(tab: BrowserTab, width: Int, height: Int) -> BoundingBox {
 test "on a phone with trails off, the followed squid and all of its ring are in clear water" {
   set_time_limit(5m)
   (width, height) = each((667, 375), (568, 320), (320, 568), (390, 844), (844, 390))
-  tab = open_sea()
-  tab.resize(width, height)
+  tab = open_sea(window: (width, height))
   wait(300ms)
   tab.tap("Follow a squid")
   wait(2800ms)
@@ -130,7 +105,7 @@ test "on a phone with trails off, the followed squid and all of its ring are in 
   expect is_in_clear_water(tab, white_ring(tab, width, height))
   expect not tab.overflows_horizontally(css(".diary"))
   tab.tap("Hunt it")
-  expect tab.attribute("Hunt it", "aria-pressed") == "true"
+  expect is_hunting(tab)
 }
 
 // The view keeps the ring in the clearing, which draw/camera.tests tries.
@@ -148,14 +123,11 @@ fn expect_clearing(tab: BrowserTab, width: Int, height: Int) {
 
 test "in any window, with trails on or off, nothing covers the clearing, and it has room for the ring" {
   set_time_limit(5m)
-  tab = open_sea()
-  tab.resize(1280, 720)
-  wait(2s)
-  tab.press("p")
+  tab = open_paused(after: 2s)
   if each(false, true) { tab.press("t") }
 
   // This squid's verdict is the longest kind, which makes its card taller.
-  expect not is_ignored(tab, :shift_click, 785.0, 560.0)
+  press_at(tab, :shift_click, (785.0, 560.0))
   expect tab.has_text(css(".verdict"), "it's copying what's above it")
 
   // These include the sizes on each side of the style sheet's limits.

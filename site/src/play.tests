@@ -1,22 +1,24 @@
 import test_tabs { BrowserTab, TestColor, becomes_true, css, open_tab, wait }
 import ./draw/roots as drawing
+import ./pixels { brightness, look }
 import ./rules/source { Caster, Shade }
-import ./visit { brightness, look, open_sea }
+import ./visit {
+  counts_in, is_following, is_hunting, is_paused, open_paused, open_sea, pixel_of, press_at, usual,
+}
 
 with test_tabs
 
-// Lets the page run for a moment and pauses it, and returns a sea that has got to the same tick.
-fn paused_sea(tab: BrowserTab) -> World {
-  wait(1350ms)
-  tab.press("p")
+// A page that has run for a moment and is paused, and a sea that has got to the same tick.
+fn open_with_twin() -> (BrowserTab, World) {
+  tab = open_paused(after: 1350ms, window: usual)
   wait(500ms)
 
   var twin = World()
-  counts = visit.counts(tab, ".title")
+  counts = counts_in(tab, ".title")
   for _ in 0..45 {
     twin.step()
     census = Report.of(twin).swarm
-    if counts == [census.hidden, census.dark, census.bright] { return twin }
+    if counts == [census.hidden, census.dark, census.bright] { return (tab, twin) }
   }
 
   panic("no tick has the page's counts")
@@ -24,7 +26,7 @@ fn paused_sea(tab: BrowserTab) -> World {
 
 // The colors of the five pixels across a place.
 fn colors_at(tab: BrowserTab, at: Vec2) -> List<TestColor> {
-  (x, y) = visit.to_pixels(F64(at.x), F64(at.y))
+  (x, y) = pixel_of(at)
   List.filled_by(5, k => tab.color_at(css(".sea"), x + F64(k - 2), y))
 }
 
@@ -34,8 +36,7 @@ fn reddest(colors: [TestColor]) -> TestColor {
 
 test "trails draw purple and gold threads and mark their causes, and leave the inset as it was" {
   set_time_limit(5m)
-  tab = open_sea()
-  twin = paused_sea(tab)
+  (tab, twin) = open_with_twin()
 
   // The middle of the longest thread of each shade, and a place just over a cause.
   expected = Roots.of(tracing.showing(twin))
@@ -53,14 +54,14 @@ test "trails draw purple and gold threads and mark their causes, and leave the i
   places.push((causes.min_by(at => (at.x - 100).abs()) else panic("there's no mark")) - vec2(0, 1))
 
   look(tab)
-  (before, inset_before) = (places.map(at => colors_at(tab, at)), visit.across_inset_ring(tab))
+  (before, inset_before) = (places.map(at => colors_at(tab, at)), pixels.across_inset_ring(tab))
   tab.press("t")
   look(tab)
   [purple, gold, mark] = places.map(at => reddest(colors_at(tab, at))) else panic("three places")
   expect purple.r > reddest(before[0]).r + 25 and purple.b > purple.r > purple.g
   expect gold.r > reddest(before[1]).r + 10 and gold.r > gold.g > gold.b
   expect brightness(mark) > 600 and not before[2].any(color => brightness(color) > 600)
-  expect visit.across_inset_ring(tab) == inset_before
+  expect pixels.across_inset_ring(tab) == inset_before
 
   tab.press("t")
   look(tab)
@@ -78,7 +79,7 @@ test "with trails on, F follows my hunter's target, and the message says why it 
   expect tab.texts(css(".origin")).all(text => text == "")
     and not tab.is_visible("Follow the cause")
 
-  expect becomes_true(4s, () => tab.count(css(".diary")) == 0)
+  expect becomes_true(4s, () => not is_following(tab))
   expect tab.texts(css(".meals")) == ["1 caught"]
   expect tab.is_visible("Your squid stood out, and was eaten. It was out of energy.")
 }
@@ -108,21 +109,12 @@ fn tallest_trail(twin: World) -> Trail {
     else panic("there's no such trail")
 }
 
-fn shift_click(tab: BrowserTab, at: Vec2) {
-  visit.point_at(tab, F64(at.x), F64(at.y))
-  tab.key_down("shift")
-  tab.pointer_down()
-  tab.pointer_up()
-  tab.key_up("shift")
-}
-
 test "the card of a squid that's copying leads to its cause, and the sea stays paused" {
   set_time_limit(5m)
-  tab = open_sea()
-  twin = paused_sea(tab)
+  (tab, twin) = open_with_twin()
   trail = tallest_trail(twin)
   tab.press("t")
-  shift_click(tab, twin.swarm.squid[trail.squid].at)
+  press_at(tab, :shift_click, pixel_of(twin.swarm.squid[trail.squid].at))
   expect tab.has_text(css(".verdict"), "it's copying what's above it")
   expect tab.has_text(css(".origin"), "It began {trail.steps.size} steps up, with a squid")
 
@@ -132,21 +124,20 @@ test "the card of a squid that's copying leads to its cause, and the sea stays p
     tracing.showing(twin).count(other => cause_of(other) == :squid(cause) and other.squid != cause)
   expect misled >= 1 and tab.texts(css(".reach")) == ["It misleads {misled} squid"]
   expect tab.texts(css(".verdict")) == [Diary.of(twin, cause, none).verdict()]
-  expect tab.is_visible("Play") and not tab.is_visible("Follow the cause")
+  expect is_paused(tab) and not tab.is_visible("Follow the cause")
 
   // The keys still work, though the button that had the focus has gone.
   tab.press("p")
-  expect tab.is_visible("Pause")
+  expect not is_paused(tab)
 }
 
 test "the window comes to hold a followed squid and its cause, with a bold trail between them" {
   set_time_limit(5m)
-  tab = open_sea()
-  twin = paused_sea(tab)
+  (tab, twin) = open_with_twin()
   trail = tallest_trail(twin)
   squid = twin.swarm.squid[trail.squid].at
   tab.press("t")
-  shift_click(tab, squid)
+  press_at(tab, :shift_click, pixel_of(squid))
   wait(4s)
   look(tab)
 
@@ -175,25 +166,24 @@ test "the window comes to hold a followed squid and its cause, with a bold trail
 
 test "with trails on, the button, the table and the longer card fit any window, and cover nothing" {
   set_time_limit(5m)
-  tab = open_sea()
-  twin = paused_sea(tab)
+  (tab, twin) = open_with_twin()
   tab.press("t")
-  is_following = each(true, false)
-  if is_following {
-    shift_click(tab, twin.swarm.squid[tallest_trail(twin).squid].at)
+  has_card = each(true, false)
+  if has_card {
+    press_at(tab, :shift_click, pixel_of(twin.swarm.squid[tallest_trail(twin).squid].at))
   }
 
-  expect tab.is_visible("Follow the cause") == is_following
+  expect tab.is_visible("Follow the cause") == has_card
 
   // These include the sizes on each side of the style sheet's limits.
   for width in [320, 460, 461, 568, 860, 861, 899, 900, 1280] {
     for height in [320, 540, 541, 568, 599, 600, 720, 1000] {
-      if max(width, height) >= 568 { expect_room(tab, width, height, is_following) }
+      if max(width, height) >= 568 { expect_room(tab, width, height, has_card) }
     }
   }
 }
 
-fn expect_room(tab: BrowserTab, width: Int, height: Int, is_following: Bool) {
+fn expect_room(tab: BrowserTab, width: Int, height: Int, has_card: Bool) {
   tab.resize(width, height)
   names = [".title", ".inset", ".causes", ".tools", ".trails"]
   panels = names.map(name => tab.bounding_box(css(name)))
@@ -205,7 +195,7 @@ fn expect_room(tab: BrowserTab, width: Int, height: Int, is_following: Bool) {
 
   expect not tab.bounding_box(css(".moon")).overlaps(panels[4])
   expect not [".causes", ".causes table"].any(name => tab.overflows_horizontally(css(name)))
-  if is_following {
+  if has_card {
     expect not tab.overflows_horizontally(css(".diary"))
     expect not tab.bounding_box("Hunt it").overlaps(tab.bounding_box("Follow the cause"))
     clear = tab.bounding_box(css(".clearing"))
@@ -221,18 +211,17 @@ fn expect_room(tab: BrowserTab, width: Int, height: Int, is_following: Bool) {
 test "both of the card's buttons can be pressed in a small window, and Follow the cause ends a hunt" {
   set_time_limit(5m)
   (width, height) = each((1280, 720), (320, 568), (568, 320))
-  tab = open_sea()
-  twin = paused_sea(tab)
+  (tab, twin) = open_with_twin()
   tab.press("t")
-  shift_click(tab, twin.swarm.squid[tallest_trail(twin).squid].at)
+  press_at(tab, :shift_click, pixel_of(twin.swarm.squid[tallest_trail(twin).squid].at))
   tab.resize(width, height)
 
   tab.click("Hunt it")
   tab.press("p")
-  expect tab.attribute("Hunt it", "aria-pressed") == "true"
+  expect is_hunting(tab)
   expect_room(tab, width, height, true)
   tab.click("Follow the cause")
-  expect tab.attribute("Hunt it", "aria-pressed") == "false" and tab.is_visible("Play")
+  expect not is_hunting(tab) and is_paused(tab)
 
   // With trails off, the card's words are larger.
   tab.press("t")

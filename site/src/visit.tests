@@ -1,131 +1,107 @@
-// Helpers for the tests that open the page in a tab that has a GPU.
-import test_tabs { BrowserTab, TestColor, css, open_blank_tab, wait }
+// Helpers for the page's tests, which open it, press on it and read its words.
+import shading { Vec2 }
+import test_tabs { BrowserTab, css, open_blank_tab, wait }
 
-// In a window of this size, a unit of the sea is 6 pixels, and the top left corner is at (20, -25).
-const window_width = 960
-const window_height = 630
+// ## Opening the page
 
-pub fn to_pixels(x: F64, y: F64) -> (F64, F64) { ((x - 20.0) * 6.0, (y + 25.0) * 6.0) }
+// Windows, by their width and height.
+pub const usual = (960, 630)
+pub const laptop = (1280, 720)
+pub const small_phone = (320, 568)
+pub const small_phone_on_side = (568, 320)
 
-// Drawing in software is slow, so it's only turned on by `look`.
-pub fn open_sea() -> BrowserTab {
+// The tab has a GPU and a touch screen. Drawing in software is slow, so only `look` turns it on.
+pub fn open_sea(window: (Int, Int) = usual) -> BrowserTab {
   tab = open_blank_tab()
   tab.add_gpu()
   tab.add_touch_screen()
-  tab.resize(window_width, window_height)
+  tab.resize(window.0, window.1)
   tab.set_frame_rate(10)
   tab.visit("/")
   tab.set_gpu_drawing(false)
   tab
 }
 
-// Draws two frames, which takes a fifth of a second of the sea's time.
-pub fn look(tab: BrowserTab) {
-  tab.set_gpu_drawing(true)
-  wait(200ms)
-  tab.set_gpu_drawing(false)
+pub fn open_paused(after: Duration, window: (Int, Int) = laptop) -> BrowserTab {
+  tab = open_sea(window)
+  wait(after)
+  tab.press("p")
+  tab
 }
 
-// The color at a place in the sea's own units.
-pub fn color_at(tab: BrowserTab, x: F64, y: F64) -> TestColor {
-  (left, top) = to_pixels(x, y)
-  tab.color_at(css(".sea"), left, top)
+// With no GPU the sea never moves, which is quicker for a test that only needs the panels.
+pub fn open_without_gpu(window: (Int, Int), has_touch: Bool) -> BrowserTab {
+  tab = open_blank_tab()
+  if has_touch { tab.add_touch_screen() }
+  tab.resize(window.0, window.1)
+  tab.visit("/")
+  tab
 }
 
-pub fn brightness(color: TestColor) -> Int { color.r + color.g + color.b }
+// ## Pressing, always at a pixel of the window
 
-// The colors at `count` places in a line, half a unit apart.
-pub fn colors_across(tab: BrowserTab, x: F64, y: F64, count: Size) -> List<TestColor> {
-  List.filled_by(count, k => color_at(tab, x + F64(k) * 0.5, y))
+pub type Press = click | shift_click | touch
+
+// Where a place in the sea is in the `usual` window, until the view closes in on a squid.
+pub fn to_pixels(x: F64, y: F64) -> (F64, F64) { ((x - 20.0) * 6.0, (y + 25.0) * 6.0) }
+
+pub fn pixel_of(at: Vec2) -> (F64, F64) { to_pixels(F64(at.x), F64(at.y)) }
+
+pub fn point_at(tab: BrowserTab, at: (F64, F64), on: Str = ".sea") {
+  tab.point_at(css(on), at.0, at.1)
 }
 
-// The water's own color near a place. The median leaves out any speck that's passing.
-pub fn water_at(tab: BrowserTab, x: F64, y: F64) -> TestColor {
-  colors_across(tab, x - 1.0, y, 5).sorted_by(brightness)[2]
+// This fails if anything covers the sea there. To press whatever is there, press on the "body".
+pub fn hold_at(tab: BrowserTab, how: Press, at: (F64, F64), on: Str = ".sea", finger: Int = 1) {
+  if how == :touch { return tab.finger_down(css(on), at.0, at.1, finger) }
+
+  point_at(tab, at, on)
+  if how == :shift_click { tab.key_down("shift") }
+  tab.pointer_down()
 }
 
-// Open water is never as green as this below the shallows.
-pub fn is_hidden_squid(color: TestColor) -> Bool { color.g > 110 and color.b > color.r + 40 }
-
-pub fn is_plankton(color: TestColor) -> Bool { color.g > color.b + 3 and color.g > color.r + 30 }
-
-// The green of a hunter's eyes, and of the ring around its target.
-pub fn is_hunter_green(color: TestColor) -> Bool {
-  color.g > 150 and color.g > color.b + 30 and color.g > color.r + 20
+pub fn press_at(tab: BrowserTab, how: Press, at: (F64, F64), on: Str = ".sea") {
+  hold_at(tab, how, at, on)
+  if how == :touch { tab.finger_up() } else { tab.pointer_up() }
+  if how == :shift_click { tab.key_up("shift") }
 }
 
-// The colors along a line across the inset. `down` is a share of its height.
-pub fn inset_colors(tab: BrowserTab, down: F64) -> List<TestColor> {
-  size = tab.bounding_box(css(".inset canvas")).width
-  List.filled_by(
-    40,
-    k => tab.color_at(css(".inset canvas"), size * (0.15 + F64(k) * 0.0175), size * down),
-  )
+// Presses whatever is there, and says whether the page was left just as it was.
+pub fn is_ignored(tab: BrowserTab, how: Press, at: (F64, F64)) -> Bool {
+  before = tab.screen()
+  press_at(tab, how, at, on: "body")
+  tab.screen() == before
 }
 
-// The colors along the first row of the inset's pixels that has some of its ring, of every eighth.
-pub fn across_inset_ring(tab: BrowserTab) -> List<TestColor> {
-  size = tab.bounding_box(css(".inset canvas")).width.to_int_clamped(0, 340)
-  for y in 4..size by 8 {
-    row = List.filled_by(size, x => tab.color_at(css(".inset canvas"), F64(x), F64(y)))
-    if row.any(is_hunter_green) { return row }
-  }
-
-  panic("there's no ring")
+// Leaves the pointer down.
+pub fn drag(tab: BrowserTab, from: (F64, F64), to: (F64, F64)) {
+  hold_at(tab, :click, from)
+  point_at(tab, to)
 }
 
-// The middle of the green ring that's around this pixel of a canvas, if there is one.
-pub fn ring_middle(tab: BrowserTab, canvas: Str, x: F64, y: F64) -> (F64, F64)? {
-  across = try middle_of_green(step => tab.color_at(css(canvas), x + step, y))
-  down = try middle_of_green(step => tab.color_at(css(canvas), x + across, y + step))
-  (x + across, y + down)
+// ## Reading the page
+
+pub fn is_paused(tab: BrowserTab) -> Bool {
+  expect tab.is_visible("Play") != tab.is_visible("Pause")
+  tab.is_visible("Play")
 }
 
-// Halfway between the nearest green on either side of 0.
-fn middle_of_green(color: fn(F64) -> TestColor) -> F64? {
-  steps = List.filled_by(30, k => F64(k))
-  before = try steps.first_where(step => is_hunter_green(color(-step)))
-  after = try steps.first_where(step => is_hunter_green(color(step)))
-  (after - before) / 2.0
+pub fn is_following(tab: BrowserTab) -> Bool {
+  cards = tab.count(css(".diary"))
+  expect cards <= 1
+  cards == 1
 }
 
-// The colors along a line out from the middle of a ring, a pixel apart.
-pub fn spoke(tab: BrowserTab, canvas: Str, middle: (F64, F64), angle: F64) -> List<TestColor> {
-  List.filled_by(
-    26,
-    k => tab.color_at(
-      css(canvas),
-      middle.0 + angle.cos() * F64(k),
-      middle.1 + angle.sin() * F64(k),
-    ),
-  )
+// Whether Hunt it shows as pressed.
+pub fn is_hunting(tab: BrowserTab) -> Bool {
+  pressed = tab.attribute("Hunt it", "aria-pressed")
+  expect pressed == "true" or pressed == "false"
+  pressed == "true"
+}
+
+pub fn numbers(tab: BrowserTab, selector: Str) -> List<Int> {
+  tab.texts(css(selector)).map(text => text.replace(",", "").to_int() else panic("not a number"))
 }
 
 // The three numbers of a caption: hidden, too dark and too bright.
-pub fn counts(tab: BrowserTab, panel: Str) -> List<Int> {
-  tab.texts(css("{panel} .counts b"))
-    .map(text => text.replace(",", "").to_int() else panic("not a number"))
-}
-
-pub fn point_at(tab: BrowserTab, x: F64, y: F64) {
-  (left, top) = to_pixels(x, y)
-  tab.point_at(css(".sea"), left, top)
-}
-
-// Presses at one place in the sea, moves to another, and keeps the pointer down.
-pub fn drag(tab: BrowserTab, from: (F64, F64), to: (F64, F64)) {
-  point_at(tab, from.0, from.1)
-  tab.pointer_down()
-  point_at(tab, to.0, to.1)
-}
-
-pub fn touch(tab: BrowserTab, x: F64, y: F64, finger: Int) {
-  (left, top) = to_pixels(x, y)
-  tab.finger_down(css(".sea"), left, top, finger)
-}
-
-pub fn is_gold(color: TestColor) -> Bool { color.r > 170 and color.r > color.b + 50 }
-
-pub fn is_wine(color: TestColor) -> Bool {
-  color.r > 70 and color.r > color.g + 25 and color.b > color.g
-}
+pub fn counts_in(tab: BrowserTab, panel: Str) -> List<Int> { numbers(tab, "{panel} .counts b") }
