@@ -7,22 +7,22 @@ import widgets/tooltips
 import ./play
 
 // Holding a key down counts as one press, unless its order `repeats`.
-table Order  | repeats: Bool {
-  left       | true
-  right      | true
-  up         | true
-  down       | true
-  wind_left  | true
-  wind_right | true
-  lightning  | true
-  follow     | false
-  hunt       | false
-  trails     | false
-  pause      | false
-  help       | false
+pub table Order | repeats: Bool {
+  left          | true
+  right         | true
+  up            | true
+  down          | true
+  wind_left     | true
+  wind_right    | true
+  lightning     | true
+  follow        | false
+  hunt          | false
+  trails        | false
+  pause         | false
+  help          | false
 }
 
-const commands: List<Command<Order>> = [
+pub const commands: List<Command<Order>> = [
   Command { id: :left, label: "Lead the hunter left", keys: "left" },
   Command { id: :right, label: "Lead the hunter right", keys: "right" },
   Command { id: :up, label: "Lead the hunter up", keys: "up" },

@@ -89,3 +89,15 @@ pub fn is_gold(color: TestColor) -> Bool { color.r > 170 and color.r > color.b +
 pub fn is_wine(color: TestColor) -> Bool {
   color.r > 70 and color.r > color.g + 25 and color.b > color.g
 }
+
+// Whether a row of pixels that starts here has the green of my hunter's eyes or its ring.
+pub fn has_green(tab: BrowserTab, x: Int, y: Int, width: Int) -> Bool {
+  any k in 0..width {
+    is_hunter_green(tab.color_at(css(".sea"), F64(x + k), F64(y)))
+  }
+}
+
+pub fn shows_bolt(tab: BrowserTab) -> Bool {
+  look(tab)
+  colors_across(tab, 85.0, -3.0, 20).any(color => brightness(color) > 600)
+}

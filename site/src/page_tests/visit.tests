@@ -81,6 +81,8 @@ pub fn drag(tab: BrowserTab, from: (F64, F64), to: (F64, F64)) {
 
 // ## Reading the page
 
+pub const moon_slider = "Fullness of the moon"
+
 pub fn is_paused(tab: BrowserTab) -> Bool {
   expect tab.is_visible("Play") != tab.is_visible("Pause")
   tab.is_visible("Play")

@@ -1,0 +1,24 @@
+// What the page does when the browser has no GPU, or takes it away.
+import test_tabs { becomes_true, css, open_tab, role, wait }
+import ./pixels { brightness, color_at, look }
+import ./visit { open_sea }
+
+with test_tabs
+
+test "a browser with no GPU is told what it needs" {
+  tab = open_tab("/")
+  expect tab.texts(role(:alert)) == ["This page needs a browser that has WebGPU."]
+}
+
+test "the same sea comes back after the GPU is lost" {
+  set_time_limit(5m)
+  tab = open_sea()
+  wait(4s)
+  tab.lose_gpu(missing_for: 3s)
+  expect becomes_true(3s, () => tab.count(role(:alert)) == 1)
+  expect becomes_true(5s, () => tab.count(role(:alert)) == 0)
+  look(tab)
+
+  expect brightness(color_at(tab, 101.0, -15.0)) > 550
+  expect tab.texts(css(".meals")) == ["1 caught"]
+}
