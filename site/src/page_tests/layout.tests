@@ -5,41 +5,111 @@ import ../sea/sky { moon_at }
 import ./pixels { look }
 import ./twins { open_with_twin, tallest_trail }
 import ./visit {
-  is_hunting, is_paused, laptop, open_paused, open_sea, open_without_gpu, pixel_of, press_at,
+  is_following, is_hunting, is_paused, laptop, open_paused, open_sea, open_without_gpu, pixel_of,
+  point_at, press_at, small_phone, small_phone_on_side,
 }
 
 with test_tabs
 
-test "in any window from a small phone's up, the panels fit, and keep clear of each other and the moon" {
-  set_time_limit(5m)
+// These have the sizes on each side of the style sheet's limits, and those of some real screens.
+const widths = [
+  320, 360, 430, 460, 461, 540, 541, 568, 667, 740, 860, 861, 899, 900, 1280, 1400, 2560,
+]
 
-  // The controls are larger on a touch screen.
-  tab = open_without_gpu(laptop, has_touch: each(false, true))
-  if each(false, true) { tab.click("Follow a squid") }
+const heights = [320, 360, 430, 540, 541, 568, 599, 600, 667, 720, 740, 860, 861, 1000, 1400]
 
-  // These include the sizes on each side of the style sheet's limits.
-  sizes = [320, 360, 430, 540, 541, 568, 667, 740, 860, 861, 1400]
-  for width in sizes {
-    for height in sizes {
-      if max(width, height) >= 568 { expect_room(tab, width, height) }
+fn expect_layout_in_any_window(tab: BrowserTab) {
+  for width in widths {
+    for height in heights {
+      if max(width, height) >= 568 { expect_layout(tab, (width, height)) }
     }
   }
 }
 
-fn expect_room(tab: BrowserTab, width: Int, height: Int) {
-  tab.resize(width, height)
-  panels = [".title", ".inset", ".tools", ".trails"].map(name => tab.bounding_box(css(name)))
-  for k, panel in panels {
-    expect panel.x >= 0.0 and panel.x + panel.width <= F64(width)
-    expect panel.y >= 0.0 and panel.y + panel.height <= F64(height)
-    expect not panels[..k].any(other => other.overlaps(panel))
+// Resizes the window, and checks whichever panels the page has.
+fn expect_layout(tab: BrowserTab, window: (Int, Int)) {
+  tab.resize(window.0, window.1)
+  (has_card, has_table) = (is_following(tab), tab.count(css(".causes")) == 1)
+  panels = tab.bounding_boxes(css(".title, .diary, .inset, .causes, .tools, .trails"))
+  expect panels.size == (if has_table { 5 } else { 4 })
+  expect panels.all(panel => fits(panel, window)) and are_apart(panels)
+
+  if has_table {
+    expect are_apart([tab.bounding_box(css(".moon")), tab.bounding_box(css(".trails"))])
+    expect not tab.overflows_horizontally(css(".causes, .causes table, .diary"))
+    if tab.is_visible(css(".hint")) { expect are_apart(panels + [tab.bounding_box(css(".hint"))]) }
+  } else {
+    point_at_moon(tab, window)
   }
 
-  // This step fails if something covers the middle of the moon.
-  shown = Lens().camera(F32(width) / F32(height))
-  moon = (moon_at - shown.top_left) / shown.size
-  tab.point_at(css(".sea"), F64(moon.x) * F64(width), F64(moon.y) * F64(height))
+  if has_card {
+    buttons = tab.bounding_boxes(css(".diary button"))
+    expect buttons.size == tab.count(css(".diary button")) and are_apart(buttons)
+
+    // The view keeps the ring in the clearing, which draw/camera.tests tries.
+    clearing = tab.bounding_box(css(".clearing"))
+    (width, height) = if has_table { (50.0, 150.0) } else { room_for_ring(window) }
+    expect is_in_clear_water(tab, clearing, window)
+    expect clearing.width >= width and clearing.height >= height
+  }
 }
+
+fn fits(box: BoundingBox, window: (Int, Int)) -> Bool {
+  box.x >= 0.0
+    and box.x + box.width <= F64(window.0)
+    and box.y >= 0.0
+    and box.y + box.height <= F64(window.1)
+}
+
+fn are_apart(boxes: [BoundingBox]) -> Bool {
+  every k, box in boxes { not boxes[..k].any(other => other.overlaps(box)) }
+}
+
+fn is_in_clear_water(tab: BrowserTab, box: BoundingBox, window: (Int, Int)) -> Bool {
+  covers = tab.bounding_boxes(css(".diary, .inset > *, .causes, .tools, .trails, .moon, .toast"))
+  fits(box, window) and not covers.any(cover => cover.overlaps(box))
+}
+
+// This fails if something covers the middle of the moon.
+fn point_at_moon(tab: BrowserTab, window: (Int, Int)) {
+  shown = Lens().camera(F32(window.0) / F32(window.1))
+  moon = (moon_at - shown.top_left) / shown.size
+  point_at(tab, (F64(moon.x) * F64(window.0), F64(moon.y) * F64(window.1)))
+}
+
+// With trails off the view doesn't widen to fit, but it's at least 19 units by 29.
+fn room_for_ring(window: (Int, Int)) -> (F64, F64) {
+  across = 2.5 * min(F64(window.0) / 19.0, F64(window.1) / 29.0) + 4.0
+  (across, across)
+}
+
+// ## In any window from a small phone's up
+
+test "in any window from a small phone's up, the panels fit, and keep clear of each other and the moon" {
+  set_time_limit(20m)
+
+  // The controls are larger on a touch screen.
+  tab = open_without_gpu(laptop, has_touch: each(false, true))
+  if each(false, true) { tab.click("Follow a squid") }
+  expect_layout_in_any_window(tab)
+}
+
+test "in any window the table and the tallest card fit too, and the clearing is left clear" {
+  set_time_limit(20m)
+  (shows_trails, has_card) = each((true, false), (true, true), (false, true))
+  tab = open_paused(after: 2s)
+  if shows_trails { tab.press("t") }
+  if has_card {
+    // This squid's verdict is the longest kind, which makes its card taller.
+    press_at(tab, :shift_click, (785.0, 560.0))
+    expect tab.has_text(css(".verdict"), "it's copying what's above it")
+  }
+
+  expect tab.is_visible("Follow the cause") == (shows_trails and has_card)
+  expect_layout_in_any_window(tab)
+}
+
+// ## On a phone
 
 test "on a phone that's on its side, the card is clear of the inset, and the moon of the controls" {
   set_time_limit(5m)
@@ -50,65 +120,21 @@ test "on a phone that's on its side, the card is clear of the inset, and the moo
 
   // Pointing fails if something covers that place.
   tab.resize(844, 390)
-  tab.point_at(css(".sea"), 422.0, 37.0)
-}
-
-test "with trails on, the button, the table and the longer card fit any window, and cover nothing" {
-  set_time_limit(5m)
-  (tab, twin) = open_with_twin()
-  tab.press("t")
-  has_card = each(true, false)
-  if has_card {
-    press_at(tab, :shift_click, pixel_of(twin.swarm.squid[tallest_trail(twin).squid].at))
-  }
-
-  expect tab.is_visible("Follow the cause") == has_card
-
-  // These include the sizes on each side of the style sheet's limits.
-  for width in [320, 460, 461, 568, 860, 861, 899, 900, 1280] {
-    for height in [320, 540, 541, 568, 599, 600, 720, 1000] {
-      if max(width, height) >= 568 { expect_trails_room(tab, width, height, has_card) }
-    }
-  }
-}
-
-fn expect_trails_room(tab: BrowserTab, width: Int, height: Int, has_card: Bool) {
-  tab.resize(width, height)
-  names = [".title", ".inset", ".causes", ".tools", ".trails"]
-  panels = names.map(name => tab.bounding_box(css(name)))
-  for k, panel in panels {
-    expect panel.x >= 0.0 and panel.x + panel.width <= F64(width)
-    expect panel.y >= 0.0 and panel.y + panel.height <= F64(height)
-    expect not panels[..k].any(other => other.overlaps(panel))
-  }
-
-  expect not tab.bounding_box(css(".moon")).overlaps(panels[4])
-  expect not [".causes", ".causes table"].any(name => tab.overflows_horizontally(css(name)))
-  if has_card {
-    expect not tab.overflows_horizontally(css(".diary"))
-    expect not tab.bounding_box("Hunt it").overlaps(tab.bounding_box("Follow the cause"))
-    clear = tab.bounding_box(css(".clearing"))
-    expect clear.width >= 50.0 and clear.height >= 150.0
-    covers = tab.bounding_boxes(css(".diary, .causes, .tools, .trails, .inset > *"))
-    expect not covers.any(cover => cover.overlaps(clear))
-  } else if tab.is_visible(css(".hint")) {
-    hint = tab.bounding_box(css(".hint"))
-    expect not panels.any(panel => panel.overlaps(hint))
-  }
+  point_at(tab, (422.0, 37.0))
 }
 
 test "both of the card's buttons can be pressed in a small window, and Follow the cause ends a hunt" {
   set_time_limit(5m)
-  (width, height) = each((1280, 720), (320, 568), (568, 320))
+  window = each(laptop, small_phone, small_phone_on_side)
   (tab, twin) = open_with_twin()
   tab.press("t")
   press_at(tab, :shift_click, pixel_of(twin.swarm.squid[tallest_trail(twin).squid].at))
-  tab.resize(width, height)
+  tab.resize(window.0, window.1)
 
   tab.click("Hunt it")
   tab.press("p")
   expect is_hunting(tab)
-  expect_trails_room(tab, width, height, true)
+  expect_layout(tab, window)
   tab.click("Follow the cause")
   expect not is_hunting(tab) and is_paused(tab)
 
@@ -117,41 +143,6 @@ test "both of the card's buttons can be pressed in a small window, and Follow th
   card = tab.bounding_box(css(".diary"))
   expect not tab.bounding_boxes(css(".tools, .trails, .moon, .inset"))
     .any(box => box.overlaps(card))
-}
-
-test "on a small phone the hint fits, and the message for an eaten squid leaves the table in sight" {
-  set_time_limit(5m)
-  tab = open_sea()
-  wait(300ms)
-  tab.press("t")
-  tab.press("f")
-  expect becomes_true(4s, () => tab.count(css(".toast")) == 1)
-  for (width, height) in [(320, 568), (568, 320)] {
-    tab.resize(width, height)
-    message = tab.bounding_box(css(".toast"))
-    expect message.x >= 0.0 and message.x + message.width <= F64(width)
-    expect not tab.bounding_boxes(css(".causes, .trails, .inset canvas"))
-      .any(box => box.overlaps(message))
-  }
-
-  tab.reload()
-  tab.resize(320, 568)
-  tab.press("a")
-  tab.press("left")
-  expect tab.bounding_box(css(".hint")).width < 320.0
-}
-
-// ## The followed squid is in clear water
-
-const everything = ".diary, .inset > *, .causes, .tools, .trails, .moon, .toast"
-
-fn is_in_clear_water(tab: BrowserTab, box: BoundingBox) -> Bool {
-  window = tab.bounding_box(css(".sea"))
-  box.x >= 0.0
-    and box.x + box.width <= window.width
-    and box.y >= 0.0
-    and box.y + box.height <= window.height
-    and not tab.bounding_boxes(css(everything)).any(cover => cover.overlaps(box))
 }
 
 // The first and last pixels of the ring's white along a line, if that crosses the ring twice.
@@ -191,56 +182,50 @@ test "on a phone with trails off, the followed squid and all of its ring are in 
   tab.tap("Follow a squid")
   wait(2800ms)
   look(tab)
-  expect is_in_clear_water(tab, white_ring(tab, width, height))
+  expect is_in_clear_water(tab, white_ring(tab, width, height), (width, height))
   expect not tab.overflows_horizontally(css(".diary"))
   tab.tap("Hunt it")
   expect is_hunting(tab)
 }
 
-// The view keeps the ring in the clearing, which draw/camera.tests tries.
-fn expect_clearing(tab: BrowserTab, width: Int, height: Int) {
-  tab.resize(width, height)
-  clearing = tab.bounding_box(css(".clearing"))
-  expect is_in_clear_water(tab, clearing)
+// ## The message for an eaten squid
 
-  // With trails on the view widens to fit. Without them, it's at least 19 units by 29.
-  if tab.count(css(".causes")) == 0 {
-    ring = 2.5 * min(F64(width) / 19.0, F64(height) / 29.0) + 4.0
-    expect min(clearing.width, clearing.height) >= ring
-  }
-}
-
-test "in any window, with trails on or off, nothing covers the clearing, and it has room for the ring" {
-  set_time_limit(5m)
-  tab = open_paused(after: 2s)
-  if each(false, true) { tab.press("t") }
-
-  // This squid's verdict is the longest kind, which makes its card taller.
-  press_at(tab, :shift_click, (785.0, 560.0))
-  expect tab.has_text(css(".verdict"), "it's copying what's above it")
-
-  // These include the sizes on each side of the style sheet's limits.
-  for width in [320, 460, 568, 860, 861, 899, 900, 2560] {
-    for height in [320, 540, 541, 568, 599, 600, 1400] {
-      if max(width, height) >= 568 { expect_clearing(tab, width, height) }
-    }
-  }
-}
-
-test "the message for an eaten squid doesn't cover the next one that's followed" {
-  set_time_limit(5m)
+// Follows my hunter's first target, with trails on, until it has just been eaten.
+fn open_with_message() -> BrowserTab {
   tab = open_sea()
   wait(300ms)
   tab.press("t")
   tab.press("f")
   expect becomes_true(4s, () => tab.count(css(".toast")) == 1)
+  tab
+}
+
+test "on a small phone the hint fits, and the message for an eaten squid leaves the table in sight" {
+  set_time_limit(5m)
+  tab = open_with_message()
+  for (width, height) in [(320, 568), (568, 320)] {
+    tab.resize(width, height)
+    message = tab.bounding_box(css(".toast"))
+    expect message.x >= 0.0 and message.x + message.width <= F64(width)
+    expect not tab.bounding_boxes(css(".causes, .trails, .inset canvas"))
+      .any(box => box.overlaps(message))
+  }
+
+  tab.reload()
+  tab.resize(320, 568)
+  tab.press("a")
+  tab.press("left")
+  expect tab.bounding_box(css(".hint")).width < 320.0
+}
+
+test "the message for an eaten squid doesn't cover the next one that's followed" {
+  set_time_limit(5m)
+  tab = open_with_message()
   tab.press("f")
   for _ in 0..2 {
     tab.press("t")
-    for (width, height) in [
-      (320, 568), (568, 320), (667, 375), (768, 1024), (900, 600), (1280, 720),
-    ] {
-      expect_clearing(tab, width, height)
+    for window in [(320, 568), (568, 320), (667, 375), (768, 1024), (900, 600), (1280, 720)] {
+      expect_layout(tab, window)
     }
   }
 
