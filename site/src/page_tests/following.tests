@@ -76,6 +76,24 @@ test "with no target, F follows the nearest squid, whose card only tells of trai
   expect tab.texts(css(".diary p, .diary .amount")) == plain
 }
 
+test "F follows the nearest squid with trails off, and only picks my hunter's target with them on" {
+  set_time_limit(10m)
+  tab = open_paused(after: 300ms)
+  expect becomes_true(1s, () => tab.texts(css(".doing")) == ["Staring at one 92% too dark"])
+  tab.press("f")
+  figures = numbers(tab, ".diary .amount")
+  expect tab.texts(css(".verdict")) == ["A perfect match"] and figures[..3] == [102, 102, 102]
+
+  tab.press("t")
+  expect tab.texts(css(".verdict")) == ["A perfect match"]
+  expect numbers(tab, ".diary .amount") == figures
+
+  tab.press("f")
+  tab.press("f")
+  expect tab.texts(css(".verdict")) == ["92% too dark: it's out of energy"]
+  expect tab.texts(css(".price")) == ["Its lamp burns 1 unit a tick"]
+}
+
 // ## The card's heading
 
 // The figure that the card gives for the water, the eyes, the lamp, the reserve or the gut.

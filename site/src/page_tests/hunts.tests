@@ -1,13 +1,18 @@
 // Hunt it and H: what starts a hunt, what ends one, and what leaves one as it is.
 import test_tabs { BrowserTab, becomes_true, css, open_tab, wait }
 import ./pixels { has_green, look }
-import ./visit { hold_at, is_following, is_hunting, is_ignored, is_paused, open_paused, press_at }
+import ./visit {
+  hold_at, is_following, is_hunting, is_ignored, is_paused, moon_slider, open_paused, point_at,
+  press_at,
+}
 
 with test_tabs
 
 // The pixels of two squid that are out of energy, far from my hunter, which starts at (613, 603).
 const right = (1095.0, 268.0)
 const left = (95.0, 255.0)
+
+const middle = (640.0, 360.0)
 
 const eaten = "Your squid stood out, and was eaten."
 
@@ -67,6 +72,19 @@ test "H does nothing with no squid followed, and nor does the button while I hol
   wait(2s)
   look(tab)
   expect any y in 292..304 by 4 { has_green(tab, 390, y, 20) }
+}
+
+test "H does nothing for half a second after an arrow" {
+  tab = open_tab("/")
+  tab.press("f")
+  tab.press("left")
+  wait(300ms)
+  tab.press("h")
+  expect not is_hunting(tab)
+
+  wait(300ms)
+  tab.press("h")
+  expect is_hunting(tab)
 }
 
 // ## Calling a hunt off
@@ -136,7 +154,7 @@ test "a hunt waits out a pause, and a shift-click on the same squid doesn't end 
   before = tab.screen()
   wait(3s)
   expect tab.screen() == before and is_hunting(tab)
-  press_at(tab, :shift_click, (640.0, 360.0))
+  press_at(tab, :shift_click, middle)
   expect tab.screen() == before
 
   tab.press("p")
@@ -174,4 +192,34 @@ test "a press or a shift-click on the card, the inset or the table leaves a paus
 
   press_at(tab, :click, (640.0, 200.0))
   expect not is_paused(tab) and not is_hunting(tab)
+}
+
+test "a right click leaves a paused hunt as it is, and an ordinary one ends the pause and the hunt" {
+  set_time_limit(10m)
+  tab = open_paused_hunt()
+
+  // The card takes one more reading, of the moment at which the sea stopped.
+  wait(300ms)
+  card = tab.texts(css(".diary"))
+  point_at(tab, middle)
+  tab.right_click(css(".sea"))
+  expect is_paused(tab) and is_hunting(tab) and tab.texts(css(".diary")) == card
+
+  press_at(tab, :click, middle)
+  expect not is_paused(tab) and not is_hunting(tab)
+}
+
+test "an arrow on the moon's slider ends the pause and not the hunt, and H still works from there" {
+  set_time_limit(10m)
+  tab = open_paused(after: 300ms)
+  press_at(tab, :shift_click, right)
+  tab.press("h")
+  tab.press("p")
+  tab.focus(moon_slider)
+  expect is_paused(tab) and tab.value(moon_slider) == "70"
+
+  tab.press("left")
+  expect tab.value(moon_slider) == "69" and not is_paused(tab) and is_hunting(tab)
+  tab.press("h")
+  expect tab.is_focused(moon_slider) and not is_hunting(tab)
 }

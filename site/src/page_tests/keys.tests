@@ -1,8 +1,8 @@
 // The keys that lead the hunter and blow the clouds, and what any key does when it's held down.
 import test_tabs { BrowserTab, becomes_true, css, open_tab, wait }
 import ../controls { commands }
-import ./pixels { brightness, color_at, colors_across, is_hunter_green, look, water_at }
-import ./visit { counts_in, is_hunting, is_paused, open_sea }
+import ./pixels { brightness, color_at, colors_across, has_green, is_hunter_green, look, water_at }
+import ./visit { counts_in, is_hunting, is_paused, laptop, open_sea }
 
 with test_tabs
 
@@ -51,6 +51,25 @@ test "each arrow key leads the hunter several units in its own direction" {
     (x, y) = (F64(96 + across * distance), F64(63 + down * distance))
     colors_across(tab, x - 1.5, y - 0.5, 7).any(is_hunter_green)
   }
+}
+
+test "the arrows take my hunter as far as the window's edge, even where the sea goes on" {
+  set_time_limit(20m)
+
+  // Its eyes stay at the depth where they start, which is this far down the window.
+  (window, y) = each((laptop, 600), ((390, 844), 565))
+  tab = open_sea(window)
+  for _ in 0..40 {
+    tab.press("left")
+    wait(200ms)
+  }
+
+  look(tab)
+  expect has_green(tab, 0, y, 5) and not has_green(tab, 10, y, 60)
+
+  // Its body is behind them, and is paler than the water under it.
+  body = tab.color_at(css(".sea"), 25.0, F64(y + 6))
+  expect brightness(body) > brightness(tab.color_at(css(".sea"), 25.0, F64(y + 50))) + 40
 }
 
 // ## Holding a key down

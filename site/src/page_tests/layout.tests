@@ -6,7 +6,7 @@ import ./pixels { look }
 import ./twins { open_with_twin, tallest_trail }
 import ./visit {
   is_following, is_hunting, is_paused, laptop, open_paused, open_sea, open_without_gpu, pixel_of,
-  point_at, press_at, small_phone, small_phone_on_side,
+  point_at, press_at, small_phone, small_phone_on_side, usual,
 }
 
 with test_tabs
@@ -191,8 +191,8 @@ test "on a phone with trails off, the followed squid and all of its ring are in 
 // ## The message for an eaten squid
 
 // Follows my hunter's first target, with trails on, until it has just been eaten.
-fn open_with_message() -> BrowserTab {
-  tab = open_sea()
+fn open_with_message(window: (Int, Int) = usual) -> BrowserTab {
+  tab = open_sea(window)
   wait(300ms)
   tab.press("t")
   tab.press("f")
@@ -230,4 +230,18 @@ test "the message for an eaten squid doesn't cover the next one that's followed"
   }
 
   expect tab.is_visible(css(".toast"))
+}
+
+test "in a window under 900 by 600, the message is hidden for just as long as a card is open" {
+  set_time_limit(10m)
+  (window, has_room) = each(((899, 600), false), ((900, 599), false), ((900, 600), true))
+  tab = open_with_message(window)
+  expect tab.is_visible(css(".toast"))
+  tab.press("f")
+  expect is_following(tab) and tab.is_visible(css(".toast")) == has_room
+  wait(1s)
+  expect is_following(tab) and tab.is_visible(css(".toast")) == has_room
+
+  tab.press("f")
+  expect not is_following(tab) and tab.is_visible(css(".toast"))
 }

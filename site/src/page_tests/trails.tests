@@ -12,7 +12,7 @@ import ../sea/trails as tracing
 import ../sea/world { World }
 import ./pixels { across_inset_ring, brightness, look }
 import ./twins { cause_of, open_with_twin, tallest_trail }
-import ./visit { counts_in, is_paused, numbers, open_sea, pixel_of, press_at }
+import ./visit { counts_in, is_paused, laptop, numbers, open_sea, pixel_of, press_at }
 
 with test_tabs
 
@@ -105,6 +105,16 @@ test "a catch brings the trails up to date at once, so none is left leading to t
   while twin.just_eaten.is_empty() { twin.step() }
   expected = Tally.of(tracing.showing(twin))
   expect showing_by_cause(tab) == Cause.all.map(cause => Int(expected.under(cause)))
+}
+
+test "the line under the table counts the caught that were only copying, as one and then as two" {
+  set_time_limit(20m)
+  tab = open_sea(window: laptop)
+  tab.press("t")
+  wait(60s)
+  expect tab.texts(css(".causes > p")) == ["1 of the caught was only copying"]
+  wait(10s)
+  expect tab.texts(css(".causes > p")) == ["2 of the caught were only copying"]
 }
 
 // ## The threads, and following them
