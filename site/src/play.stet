@@ -226,8 +226,8 @@ pub action nudge_hunter(direction: Vec2) {
 
   at = @world.hunters[0].at
   goal = at + direction * nudge_distance
-  is_on_its_way = @is_hunting and in_window(at) != at
-  @world.hold(:keys, :hunter, if is_on_its_way { goal } else { in_window(goal) })
+  is_hunting_unseen = @is_hunting and in_window(at) != at
+  @world.hold(:keys, :hunter, if is_hunting_unseen { goal } else { in_window(goal) })
   @has_moved_hunter = true
   await sleep(500ms)
   @world.release(:keys)

@@ -12,9 +12,9 @@ import ../rules/gaze
 import ../sea/hunter { Hunter, half_view }
 import ../sea/squid { Squid }
 import ../sea/world { World }
-import ./hunt { Ring }
 import ./palette { too_bright, too_dark }
 import ./picture { develop }
+import ./rings { Ring }
 import ./scene { Scene, grid_of, surface_light }
 import ./squid as side_view
 
@@ -44,7 +44,7 @@ pub fn draw(canvas: HTMLCanvasElement, world: World, lag: F32) {
 
     if hunter.target is some(target) {
       spot = spot_of(target.squid, world.swarm.squid[target.squid], hunter, scene)
-      hunt.draw_rings(edit pass, scene, [spot.ring(hunter)])
+      rings.draw(edit pass, scene, [spot.ring(hunter)])
     }
   })
 }
@@ -104,7 +104,7 @@ fn spot_of(id: SquidId, squid: Squid, hunter: Hunter, scene: Scene) -> Spot {
 }
 
 fn Spot.ring(self, hunter: Hunter) -> Ring {
-  Ring { at: @at, radius: @forward.length() * 1.3 * hunt.ring_size(hunter), line: hunt.bold }
+  Ring { at: @at, radius: @forward.length() * 1.3 * rings.ring_size(hunter), line: rings.bold }
 }
 
 fn Spot.quad(self) -> Quad {

@@ -9,13 +9,15 @@ import ../sea/squid as animal { Squid }
 import ../sea/world { World }
 import ./barreleye
 import ./camera { ring_radius }
-import ./hunt
 import ./night
+import ./puffs
+import ./rings { Line, Ring }
 import ./roots as trails
 import ./scene { Scene, grid_of }
 import ./specks
 import ./squid
 import ./water
+import ./wedges
 
 const glow_height = 200
 const glow_samples = 24
@@ -61,7 +63,7 @@ pub fn draw(
     trails.draw_marks(edit pass, scene, chosen, world, 1)
 
     // The hunters' rings go over the glow, so the viewer's looks just as it does in the inset.
-    hunt.draw_rings(edit pass, scene, hunt.target_rings(world.hunters, world.swarm.squid, scene))
+    rings.draw(edit pass, scene, rings.around_targets(world.hunters, world.swarm.squid, scene))
   })
 }
 
@@ -71,21 +73,21 @@ fn draw_sea(edit pass: RenderPass, scene: Scene, world: World, roots: Roots, str
   pass.fill(pixel => water.backdrop(scene, surface, plumes, pixel.position_2d()))
   night.draw_moon_and_clouds(edit pass, scene, world.sky)
   specks.draw(edit pass, scene, surface, world.swarm.ledger)
-  hunt.draw_wedges(edit pass, scene, world.hunters)
+  wedges.draw(edit pass, scene, world.hunters)
   trails.draw_threads(edit pass, scene, roots, world, strength)
   squid.draw(edit pass, scene, world.swarm, world.hunters[0].target?.squid)
   barreleye.draw(edit pass, scene, world.hunters, world.sky)
-  hunt.draw_ink(edit pass, world.ink)
+  puffs.draw(edit pass, world.ink)
 }
 
 fn mark(edit pass: RenderPass, scene: Scene, followed: Squid) {
-  ring = hunt.Ring {
+  ring = Ring {
     at: followed.at - followed.velocity * scene.lag,
     radius: ring_radius,
-    line: hunt.Line { color: shading.gray(0.9), width: 1.6 },
+    line: Line { color: shading.gray(0.9), width: 1.6 },
   }
 
-  hunt.draw_rings(edit pass, scene, [ring])
+  rings.draw(edit pass, scene, [ring])
 }
 
 // A small, blurred copy of whatever is brighter than `threshold`. The radius is a share of the

@@ -3,7 +3,7 @@ fn squid_at(x: F32, y: F32, contrast: Contrast) -> Squid {
 }
 
 // The squid that it catches first, if it catches any in time.
-fn hunt(edit hunter: Hunter, swarm: [Squid], seconds: Size) -> SquidId? {
+fn first_catch(edit hunter: Hunter, swarm: [Squid], seconds: Size) -> SquidId? {
   for _ in 0..seconds * extent.ticks_per_second {
     if hunter.chase(swarm, 0) is some(prey) { return prey }
     hunter.look(swarm)
@@ -17,7 +17,7 @@ test "a hunter passes over a near, faint error and a perfect match, to catch a f
   var hunter = Hunter(vec2(100, 60))
   swarm = [squid_at(100, 59, 0), squid_at(100, 55, 300), squid_at(112, 20, stark)]
 
-  expect hunt(edit hunter, swarm, 5) == 2
+  expect first_catch(edit hunter, swarm, 5) == 2
   expect hunter.meals == 1 and hunter.move == :sated and hunter.target is none
 }
 
@@ -60,24 +60,24 @@ test "among dark and bright errors it picks the starkest, and keeps that until i
 
 test "a squid that mends its lamp in the middle of a strike is spared" {
   var hunter = Hunter(vec2(100, 60))
-  expect hunt(edit hunter, [squid_at(100, 16, 900)], 2) is none
+  expect first_catch(edit hunter, [squid_at(100, 16, 900)], 2) is none
   expect hunter.move == :striking
 
-  expect hunt(edit hunter, [squid_at(100, 16, 0)], 8) is none
+  expect first_catch(edit hunter, [squid_at(100, 16, 0)], 8) is none
   expect hunter.move == :watching and hunter.at.y > 55
 }
 
 test "after a meal it lets even a stark error be for a while" {
   var hunter = Hunter(vec2(100, 60))
   swarm = [squid_at(100, 50, 900)]
-  expect hunt(edit hunter, swarm, 3) == 0
-  expect hunt(edit hunter, swarm, 6) is none
-  expect hunt(edit hunter, swarm, 3) == 0
+  expect first_catch(edit hunter, swarm, 3) == 0
+  expect first_catch(edit hunter, swarm, 6) is none
+  expect first_catch(edit hunter, swarm, 3) == 0
 }
 
 test "a hunter that loses its prey to another stares afresh at the hatchling that has its id" {
   var hunter = Hunter(vec2(100, 80))
-  expect hunt(edit hunter, [squid_at(100, 36, 900)], 2) is none
+  expect first_catch(edit hunter, [squid_at(100, 36, 900)], 2) is none
   expect hunter.move == :striking
 
   hunter.lose(0)
@@ -115,28 +115,28 @@ test "on a hunt it swims just as it does when it's led, and keeps up with a squi
 test "it waits under a quarry that's hidden, and has to stare at it once it shows" {
   var hunter = Hunter(vec2(100, 60))
   hunter.send_after(0)
-  expect hunt(edit hunter, [squid_at(150, 20, each(0, 179, -179))], 10) is none
+  expect first_catch(edit hunter, [squid_at(150, 20, each(0, 179, -179))], 10) is none
   expect hunter.target is none and hunter.quarry == 0
 
-  expect hunt(edit hunter, [squid_at(150, 20, 180)], 1) is none and hunter.move == :staring
-  expect hunt(edit hunter, [squid_at(150, 20, 180)], 2) == 0
+  expect first_catch(edit hunter, [squid_at(150, 20, 180)], 1) is none and hunter.move == :staring
+  expect first_catch(edit hunter, [squid_at(150, 20, 180)], 2) == 0
 }
 
 test "it gets to a quarry in any corner of the sea, even one that's right below it" {
   var hunter = Hunter(vec2(0, 40))
   hunter.send_after(0)
-  expect hunt(edit hunter, [squid_at(each(F32(0), 200), each(F32(1), 80), 900)], 7) == 0
+  expect first_catch(edit hunter, [squid_at(each(F32(0), 200), each(F32(1), 80), 900)], 7) == 0
 }
 
 test "it takes a starker squid over its quarry, and the hunt goes on after its rest" {
   var hunter = Hunter(vec2(100, 30))
   hunter.send_after(0)
-  expect hunt(edit hunter, [squid_at(100, 20, 500), squid_at(101, 10, 900)], 4) == 1
+  expect first_catch(edit hunter, [squid_at(100, 20, 500), squid_at(101, 10, 900)], 4) == 1
   hunter.lose(1)
   expect hunter.quarry == 0
 
-  expect hunt(edit hunter, [squid_at(100, 20, 500)], 7) is none
-  expect hunt(edit hunter, [squid_at(100, 20, 500)], 2) == 0
+  expect first_catch(edit hunter, [squid_at(100, 20, 500)], 7) is none
+  expect first_catch(edit hunter, [squid_at(100, 20, 500)], 2) == 0
 }
 
 test "whether it's about to strike at another squid or has begun to, a hunt takes it away" {
@@ -149,24 +149,24 @@ test "whether it's about to strike at another squid or has begun to, a hunt take
 
   quarry = each(SquidId(1), 2)
   hunter.send_after(quarry)
-  expect hunt(edit hunter, swarm, 3) is none
+  expect first_catch(edit hunter, swarm, 3) is none
   expect (hunter.at - extent.inside(swarm[quarry].at + vec2(0, 10))).length() < 1
 }
 
 test "a strike at its quarry goes on when a hunt starts, and goes back to a stare when one ends" {
   swarm = [squid_at(100, 20, 900)]
   var hunter = Hunter(vec2(100, 60))
-  expect hunt(edit hunter, swarm, 2) is none
+  expect first_catch(edit hunter, swarm, 2) is none
   hunter.send_after(0)
   expect hunter.move == :striking
 
   hunter.call_off()
-  expect hunt(edit hunter, swarm, 1) is none and hunter.move == :staring
+  expect first_catch(edit hunter, swarm, 1) is none and hunter.move == :staring
 }
 
 test "it sets off while it's swallowing a catch, and rests for just as long" {
   var sent = Hunter(vec2(100, 60))
-  expect hunt(edit sent, [squid_at(100, 50, 900)], 3) == 0
+  expect first_catch(edit sent, [squid_at(100, 50, 900)], 3) == 0
   var left_alone = copy sent
   sent.send_after(0)
 
@@ -187,11 +187,11 @@ test "it sets off while it's swallowing a catch, and rests for just as long" {
 test "when a hunt is called off, it stays around where it was then" {
   swarm = [squid_at(190, 20, 0)]
   var hunter = Hunter(vec2(20, 60))
-  expect hunt(edit hunter, swarm, 30) is none
+  expect first_catch(edit hunter, swarm, 30) is none
   hunter.send_after(0)
-  expect hunt(edit hunter, swarm, 1) is none
+  expect first_catch(edit hunter, swarm, 1) is none
   place = copy hunter.at
 
   hunter.call_off()
-  expect hunt(edit hunter, swarm, 5) is none and (hunter.at - place).length() < 1
+  expect first_catch(edit hunter, swarm, 5) is none and (hunter.at - place).length() < 1
 }

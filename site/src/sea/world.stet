@@ -134,14 +134,14 @@ pub fn World.step(edit self) {
 
   @swarm.step(@sky, @hunters.map(hunter => hunter.threat()), others, time)
 
-  // The claim about glare holds already, and the hunt leaves ink in place of each squid that it
-  // takes.
+  // The claim about glare holds already, and the hunters leave ink in place of each squid that
+  // they take.
   prove every cell in 0..glare.cell_count {
     @swarm.glare[cell] == 0 or has_mistake_above(cell / glare.columns, old self, @swarm, @ink)
   }
 
   spec (uneaten, older) = (@swarm, @ink)
-  @just_eaten = hunt(edit @hunters, edit @swarm, edit @ink, @sky, time)
+  @just_eaten = take_turns(edit @hunters, edit @swarm, edit @ink, @sky, time)
   prove every k in 0..older.size { identical(@ink[k].at, older[k].at) }
   prove every id in @just_eaten {
     any puff in @ink { identical(puff.at, uneaten.squid[id].at) }
@@ -150,7 +150,7 @@ pub fn World.step(edit self) {
 
 // Gives each hunter its turn, and returns the squid that were eaten. The hunters only look once all
 // the catches are made, so none is left watching a squid that has gone.
-fn hunt(
+fn take_turns(
   edit hunters: [Hunter; 3],
   edit swarm: Swarm,
   edit puffs: List<Puff>,

@@ -259,12 +259,12 @@ test "under any moon, the glare is that of the squid, the hunters and the ink, a
 
 test "squid make way for a hunter" {
   place = vec2(85, 33)
-  var calm = World(), hunted = World()
-  hunted.hold(finger, :hunter, place)
+  var calm = World(), disturbed = World()
+  disturbed.hold(finger, :hunter, place)
   run_for(edit calm, 2)
-  run_for(edit hunted, 2)
+  run_for(edit disturbed, 2)
 
-  expect count_near(hunted, place) < count_near(calm, place) / 2
+  expect count_near(disturbed, place) < count_near(calm, place) / 2
 }
 
 fn count_near(world: World, place: Vec2) -> Int {
