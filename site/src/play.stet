@@ -8,14 +8,14 @@ import ./diary { Diary }
 import ./draw/camera { Lens, Span }
 import ./draw/inset
 import ./draw/picture
-import ./draw/roots as drawing
+import ./draw/threads
 import ./report { Report }
 import ./rules/energy { SquidId }
 import ./rules/roots { Roots }
 import ./rules/tally { Tally }
 import ./rules/trail { Trail }
 import ./sea/extent { tick_seconds }
-import ./sea/trails as tracing
+import ./sea/tracing
 import ./sea/world { World }
 import ./story { Story, describe_fate }
 
@@ -131,7 +131,7 @@ fn step() {
 fn frame_trail(subject: Vec2, lag: F32, seconds: F32) {
   if not @shows_trails { return @lens.frame(none, seconds) }
 
-  @lens.frame(@way_up.map(caster => drawing.place_of(caster, @world, lag) - subject), seconds)
+  @lens.frame(@way_up.map(caster => threads.place_of(caster, @world, lag) - subject), seconds)
 }
 
 fn measure_clearing() {

@@ -12,7 +12,7 @@ import ./camera { ring_radius }
 import ./night
 import ./puffs
 import ./rings { Line, Ring }
-import ./roots as trails
+import ./threads
 import ./scene { Scene, grid_of }
 import ./specks
 import ./squid
@@ -58,9 +58,9 @@ pub fn draw(
     })
 
     pass.camera = camera
-    trails.draw_marks(edit pass, scene, roots, world, strength)
-    trails.draw_bold_threads(edit pass, scene, chosen, world)
-    trails.draw_marks(edit pass, scene, chosen, world, 1)
+    threads.draw_marks(edit pass, scene, roots, world, strength)
+    threads.draw_bold(edit pass, scene, chosen, world)
+    threads.draw_marks(edit pass, scene, chosen, world, 1)
 
     // The hunters' rings go over the glow, so the viewer's looks just as it does in the inset.
     rings.draw(edit pass, scene, rings.around_targets(world.hunters, world.swarm.squid, scene))
@@ -74,7 +74,7 @@ fn draw_sea(edit pass: RenderPass, scene: Scene, world: World, roots: Roots, str
   night.draw_moon_and_clouds(edit pass, scene, world.sky)
   specks.draw(edit pass, scene, surface, world.swarm.ledger)
   wedges.draw(edit pass, scene, world.hunters)
-  trails.draw_threads(edit pass, scene, roots, world, strength)
+  threads.draw(edit pass, scene, roots, world, strength)
   squid.draw(edit pass, scene, world.swarm, world.hunters[0].target?.squid)
   barreleye.draw(edit pass, scene, world.hunters, world.sky)
   puffs.draw(edit pass, world.ink)

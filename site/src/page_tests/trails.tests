@@ -3,12 +3,12 @@ import shading { Vec2, vec2 }
 import test_tabs { BrowserTab, TestColor, becomes_true, css, open_tab, role, wait }
 import ../diary { Diary }
 import ../draw/camera { Lens, Span }
-import ../draw/roots as drawing
+import ../draw/threads
 import ../rules/roots { Roots }
 import ../rules/source { Shade }
 import ../rules/tally { Tally }
 import ../rules/trail { Cause }
-import ../sea/trails as tracing
+import ../sea/tracing
 import ../sea/world { World }
 import ./pixels { across_inset_ring, brightness, look }
 import ./twins { cause_of, open_with_twin, tallest_trail }
@@ -139,13 +139,13 @@ test "trails draw purple and gold threads and mark their causes, and leave the i
   for shade in Shade.all {
     ends = expected.threads
       .filter(thread => thread.shade == shade)
-      .map(thread => (drawing.place_of(thread.from, twin, 0), drawing.place_of(thread.to, twin, 0)))
+      .map(thread => (threads.place_of(thread.from, twin, 0), threads.place_of(thread.to, twin, 0)))
       .filter(((from, _)) => 25 < from.x < 175 and from.y < 50)
     (from, to) = ends.max_by(((from, to)) => from.y - to.y) else panic("there's no thread")
     places.push(from.mix(to, 0.5))
   }
 
-  causes = expected.marks.map(mark => drawing.place_of(mark.on, twin, 0))
+  causes = expected.marks.map(mark => threads.place_of(mark.on, twin, 0))
   places.push((causes.min_by(at => (at.x - 100).abs()) else panic("there's no mark")) - vec2(0, 1))
 
   look(tab)
@@ -198,7 +198,7 @@ test "the window comes to hold a followed squid and its cause, with a bold trail
   // The same lens as the page's, to say where the trail is in the window.
   (box, window) = (tab.bounding_box(css(".clearing")), vec2(960, 630))
   (corner, size) = (vec2(F32(box.x), F32(box.y)), vec2(F32(box.width), F32(box.height)))
-  places = [squid] + trail.steps.map(step => drawing.place_of(step.by, twin, 0))
+  places = [squid] + trail.steps.map(step => threads.place_of(step.by, twin, 0))
   var same_lens = Lens()
   same_lens.clearing = Span { low: corner / window, high: (corner + size) / window }
   same_lens.track(squid, 4)

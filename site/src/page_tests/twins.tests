@@ -1,11 +1,11 @@
 // Helpers for the page's tests of trails. A tab can't be asked where its squid are, so a test runs
 // a twin of the page's sea and asks that.
 import test_tabs { BrowserTab, wait }
-import ../draw/roots as drawing
+import ../draw/threads
 import ../report { Report }
 import ../rules/source { Caster }
 import ../rules/trail { Trail }
-import ../sea/trails as tracing
+import ../sea/tracing
 import ../sea/world { World }
 import ./visit { counts_in, open_paused, usual }
 
@@ -32,7 +32,7 @@ pub fn tallest_trail(twin: World) -> Trail {
   tracing.showing(twin)
       .filter(trail => trail.steps.size >= 3 and cause_of(trail) is :squid(_))
       .max_by(
-        trail => twin.swarm.squid[trail.squid].at.y - drawing.place_of(cause_of(trail), twin, 0).y
+        trail => twin.swarm.squid[trail.squid].at.y - threads.place_of(cause_of(trail), twin, 0).y
       )
     else panic("there's no such trail")
 }

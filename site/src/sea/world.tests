@@ -2,7 +2,7 @@ import ../rules/energy { squid_count }
 import ../rules/gaze
 import ../rules/lamp
 import ../rules/light
-import ./trails
+import ./tracing
 
 const finger = Holder.pointer(1)
 
@@ -459,7 +459,7 @@ test "with no pause, the same play always gives the same lamps, energy, targets 
     }
 
     world.step()
-    if shows_trails { _ = (trails.showing(world), trails.of_catches(world)) }
+    if shows_trails { _ = (tracing.showing(world), tracing.of_catches(world)) }
     targets += world.hunters.sum(hunter => Int(hunter.target?.squid else 0))
     catches.extend(world.just_eaten.map(id => (tick, id)))
   }

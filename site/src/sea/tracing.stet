@@ -1,5 +1,5 @@
-// The trails in the sea, as the latest tick left it. They only look, and the world never asks for
-// them.
+// Traces the trails in the sea, as the latest tick left it. It only looks, and the world never asks
+// for it.
 import ../rules/energy { Account, squid_count }
 import ../rules/excuse { Excuse }
 import ../rules/gaze

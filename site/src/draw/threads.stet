@@ -1,4 +1,4 @@
-// Trails, which hang from their causes like roots.
+// The threads that run along the trails, and the marks over their causes.
 import gpu
 import graphics { RenderPass }
 import shading { Quad, Rgb, Rgba, Vec2, abs, black, clamp, ln, rgb, saturate, vec2, white }
@@ -37,13 +37,7 @@ pub fn place_of(caster: Caster, world: World, lag: F32) -> Vec2 {
 
 // These go under the squid, and are fainter than they are. A thread is thicker the more trails run
 // along it.
-pub fn draw_threads(
-  edit pass: RenderPass,
-  scene: Scene,
-  roots: Roots,
-  world: World,
-  strength: F32,
-) {
+pub fn draw(edit pass: RenderPass, scene: Scene, roots: Roots, world: World, strength: F32) {
   finest = clamp(0.055, scene.pixel * 0.25, scene.pixel * 0.9)
   draw_strokes(edit pass, scene, roots.threads.map(thread => Stroke {
     from: place_of(thread.from, world, scene.lag),
@@ -54,7 +48,7 @@ pub fn draw_threads(
 }
 
 // The followed squid's threads are pale, with a black border that keeps them plain in a crowd.
-pub fn draw_bold_threads(edit pass: RenderPass, scene: Scene, roots: Roots, world: World) {
+pub fn draw_bold(edit pass: RenderPass, scene: Scene, roots: Roots, world: World) {
   lines = roots.threads.map(thread => Stroke {
     from: place_of(thread.from, world, scene.lag),
     to: place_of(thread.to, world, scene.lag),
