@@ -46,17 +46,13 @@ pub fn Diary.verdict(self) -> Text {
 
 // A hatchling has yet to see anything, which looks like copying. Its trail knows better.
 fn Diary.excuse(self) -> Excuse {
-  if @story?.trail is some(trail) and trail.steps.is_empty() and trail.cause == :slow_lamp {
-    return :slow
-  }
-
-  Excuse.of(@account, @seen, @water)
+  if @story?.is_catching_up() == true { :slow_lamp } else { Excuse.of(@account, @seen, @water) }
 }
 
 table describe_excuse(excuse: Excuse) -> Str {
-  :broke  => "it's out of energy"
-  :misled => "it's copying what's above it"
-  :slow   => "its lamp is catching up"
+  :no_energy => "it's out of energy"
+  :copying   => "it's copying what's above it"
+  :slow_lamp => "its lamp is catching up"
 }
 
 fn verdict(water: Light, seen: Light, lit: Light, reserve: energy.Reserve) -> Text {

@@ -29,6 +29,11 @@ pub fn Story.origin(self) -> Text? {
   if trail.steps.is_empty() { none } else { "It {describe_start(trail)}" }
 }
 
+// Whether it shows, and its trail ends at once at its own lamp.
+pub fn Story.is_catching_up(self) -> Bool {
+  @trail is some(trail) and trail.steps.is_empty() and trail.cause == :slow_lamp
+}
+
 // The squid that began it, unless that has just been eaten.
 pub fn Story.culprit(self) -> SquidId? {
   if (try @trail).steps.last()?.by is some(:squid(id)) { id } else { none }

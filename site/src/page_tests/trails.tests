@@ -174,9 +174,9 @@ test "the card of a squid that's copying leads to its cause, and the sea stays p
 
   tab.click("Follow the cause")
   :squid(cause) = cause_of(trail) else panic("it's a squid")
-  misled =
+  reach =
     tracing.showing(twin).count(other => cause_of(other) == :squid(cause) and other.squid != cause)
-  expect misled >= 1 and tab.texts(css(".reach")) == ["It misleads {misled} squid"]
+  expect reach >= 1 and tab.texts(css(".reach")) == ["It misleads {reach} squid"]
   expect tab.texts(css(".verdict")) == [Diary.of(twin, cause, none).verdict()]
   expect is_paused(tab) and not tab.is_visible("Follow the cause")
 

@@ -51,7 +51,7 @@ pub fn Stage.witnesses(self) -> List<Witness> {
     none => Witness {
       belly: Belly { cell: cell_at(0, 79), contrast: 0 },
       contrast: 0,
-      excuse: :slow,
+      excuse: :slow_lamp,
     }
   })
 }

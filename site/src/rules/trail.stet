@@ -117,7 +117,7 @@ fn is_copying(caster: Caster, shade: Shade, squid: [Witness]) -> Bool {
   proved require squid.size == squid_count
 
   caster is :squid(id) | :eaten(id, _)
-    and squid[id].excuse == :misled
+    and squid[id].excuse == :copying
     and Shade.of(squid[id].contrast) == shade
 }
 
@@ -129,7 +129,7 @@ fn blame(last: Caster, shade: Shade, squid: [Witness]) -> Cause {
   match last {
     :hunter(_) => :shadow
     :ink(_, _) => :ink
-    :squid(id) | :eaten(id, _) if shade == :dark and squid[id].excuse == :broke => :no_energy
+    :squid(id) | :eaten(id, _) if shade == :dark and squid[id].excuse == :no_energy => :no_energy
     else => :slow_lamp
   }
 }

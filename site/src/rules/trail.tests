@@ -9,7 +9,7 @@ fn trails(sea: Stage) -> List<Text> { sea.trails().map(trail => describe(sea, tr
 
 fn percents(sea: Stage) -> List<Int> { sea.actors.map(actor => actor.contrast() / 10) }
 
-fn misled(sea: Stage) -> List<Int> {
+fn reach_of_each(sea: Stage) -> List<Int> {
   all = sea.trails()
   sea.actors.map(actor => all.count(trail => trail.reaches(sea.id(actor.name))))
 }
@@ -24,14 +24,14 @@ test "a column of squid is traced to the one at its top that's out of energy" {
     "D C B A: dark, no_energy",
   ]
 
-  expect misled(sea) == [3, 2, 1, 0, 0]
+  expect reach_of_each(sea) == [3, 2, 1, 0, 0]
 }
 
 test "a trail goes on through a squid that's copying too faintly to show" {
   sea = stage.longer_column()
   expect sea.actors[5].account.lamp == 784 and percents(sea)[4..] == [-11, -18]
   expect trails(sea)[4..] == ["F E D C B A: dark, no_energy"]
-  expect misled(sea) == [4, 3, 2, 1, 1, 0]
+  expect reach_of_each(sea) == [4, 3, 2, 1, 1, 0]
 }
 
 test "the source is the one that adds the most, and not the nearest" {
@@ -42,12 +42,12 @@ test "the source is the one that adds the most, and not the nearest" {
   (sea.actors[1].depth, sea.actors[1].aside) = (12, 0)
   sea.run(150)
   expect trails(sea) == ["A: dark, no_energy", "N: dark, no_energy", "X N: dark, no_energy"]
-  expect misled(sea) == [0, 1, 0]
+  expect reach_of_each(sea) == [0, 1, 0]
 }
 
 test "a squid that was a perfect match isn't on the trail, though it has begun to copy" {
   sea = stage.past_a_match()
-  expect percents(sea)[2] == 29 and sea.witnesses()[1].excuse == :misled
+  expect percents(sea)[2] == 29 and sea.witnesses()[1].excuse == :copying
   expect trails(sea) == ["A: bright, slow_lamp", "X A: bright, slow_lamp"]
 }
 
@@ -56,7 +56,7 @@ test "a bright squid isn't blamed for a dark mistake" {
   sea.run(1)
   expect percents(sea)[2] == -31
   expect trails(sea) == ["G: bright, slow_lamp", "A: dark, no_energy", "X A: dark, no_energy"]
-  expect misled(sea) == [0, 1, 0]
+  expect reach_of_each(sea) == [0, 1, 0]
 }
 
 test "a trail can end at a hunter's shadow, or at ink" {

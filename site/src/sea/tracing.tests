@@ -15,7 +15,7 @@ test "trails are found from just what cast the tick's glare, and each squid that
     if tick % 20 != 0 and world.just_eaten.is_empty() { continue }
 
     for id in 0..squid_count {
-      expect tracer.trace(id).steps.is_empty() == (tracer.squid[id].excuse != :misled)
+      expect tracer.trace(id).steps.is_empty() == (tracer.squid[id].excuse != :copying)
     }
   }
 
