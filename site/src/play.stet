@@ -14,7 +14,7 @@ import ./rules/energy { SquidId }
 import ./rules/roots { Roots }
 import ./rules/tally { Tally }
 import ./rules/trail { Trail }
-import ./sea/extent { tick_seconds }
+import ./sea/extent { between_ticks, tick_seconds }
 import ./sea/tracing
 import ./sea/world { World }
 import ./story { Story, describe_fate }
@@ -104,7 +104,9 @@ task animate {
       lag += tick_seconds
     }
 
-    subject = @followed.map(id => @world.swarm.squid[id].at - @world.swarm.squid[id].velocity * lag)
+    subject = @followed.map(
+      id => between_ticks(@world.swarm.squid[id].at, @world.swarm.squid[id].velocity, lag)
+    )
     @lens.track(subject, seconds)
     frame_trail(subject else Vec2.zero(), lag, seconds)
     measure_clearing()

@@ -6,6 +6,7 @@ import shading {
   Quad, Rgb, Rgba, Vec2, abs, clamp, direction, exp, fract, floor, mix, rgb, saturate, sin,
   smoothstep, sqrt, vec2,
 }
+import ../sea/extent { between_ticks }
 import ../sea/hunter { Hunter }
 import ../sea/sky { Sky }
 import ./palette { hunter_green, tint }
@@ -43,7 +44,7 @@ pub fn draw(edit pass: RenderPass, scene: Scene, hunters: [Hunter], above: Sky) 
 
 fn figure_of(hunter: Hunter, size: F32, scene: Scene, above: Sky) -> Figure {
   Figure {
-    at: hunter.at - hunter.velocity * scene.lag,
+    at: between_ticks(hunter.at, hunter.velocity, scene.lag),
     size,
     facing: hunter.facing,
     pitch: (-hunter.velocity.y).atan2(abs(hunter.velocity.x) + 9),

@@ -9,6 +9,7 @@ import shading {
 }
 import ../rules/energy { SquidId }
 import ../rules/gaze
+import ../sea/extent { between_ticks }
 import ../sea/hunter { Hunter, half_view }
 import ../sea/squid { Squid }
 import ../sea/world { World }
@@ -86,7 +87,7 @@ fn spots(hunter: Hunter, swarm: [Squid], scene: Scene) -> List<Spot> {
 // The sea is flat, so only a spot's x and its size mean anything. Each squid is given a lane of its
 // own down the disk, which keeps them from all being drawn in one line.
 fn spot_of(id: SquidId, squid: Squid, hunter: Hunter, scene: Scene) -> Spot {
-  offset = squid.at - hunter.at - (squid.velocity - hunter.velocity) * scene.lag
+  offset = between_ticks(squid.at - hunter.at, squid.velocity - hunter.velocity, scene.lag)
   half_width = half_view(max(-offset.y, 0))
 
   // A frame is a little behind the tick, when a squid may have been just outside the wedge.

@@ -5,6 +5,7 @@ import shading {
   Quad, Rgb, Rgba, Vec2, abs, cos, exp, floor, mix, noise, random, rgb, saturate, sin, smoothstep,
   sqrt, vec2,
 }
+import ../sea/extent { between_ticks }
 import ../sea/sky { Cloud, Sky, moon_at, moon_radius }
 import ./scene { Scene, billows, surface_light }
 
@@ -62,7 +63,7 @@ pub fn draw_moon_and_clouds(edit pass: RenderPass, scene: Scene, sky: Sky) {
     gpu.Buffer.of(sky.clouds),
     :alpha,
     cloud => Quad.rectangle(
-      cloud.at - vec2(cloud.speed * scene.lag, 0),
+      between_ticks(cloud.at, vec2(cloud.speed, 0), scene.lag),
       vec2(cloud.half_width * 2.9, 19),
       0,
     ),

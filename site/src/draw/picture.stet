@@ -5,7 +5,7 @@ import shading { Camera2d, Rgb, Vec2, black, direction, exp, fract, transparent,
 import ../rules/energy { SquidId }
 import ../rules/glare
 import ../rules/roots { Roots }
-import ../sea/squid as animal { Squid }
+import ../sea/extent { between_ticks }
 import ../sea/world { World }
 import ./barreleye
 import ./camera { ring_radius }
@@ -41,7 +41,7 @@ pub fn draw(
   sharp = frame.render_to_texture(frame.width, frame.height, transparent, (edit pass) => {
     pass.camera = camera
     draw_sea(edit pass, scene, world, roots, strength)
-    if followed is some(id) { mark(edit pass, scene, world.swarm.squid[id]) }
+    if followed is some(id) { ring_followed(edit pass, scene, world, id) }
   })
 
   // The first blur gathers the bright things, and the second smooths and widens the first.
@@ -80,9 +80,10 @@ fn draw_sea(edit pass: RenderPass, scene: Scene, world: World, roots: Roots, str
   puffs.draw(edit pass, world.ink)
 }
 
-fn mark(edit pass: RenderPass, scene: Scene, followed: Squid) {
+fn ring_followed(edit pass: RenderPass, scene: Scene, world: World, id: SquidId) {
+  followed = world.swarm.squid[id]
   ring = Ring {
-    at: followed.at - followed.velocity * scene.lag,
+    at: between_ticks(followed.at, followed.velocity, scene.lag),
     radius: ring_radius,
     line: Line { color: shading.gray(0.9), width: 1.6 },
   }

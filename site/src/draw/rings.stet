@@ -2,6 +2,7 @@
 import gpu
 import graphics { RenderPass }
 import shading { Quad, Rgb, Rgba, Vec2, abs, rgb, saturate, sin }
+import ../sea/extent { between_ticks }
 import ../sea/hunter { Hunter }
 import ../sea/squid { Squid }
 import ./palette { hunter_green }
@@ -34,7 +35,7 @@ pub fn around_targets(hunters: [Hunter], swarm: [Squid], scene: Scene) -> List<R
   for k, hunter in reverse hunters {
     prey = swarm[(hunter.target else continue).squid]
     rings.push(Ring {
-      at: prey.at - prey.velocity * scene.lag,
+      at: between_ticks(prey.at, prey.velocity, scene.lag),
       radius: 1.4 * ring_size(hunter),
       line: if k == 0 { bold } else { dashed },
     })

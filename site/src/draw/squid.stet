@@ -6,6 +6,7 @@ import shading {
   Quad, Rgb, Rgba, Vec2, abs, clamp, cos, exp, mix, rgb, saturate, sin, smoothstep, sqrt, vec2,
 }
 import ../rules/energy { SquidId }
+import ../sea/extent { between_ticks }
 import ../sea/sky
 import ../sea/swarm { Swarm }
 import ./palette { matched, plainness, tint, too_bright, too_dark }
@@ -32,7 +33,7 @@ fn figures_of(swarm: Swarm, target: SquidId?, scene: Scene) -> List<Figure> {
   var figures = List.filled_by(swarm.squid.size, id => {
     squid = swarm.squid[id]
     Figure {
-      at: squid.at - squid.velocity * scene.lag,
+      at: between_ticks(squid.at, squid.velocity, scene.lag),
       forward: vec2(squid.facing * (abs(squid.velocity.x) + 2.2), squid.velocity.y)
           .normalize_or_zero()
         * mix(0.75, 1.1, squid.nerve),

@@ -4,7 +4,7 @@ import graphics { RenderPass }
 import shading { Quad, Rgb, Rgba, Vec2, abs, black, clamp, ln, rgb, saturate, vec2, white }
 import ../rules/roots { Roots }
 import ../rules/source { Caster, Shade }
-import ../sea/extent
+import ../sea/extent { between_ticks }
 import ../sea/world { World }
 import ./palette { too_bright }
 import ./scene { Scene }
@@ -26,10 +26,10 @@ data Arrowhead { tip: Vec2, height: F32, color: Rgba }
 // The trails may be a few ticks old, but their threads keep hold of whatever has moved since.
 pub fn place_of(caster: Caster, world: World, lag: F32) -> Vec2 {
   match caster {
-    :squid(id) => world.swarm.squid[id].at - world.swarm.squid[id].velocity * lag
+    :squid(id) => between_ticks(world.swarm.squid[id].at, world.swarm.squid[id].velocity, lag)
     :hunter(k) => {
       hunter = world.hunters[k]
-      hunter.at - hunter.velocity * lag + vec2(hunter.facing * -1.5, 1)
+      between_ticks(hunter.at, hunter.velocity, lag) + vec2(hunter.facing * -1.5, 1)
     }
     :eaten(_, cell) | :ink(_, cell) => extent.middle_of(cell)
   }
