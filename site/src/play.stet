@@ -15,6 +15,7 @@ import ./rules/roots { Roots }
 import ./rules/tally { Tally }
 import ./rules/trail { Trail }
 import ./sea/extent { between_ticks, tick_seconds }
+import ./sea/hunter { viewers_hunter }
 import ./sea/tracing
 import ./sea/world { World }
 import ./story { Story, describe_fate }
@@ -199,7 +200,7 @@ pub fn toggle_trails() {
 pub fn toggle_following() {
   if @followed is not none { return follow(none) }
 
-  hunter = @world.hunters[0]
+  hunter = @world.hunters[viewers_hunter]
   target = if @shows_trails { hunter.target?.squid } else { none }
   follow(target else @world.swarm.nearest(hunter.at))
 }
@@ -226,7 +227,7 @@ pub fn blow(direction: F32) {
 pub action nudge_hunter(direction: Vec2) {
   restart if running
 
-  at = @world.hunters[0].at
+  at = @world.hunters[viewers_hunter].at
   goal = at + direction * nudge_distance
   is_hunting_unseen = @is_hunting and in_window(at) != at
   @world.hold(:keys, :hunter, if is_hunting_unseen { goal } else { in_window(goal) })

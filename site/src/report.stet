@@ -1,7 +1,7 @@
 // What the page says about the world, in numbers and in words.
 import ./rules/light { Contrast }
 import ./sea/census { Census }
-import ./sea/hunter { Move }
+import ./sea/hunter { Move, viewers_hunter }
 import ./sea/world { World }
 
 // `swarm` counts all the squid, and `overhead` those above the viewer's hunter.
@@ -14,7 +14,7 @@ pub data Report {
 }
 
 pub fn Report.of(world: World) -> Report {
-  hunter = world.hunters[0]
+  hunter = world.hunters[viewers_hunter]
   Report {
     swarm: Census.of(world.swarm.squid.map(squid => squid.contrast)),
     overhead: Census.of(hunter.in_view.map(seen => seen.contrast)),

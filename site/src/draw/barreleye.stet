@@ -7,7 +7,7 @@ import shading {
   smoothstep, sqrt, vec2,
 }
 import ../sea/extent { between_ticks }
-import ../sea/hunter { Hunter }
+import ../sea/hunter { Hunter, viewers_hunter }
 import ../sea/sky { Sky }
 import ./palette { hunter_green, tint }
 import ./scene { Scene }
@@ -28,11 +28,11 @@ data Figure {
   light: F32,
 }
 
-// The first hunter is the viewer's, so it's the largest, and is drawn in front.
+// They're drawn from last to first, which puts the viewer's in front.
 pub fn draw(edit pass: RenderPass, scene: Scene, hunters: [Hunter], above: Sky) {
   figures = List.filled_by(
     hunters.size,
-    k => figure_of(hunters[k], if k == 0 { 1 } else { 0.7 }, scene, above),
+    k => figure_of(hunters[k], if k == viewers_hunter { 1 } else { 0.7 }, scene, above),
   )
   pass.draw_quads(
     gpu.Buffer.of(figures.reversed()),

@@ -10,7 +10,7 @@ import shading {
 import ../rules/energy { SquidId }
 import ../rules/gaze
 import ../sea/extent { between_ticks }
-import ../sea/hunter { Hunter, half_view }
+import ../sea/hunter { Hunter, half_view, viewers_hunter }
 import ../sea/squid { Squid }
 import ../sea/world { World }
 import ./palette { too_bright, too_dark }
@@ -30,7 +30,7 @@ data Spot { squid: SquidId, is_dark: Bool, is_target: Bool, at: Vec2, forward: V
 pub fn draw(canvas: HTMLCanvasElement, world: World, lag: F32) {
   frame = Frame.new(canvas)
   scene = Scene.new(world, camera, frame.height, lag)
-  hunter = world.hunters[0]
+  hunter = world.hunters[viewers_hunter]
   surface = grid_of(world.sky.surface, world.sky.surface.size)
   eyes_x = hunter.at.x
   frame.render_to_screen(black, (edit pass) => {

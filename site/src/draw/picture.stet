@@ -6,6 +6,7 @@ import ../rules/energy { SquidId }
 import ../rules/glare
 import ../rules/roots { Roots }
 import ../sea/extent { between_ticks }
+import ../sea/hunter { viewers_hunter }
 import ../sea/world { World }
 import ./barreleye
 import ./camera { ring_radius }
@@ -75,7 +76,7 @@ fn draw_sea(edit pass: RenderPass, scene: Scene, world: World, roots: Roots, str
   specks.draw(edit pass, scene, surface, world.swarm.ledger)
   wedges.draw(edit pass, scene, world.hunters)
   threads.draw(edit pass, scene, roots, world, strength)
-  squid.draw(edit pass, scene, world.swarm, world.hunters[0].target?.squid)
+  squid.draw(edit pass, scene, world.swarm, world.hunters[viewers_hunter].target?.squid)
   barreleye.draw(edit pass, scene, world.hunters, world.sky)
   puffs.draw(edit pass, world.ink)
 }

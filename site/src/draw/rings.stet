@@ -3,7 +3,7 @@ import gpu
 import graphics { RenderPass }
 import shading { Quad, Rgb, Rgba, Vec2, abs, rgb, saturate, sin }
 import ../sea/extent { between_ticks }
-import ../sea/hunter { Hunter }
+import ../sea/hunter { Hunter, viewers_hunter }
 import ../sea/squid { Squid }
 import ./palette { hunter_green }
 import ./scene { Scene }
@@ -37,7 +37,7 @@ pub fn around_targets(hunters: [Hunter], swarm: [Squid], scene: Scene) -> List<R
     rings.push(Ring {
       at: between_ticks(prey.at, prey.velocity, scene.lag),
       radius: 1.4 * ring_size(hunter),
-      line: if k == 0 { bold } else { dashed },
+      line: if k == viewers_hunter { bold } else { dashed },
     })
   }
 

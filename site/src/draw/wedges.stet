@@ -3,16 +3,15 @@ import gpu
 import graphics { RenderPass }
 import shading { Quad, Rgba, Vec2, abs, exp, rgb, smoothstep, vec2 }
 import ../sea/extent { between_ticks }
-import ../sea/hunter { Hunter, half_view, range }
+import ../sea/hunter { Hunter, half_view, range, viewers_hunter }
 import ./scene { Scene }
 
 data Wedge { eyes: Vec2, strength: F32 }
 
-// The first hunter is the viewer's, so its wedge is the plainest.
 pub fn draw(edit pass: RenderPass, scene: Scene, hunters: [Hunter]) {
   wedges = List.filled_by(hunters.size, k => Wedge {
     eyes: between_ticks(hunters[k].at, hunters[k].velocity, scene.lag),
-    strength: if k == 0 { 1 } else { 0.22 },
+    strength: if k == viewers_hunter { 1 } else { 0.22 },
   })
 
   pass.draw_quads(

@@ -1,6 +1,7 @@
 // What the sea and the inset show, and the captions that count it.
 import shading { vec2 }
 import test_tabs { TestColor, css, open_tab, wait }
+import ../sea/hunter { viewers_hunter }
 import ../sea/world { World }
 import ./pixels {
   across_inset_ring, brightness, color_at, colors_across, inset_colors, is_gold, is_hidden_squid,
@@ -114,7 +115,7 @@ test "of the three rings in the sea, just the one around my hunter's target is l
     at = world.swarm.squid[(hunter.target else panic("it has no target")).squid].at
     spokes = List.filled_by(5, turn => spoke(tab, ".sea", pixel_of(at), F64(turn) * 1.3))
 
-    if k == 0 {
+    if k == viewers_hunter {
       expect spokes.all(spoke => difference(greenest(spoke), in_inset) < 15)
     } else {
       expect not spokes.any(spoke => spoke.any(is_hunter_green))

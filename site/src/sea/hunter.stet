@@ -8,6 +8,9 @@ import ../rules/light { Contrast }
 import ./extent { cell_of, tick_seconds }
 import ./squid { Squid, Threat }
 
+// Which of the world's hunters the viewer leads, sends on hunts and looks up from in the inset.
+pub const viewers_hunter = 0
+
 // It sees a wedge of water this tall.
 pub const range: F32 = 46
 

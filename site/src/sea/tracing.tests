@@ -2,6 +2,7 @@ import shading { vec2 }
 import ../rules/source { Shade }
 import ../rules/tally { Tally }
 import ../rules/trail { Cause }
+import ./hunter { viewers_hunter }
 
 test "trails are found from just what cast the tick's glare, and each squid that copies has a source" {
   set_time_limit(2m)
@@ -62,10 +63,10 @@ test "a hunter that's held over a school is the cause of the mistakes below it" 
   world.hold(:keys, :hunter, vec2(87, 24))
   for _ in 0..120 { world.step() }
 
-  shaded = showing(world).filter(trail => trail.steps.last()?.by == :hunter(0))
+  shaded = showing(world).filter(trail => trail.steps.last()?.by == :hunter(viewers_hunter))
   expect shaded.size > 10
   for trail in shaded {
-    offset = world.swarm.squid[trail.squid].at - world.hunters[0].at
+    offset = world.swarm.squid[trail.squid].at - world.hunters[viewers_hunter].at
     expect trail.cause == :shadow and offset.y > 0 and offset.x.abs() < 12
   }
 }

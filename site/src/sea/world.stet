@@ -5,7 +5,7 @@ import ../rules/gaze
 import ../rules/glare { Belly }
 import ./extent { row_at }
 import ./hold { Grip, Hold, Holder }
-import ./hunter { Hunter }
+import ./hunter { Hunter, viewers_hunter }
 import ./ink { Puff }
 import ./sky { Sky }
 import ./squid { Squid }
@@ -14,8 +14,7 @@ import ./swarm { Swarm }
 // An F32 can't count the seconds of a long visit finely enough, so `time` starts over each hour.
 const ticks_per_lap = 3600 * extent.ticks_per_second
 
-// The first of the hunters is the viewer's. `shadows` has the one that each cast in the latest
-// tick, before it moved.
+// `shadows` has the one that each hunter cast in the latest tick, before it moved.
 pub type World {
   pub readonly sky: Sky,
   pub readonly swarm: Swarm,
@@ -38,13 +37,13 @@ pub type World {
   }
 
   // The viewer's hunter is led, and a cloud is pulled, for just as long as something holds it.
-  claim @hunters[0].is_led == @holds.any(one => one.is_on_hunter())
+  claim @hunters[viewers_hunter].is_led == @holds.any(one => one.is_on_hunter())
   claim every k, cloud in @sky.clouds {
     (cloud.goal is not none) == @holds.any(one => one.is_on_cloud(k))
   }
 
   // Only the viewer's hunter is ever sent after a squid.
-  claim every k in 1..3 { @hunters[k].quarry is none }
+  claim every k in 0..3 { k == viewers_hunter or @hunters[k].quarry is none }
 
 pub fn World.new() -> World {
   claim result.quarry() is none
@@ -61,7 +60,7 @@ pub fn World.new() -> World {
 pub fn World.time(self) -> F32 { F32(@ticks % ticks_per_lap) * extent.tick_seconds }
 
 // The squid that the viewer's hunter has been sent after, for as long as that hunt lasts.
-pub fn World.quarry(self) -> SquidId? { @hunters[0].quarry }
+pub fn World.quarry(self) -> SquidId? { @hunters[viewers_hunter].quarry }
 
 pub fn World.step_unless_paused(edit self) {
   claim if old @is_paused { identical(self, old self) }
@@ -114,7 +113,7 @@ pub fn World.step(edit self) {
   }
 
   // A hunt goes on until its squid is eaten, by any hunter, and never passes to the hatchling.
-  claim @quarry() == (old @hunters)[0].quarry_unless(@just_eaten)
+  claim @quarry() == (old @hunters)[viewers_hunter].quarry_unless(@just_eaten)
   claim every id in @just_eaten { @quarry() != id }
 
   // Only the viewer takes hold of anything, lets go of it, or pauses.
@@ -255,12 +254,15 @@ pub fn World.drag(edit self, holder: Holder, to: Vec2) {
 fn World.put_hold(edit self, latest: Hold) {
   claim @is_undisturbed(old self) and @is_paused == old @is_paused
   claim identical(@holds, (old self).holds_but_for(latest.holder) + [latest])
-  claim if old @hunters[0].is_led or not latest.is_on_hunter() { @looks_like(old self) }
+  claim if old @hunters[viewers_hunter].is_led or not latest.is_on_hunter() {
+    @looks_like(old self)
+  }
+
   claim @quarry() == (if latest.is_on_hunter() { none } else { old @quarry() })
 
   @holds.retain(one => one.holder != latest.holder)
   @holds.push(latest)
-  hold.obey(@holds, edit @hunters[0], edit @sky)
+  hold.obey(@holds, edit @hunters[viewers_hunter], edit @sky)
 }
 
 pub fn World.release(edit self, holder: Holder) {
@@ -269,7 +271,7 @@ pub fn World.release(edit self, holder: Holder) {
   claim @looks_like(old self) and @quarry() == old @quarry()
 
   @holds.retain(one => one.holder != holder)
-  hold.obey(@holds, edit @hunters[0], edit @sky)
+  hold.obey(@holds, edit @hunters[viewers_hunter], edit @sky)
 }
 
 // Sends the viewer's hunter after a squid, and ends a pause, unless something has hold of it.
@@ -282,12 +284,12 @@ pub fn World.start_hunt(edit self, quarry: SquidId) {
   }
 
   // It takes nothing off a rest, and adds nothing to one.
-  claim if old @hunters[0].move == :sated { @looks_like(old self) }
+  claim if old @hunters[viewers_hunter].move == :sated { @looks_like(old self) }
 
-  if @hunters[0].is_led { return }
+  if @hunters[viewers_hunter].is_led { return }
 
   @is_paused = false
-  @hunters[0].send_after(quarry)
+  @hunters[viewers_hunter].send_after(quarry)
 }
 
 pub fn World.call_off_hunt(edit self) {
@@ -295,7 +297,7 @@ pub fn World.call_off_hunt(edit self) {
   claim @looks_like(old self) and identical(@holds, old @holds)
   claim if old @quarry() is none { identical(self, old self) }
 
-  @hunters[0].call_off()
+  @hunters[viewers_hunter].call_off()
 }
 
 pub fn World.blow(edit self, direction: F32) {

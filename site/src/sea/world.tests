@@ -99,9 +99,13 @@ test "a hunter whose target another one eats turns at once to another squid, and
   // The hunters take turns, so the one that's held back is tried both before and after its rival.
   (held, rival) = each((0, 1), (1, 0))
   var world = World()
-  place = world.hunters[0].at
+  place = world.hunters[viewers_hunter].at
   world.hunters[1] = Hunter(place)
-  if held == 0 { world.hold(finger, :hunter, place) } else { world.hunters[held].lead(place) }
+  if held == viewers_hunter {
+    world.hold(finger, :hunter, place)
+  } else {
+    world.hunters[held].lead(place)
+  }
 
   var aimed_at: SquidId? = none
   for _ in 0..5 * extent.ticks_per_second {
@@ -184,11 +188,12 @@ test "the viewer's hunter follows the pointer, and only strikes once it's let go
   var world = World()
   world.hold(finger, world.grip_at(vec2(70, 60)), vec2(70, 60))
   run_for(edit world, 8)
-  expect (world.hunters[0].at - vec2(70, 60)).length() < 0.1 and world.hunters[0].meals == 0
+  expect (world.hunters[viewers_hunter].at - vec2(70, 60)).length() < 0.1
+    and world.hunters[viewers_hunter].meals == 0
 
   world.release(finger)
   run_for(edit world, 12)
-  expect world.hunters[0].meals > 0
+  expect world.hunters[viewers_hunter].meals > 0
 }
 
 test "a thing that two fingers hold follows the later, and goes back to the other when that lifts" {
@@ -198,11 +203,13 @@ test "a thing that two fingers hold follows the later, and goes back to the othe
   world.hold(finger, grip, vec2(73, y))
   world.hold(:pointer(2), grip, vec2(90, y))
   run_for(edit world, 2)
-  expect abs((if y < 0 { world.sky.clouds[2].at } else { world.hunters[0].at }).x - 90) < 0.5
+  expect abs((if y < 0 { world.sky.clouds[2].at } else { world.hunters[viewers_hunter].at }).x - 90)
+    < 0.5
 
   world.release(:pointer(2))
   run_for(edit world, 2)
-  expect abs((if y < 0 { world.sky.clouds[2].at } else { world.hunters[0].at }).x - 73) < 0.5
+  expect abs((if y < 0 { world.sky.clouds[2].at } else { world.hunters[viewers_hunter].at }).x - 73)
+    < 0.5
 }
 
 test "nothing can be dragged out of the world" {
@@ -211,7 +218,7 @@ test "nothing can be dragged out of the world" {
   world.hold(finger, :hunter, vec2(far, far))
   world.hold(:pointer(2), :cloud(2, 0), vec2(far, far))
   run_for(edit world, 5)
-  expect world.hunters[0].at == extent.inside(world.hunters[0].at)
+  expect world.hunters[viewers_hunter].at == extent.inside(world.hunters[viewers_hunter].at)
   expect abs(world.sky.clouds[2].at.x - (if far < 0 { -44 } else { 244 })) < 0.1
 }
 
@@ -230,7 +237,7 @@ test "ink makes the squid below it too bright, and a hunter's shadow makes them 
   top = vec2(85, 24)
   var inked = World(), shaded = World()
   inked.ink.push(Puff { at: top })
-  shaded.hunters[0] = Hunter(top + vec2(2, 0))
+  shaded.hunters[viewers_hunter] = Hunter(top + vec2(2, 0))
   shaded.hold(finger, :hunter, top + vec2(2, 0))
 
   expect contrast_below(World(), top).abs() < 100
@@ -379,18 +386,18 @@ test "a hunt catches a far squid that would have lived, and the hunter then stay
 
   world.start_hunt(quarry)
   expect is_eaten_within(edit world, quarry, 5)
-  expect world.quarry() is none and world.hunters[0].meals == 1
-  place = copy world.hunters[0].at
+  expect world.quarry() is none and world.hunters[viewers_hunter].meals == 1
+  place = copy world.hunters[viewers_hunter].at
   for _ in 0..3 * extent.ticks_per_second {
     world.step()
-    expect (world.hunters[0].at - place).length() < 10
+    expect (world.hunters[viewers_hunter].at - place).length() < 10
   }
 }
 
 test "a hunt that's called off after half a second leaves its squid alive" {
   (start, quarry) = sea_and_quarry(true)
   var world = copy start
-  (from, to) = (start.hunters[0].at, start.swarm.squid[quarry].at)
+  (from, to) = (start.hunters[viewers_hunter].at, start.swarm.squid[quarry].at)
   world.start_hunt(quarry)
   for _ in 0..15 { world.step() }
 
@@ -398,7 +405,7 @@ test "a hunt that's called off after half a second leaves its squid alive" {
   world.call_off_hunt()
   for _ in 0..45 {
     world.step()
-    expect (world.hunters[0].at - to).length() > (from - to).length() / 2
+    expect (world.hunters[viewers_hunter].at - to).length() > (from - to).length() / 2
   }
 
   expect not is_eaten_within(edit world, quarry, 2)
@@ -411,10 +418,12 @@ test "a hunt ends when another hunter gets there first, and mine doesn't go afte
   world.hunters[rival] = Hunter(world.swarm.squid[quarry].at + vec2(0, 10))
   world.start_hunt(quarry)
   expect is_eaten_within(edit world, quarry, 3)
-  expect world.quarry() is none and world.hunters[0].meals == 0 and world.hunters[rival].meals == 1
+  expect world.quarry() is none
+    and world.hunters[viewers_hunter].meals == 0
+    and world.hunters[rival].meals == 1
 
   run_for(edit world, 2)
-  expect world.hunters[0].at.y < 30
+  expect world.hunters[viewers_hunter].at.y < 30
 }
 
 test "taking hold of the hunter ends a hunt and bars another, but holding a cloud does neither" {
