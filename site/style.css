@@ -18,7 +18,7 @@ main { color: #e4f1f8; }
 
 /* The words lie over the water, and let the pointer through to it. They share a row, so they wrap when it's short of room. */
 .panels { position: fixed; inset: auto var(--edge) var(--edge); display: flex; justify-content: space-between; align-items: end; gap: 14px; pointer-events: none; }
-.title, .inset { user-select: none; position: relative; margin: 0; text-shadow: 0 0 3px #02040c, 0 0 10px #02040c; }
+.title, .diary, .inset { user-select: none; position: relative; margin: 0; text-shadow: 0 0 3px #02040c, 0 0 10px #02040c; }
 
 /* What hides the water stops a press. */
 .diary, .inset canvas, .causes { pointer-events: auto; touch-action: none; }
@@ -37,11 +37,11 @@ main { color: #e4f1f8; }
 .too-dark::before { background: #14020f; border: 1.5px solid #d63a9c; }
 .too-bright::before { background: #ffc25c; box-shadow: 0 0 6px #ff9d2e; }
 
-.diary { width: 21rem; padding: 12px 16px; border: 1px solid #1c3550; border-radius: 12px; background: #030a18dd; font-variant-numeric: tabular-nums; }
-.diary::before { content: none; }
+.diary { display: grid; gap: 6px; width: 21rem; padding: 12px 16px; border: 1px solid #1c3550; border-radius: 12px; background: #030a18dd; font-variant-numeric: tabular-nums; }
 .diary h2 { margin: 0; font: 1.2rem/1.4 var(--font-heading); }
 .diary dl { display: block; margin: 0; --bar: #56cdf2; }
 .diary dl.energy { --bar: #b6dc7a; }
+.diary p { margin: 0; color: var(--soft); }
 .diary .verdict { color: #e4f1f8; }
 
 /* The trail's lines keep their room as they come and go, so the card holds still. */
@@ -71,9 +71,25 @@ main { color: #e4f1f8; }
 .causes :is(th, td):not(:first-child) { padding-left: 0.5em; text-align: right; }
 .causes th, .causes p { margin: 0; color: var(--soft); }
 
-/* The part of the window that the panels leave clear, where the view keeps a followed squid and its trail. With trails off it's .close, and has to miss a larger card but no table. */
-.clearing { position: fixed; inset: 56px 240px 200px 270px; pointer-events: none; }
-.clearing.close { inset: 56px 6px calc(var(--inset-size) + 70px) 376px; }
+/* The clearing is the part of the window that no panel covers, where the view keeps a followed squid and its trail.
+   Each side stops short of one panel, in the order top, right, bottom and left. A size is how far that panel reaches
+   from the window's edge, plus a gap. The sizes are fixed, so the view holds still as the panels' words change. */
+.clearing {
+  --no-panel: 6px;
+  --controls-height: 56px;
+  --card-width: 376px;
+  --small-card-width: 270px;
+  --table-width: 240px;
+  --caption-height: 200px;
+  --inset-height: calc(var(--inset-size) + 70px);
+  --without-trails: var(--controls-height) var(--no-panel) var(--inset-height) var(--card-width);
+  --with-trails: var(--controls-height) var(--table-width) var(--caption-height) var(--small-card-width);
+
+  position: fixed;
+  inset: var(--without-trails);
+  pointer-events: none;
+}
+.clearing.with-trails { inset: var(--with-trails); }
 
 .hint { position: fixed; top: 17.5%; left: 50%; translate: -50%; margin: 0; padding: 3px 14px; border-radius: 1rem; background: #02040c88; white-space: nowrap; pointer-events: none; }
 
@@ -92,10 +108,19 @@ dialog p { color: #bcd2e2; }
 .toasts { --toasts-inset: 3.5rem 1rem auto auto; }
 .toast { background: #061226; border-color: #1c3550; }
 
+/* A large window has the table in the sky, and room for the message while a card is open. */
 @media (min-width: 900px) and (min-height: 600px) {
   .causes { position: fixed; top: 56px; left: 10px; padding: 8px 12px; font-size: 14px; line-height: 1.35; }
-  .clearing { inset: 56px calc(var(--inset-size) + 240px) 12px 390px; }
-  .clearing.close { inset: 175px calc(var(--inset-size) + 40px) 175px 376px; }
+  .clearing {
+    --no-panel: 12px;
+    --message-height: 175px;
+    --caption-height: 175px;
+    --card-and-table-width: 390px;
+    --inset-width: calc(var(--inset-size) + 40px);
+    --inset-and-caption-width: calc(var(--inset-size) + 240px);
+    --without-trails: var(--message-height) var(--inset-width) var(--caption-height) var(--card-width);
+    --with-trails: var(--controls-height) var(--inset-and-caption-width) var(--no-panel) var(--card-and-table-width);
+  }
 }
 
 /* Any other window needs a smaller card once it tells of trails, and the message where the card was. */
@@ -124,9 +149,15 @@ dialog p { color: #bcd2e2; }
   .hint { top: 21%; }
   .diary { width: auto; gap: 2px; }
   .diary:has(.origin) { width: auto; }
-  .clearing { inset: 56px 235px 330px 6px; }
-  .clearing.close { inset: 56px 110px calc(var(--inset-size) + 310px) 6px; }
   .panels:has(.origin), .panels:has(.origin) .beside { gap: 6px; }
+  .clearing {
+    --trails-button-width: 110px;
+    --table-width: 235px;
+    --card-and-inset-height: calc(var(--inset-size) + 310px);
+    --small-card-and-caption-height: 330px;
+    --without-trails: var(--controls-height) var(--trails-button-width) var(--card-and-inset-height) var(--no-panel);
+    --with-trails: var(--controls-height) var(--table-width) var(--small-card-and-caption-height) var(--no-panel);
+  }
 }
 
 /* In a short window the moon is level with the controls, so they part to either side of it. */
@@ -135,10 +166,9 @@ dialog p { color: #bcd2e2; }
   .tools .trails { left: 166px; }
   main:has(.causes) .hint { display: none; }
   .title h1 { font-size: 1.2rem; }
-  .title:not(.diary) p, .inset .counts, .inset .meals { display: none; }
+  .title p, .inset .counts, .inset .meals { display: none; }
   .diary { gap: 0; padding-block: 6px; line-height: 1.25; }
   .diary h2 { font-size: 1.1rem; }
   .diary :is(dt, dd) { line-height: inherit; }
-  .clearing { bottom: 110px; }
-  .clearing.close { bottom: calc(var(--inset-size) + 40px); }
+  .clearing { --caption-height: 110px; --inset-height: calc(var(--inset-size) + 40px); }
 }

@@ -30,7 +30,7 @@ view Page() {
     ></canvas>
     <div
       class="clearing"
-      class.close={not play.shows_trails}
+      class.with-trails={play.shows_trails}
       on.mount={play.keep_squid_within(element)}
     ></div>
     if play.diary is none { <Hint/> }

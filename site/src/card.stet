@@ -7,7 +7,7 @@ pub view Card(diary: Diary, is_hunted: Bool, on.hunt, on.follow: SquidId) {
   // The three lights share a scale, so that a mismatch shows as bars of different lengths.
   brightest = max(max(diary.water, diary.seen), max(diary.account.lamp, 1))
 
-  <section class="title diary" aria-label="Your squid">
+  <section class="diary" aria-label="Your squid">
     <h2>{diary.heading()}</h2>
     <dl>
       <Gauge label="The water" amount={diary.water} most={brightest}/>

@@ -5,7 +5,7 @@ import graphics
 import shading { Vec2, vec2 }
 import widgets/toasts
 import ./diary { Diary }
-import ./draw/camera { Lens, Span }
+import ./draw/camera { Lens, Span, whole_window }
 import ./draw/inset
 import ./draw/picture
 import ./draw/threads
@@ -14,7 +14,7 @@ import ./rules/energy { SquidId }
 import ./rules/roots { Roots }
 import ./rules/tally { Tally }
 import ./rules/trail { Trail }
-import ./sea/extent { between_ticks, tick_seconds }
+import ./sea/extent { tick_seconds }
 import ./sea/hunter { viewers_hunter }
 import ./sea/tracing
 import ./sea/world { World }
@@ -105,12 +105,7 @@ task animate {
       lag += tick_seconds
     }
 
-    subject = @followed.map(
-      id => between_ticks(@world.swarm.squid[id].at, @world.swarm.squid[id].velocity, lag)
-    )
-    @lens.track(subject, seconds)
-    frame_trail(subject else Vec2.zero(), lag, seconds)
-    measure_clearing()
+    steer_view(lag, seconds)
     draw(lag)
   }
 }
@@ -131,20 +126,21 @@ fn step() {
   }
 }
 
-fn frame_trail(subject: Vec2, lag: F32, seconds: F32) {
-  if not @shows_trails { return @lens.frame(none, seconds) }
-
-  @lens.frame(@way_up.map(caster => threads.place_of(caster, @world, lag) - subject), seconds)
+// Keeps the view on the followed squid, and on its trail while trails are on.
+fn steer_view(lag: F32, seconds: F32) {
+  subject = @followed.map(id => threads.place_of(:squid(id), @world, lag))
+  trail = subject.map(at => @way_up.map(caster => threads.place_of(caster, @world, lag) - at))
+  @lens.track(subject, seconds)
+  @lens.frame(if @shows_trails { trail else [] } else { none }, measure_clearing(), seconds)
 }
 
-fn measure_clearing() {
-  if @clearing is some(element) and @screen is some(canvas) {
-    window = vec2(F32(max(canvas.offset_width, 1)), F32(max(canvas.offset_height, 1)))
-    corner = vec2(F32(element.offset_left), F32(element.offset_top))
-    size = vec2(F32(element.offset_width), F32(element.offset_height))
-    span = Span { low: corner / window, high: (corner + size) / window }
-    if @shows_trails { @lens.clearing = span } else { @lens.close_clearing = span }
-  }
+fn measure_clearing() -> Span {
+  element = @clearing else return whole_window
+  canvas = @screen else return whole_window
+  window = vec2(F32(max(canvas.offset_width, 1)), F32(max(canvas.offset_height, 1)))
+  corner = vec2(F32(element.offset_left), F32(element.offset_top))
+  size = vec2(F32(element.offset_width), F32(element.offset_height))
+  Span { low: corner / window, high: (corner + size) / window }
 }
 
 fn draw(lag: F32) {

@@ -18,6 +18,9 @@ fn whole_sea(aspect: F32) -> Camera2d {
 pub data Span { low: Vec2 = Vec2.zero(), high: Vec2 = Vec2.zero() }
 Span is vector
 
+// A clearing is the part of the window that no panel covers, in shares of the whole.
+pub const whole_window = Span { high: vec2(1, 1) }
+
 // The water that's kept in view around a trail.
 const margin = vec2(2.5, 3.5)
 
@@ -25,10 +28,11 @@ const margin = vec2(2.5, 3.5)
 pub const ring_radius: F32 = 1.25
 
 // `closeness` runs from 0, for the whole sea, to 1, for a close view of `focus`. As `framing` goes
-// from 0 to 1, that view also takes in `span`, which is measured from the focus, and puts it in the
-// `clearing`. That's the part of the window that no panel covers, in shares of the whole, and
-// `close_clearing` is the same with trails off. The focus lags behind a subject that swims, by
-// `lead`.
+// from 0 to 1, which it does when trails are turned on, that view also takes in `span`, which is
+// measured from the focus. The focus lags behind a subject that swims, by `lead`.
+//
+// Trails change the panels at once, and the view only gradually. So the lens keeps the clearing
+// that it was last given with trails and the last without them, and glides from one to the other.
 pub type Lens {
   focus: Vec2 = Vec2.zero(),
   lead: Vec2 = Vec2.zero(),
@@ -37,8 +41,8 @@ pub type Lens {
   framing: F32 = 0,
   span: Span = Span {},
   wanted: Span = Span {},
-  pub clearing: Span = Span { high: vec2(1, 1) },
-  pub close_clearing: Span = Span { high: vec2(1, 1) },
+  clearing_with_trails: Span = whole_window,
+  clearing_without_trails: Span = whole_window,
 }
 
 pub fn Lens.new() -> Lens { Lens {} }
@@ -55,9 +59,11 @@ pub fn Lens.track(edit self, subject: Vec2?, seconds: F32) {
   @closeness = saturate(@closeness + (if subject is none { -seconds } else { seconds }) / 1.5)
 }
 
-// Widens to hold a `trail`, which is none while trails are off. Its places are measured from the
-// subject. The lens is slow to give up room, so it holds steady while the trail keeps changing.
-pub fn Lens.frame(edit self, trail: List<Vec2>?, seconds: F32) {
+// Fits the subject into the page's `clearing`, and widens to hold a `trail` too, which is none
+// while trails are off. Its places are measured from the subject. The lens is slow to give up room,
+// so it holds steady while the trail keeps changing.
+pub fn Lens.frame(edit self, trail: List<Vec2>?, clearing: Span, seconds: F32) {
+  if trail is none { @clearing_without_trails = clearing } else { @clearing_with_trails = clearing }
   @framing = saturate(@framing + (if trail is none { -seconds } else { seconds }) / 1.5)
   @wanted = @wanted * exp(-seconds * 0.25)
   for place in trail else [] {
@@ -78,9 +84,9 @@ pub fn Lens.camera(self, aspect: F32) -> Camera2d {
   far = whole_sea(aspect)
   near_size = far.size / magnification
   centered = Camera2d { top_left: @focus - near_size / 2, size: near_size }
-  near = @with_ring_in(@close_clearing, centered)
-  wide = @with_ring_in(@clearing, @widened(near_size))
-  blend(far, blend(near, wide, @framing), @closeness)
+  without_trails = @with_ring_in(@clearing_without_trails, centered)
+  with_trails = @with_ring_in(@clearing_with_trails, @widened_for(@clearing_with_trails, near_size))
+  blend(far, blend(without_trails, with_trails, @framing), @closeness)
 }
 
 // Moves a view by as little as brings the subject's ring, and the line around it, into a clearing.
@@ -90,11 +96,11 @@ fn Lens.with_ring_in(self, clearing: Span, view: Camera2d) -> Camera2d {
   Camera2d { ..view, top_left: view.top_left.max(least).min(most) }
 }
 
-fn Lens.widened(self, near_size: Vec2) -> Camera2d {
-  room = (@clearing.high - @clearing.low).max(vec2(0.1, 0.1))
+fn Lens.widened_for(self, clearing: Span, near_size: Vec2) -> Camera2d {
+  room = (clearing.high - clearing.low).max(vec2(0.1, 0.1))
   needed = (@span.high - @span.low + margin * 2) / (near_size * room)
   size = near_size * max(1, max(needed.x, needed.y))
-  Camera2d { top_left: @focus + @span.middle() - @clearing.middle() * size, size }
+  Camera2d { top_left: @focus + @span.middle() - clearing.middle() * size, size }
 }
 
 fn Span.middle(self) -> Vec2 { @low.mix(@high, 0.5) }

@@ -1,10 +1,10 @@
 const subject = vec2(100, 70)
 const frame_seconds: F32 = 1.0 / 60.0
 
-fn run_for(edit lens: Lens, trail: List<Vec2>?, frames: Size) {
+fn run_for(edit lens: Lens, trail: List<Vec2>?, frames: Size, clearing: Span = whole_window) {
   for _ in 0..frames {
     lens.track(subject, frame_seconds)
-    lens.frame(trail, frame_seconds)
+    lens.frame(trail, clearing, frame_seconds)
   }
 }
 
@@ -19,8 +19,8 @@ test "the view widens until the clearing holds the subject and all of its trail"
   )
 
   trail = [vec2(-6, -4), each(vec2(1, -9), vec2(9, -68))]
-  var lens = Lens { clearing }
-  run_for(edit lens, trail, 150)
+  var lens = Lens()
+  run_for(edit lens, trail, 150, clearing)
   for place in trail[..] + [Vec2.zero()] {
     at = share_of(lens.camera(F32(aspect)), subject + place)
     expect at == at.max(clearing.low).min(clearing.high)
@@ -43,12 +43,31 @@ test "the view holds steady while the trail changes at each reading, and never j
 }
 
 test "once trails are off, the view goes back to just what it is without them" {
-  var framed = Lens { clearing: Span { high: vec2(0.3, 0.5) } }, plain = Lens()
-  run_for(edit framed, [vec2(0, -50)], 120)
+  var framed = Lens(), plain = Lens()
+  run_for(edit framed, [vec2(0, -50)], 120, clearing: Span { high: vec2(0.3, 0.5) })
   run_for(edit framed, none, 120)
   plain.track(subject, 4)
   expect (framed.camera(1.6).top_left - plain.camera(1.6).top_left).length() < 0.001
   expect framed.camera(1.6).size == plain.camera(1.6).size
+}
+
+test "the view glides to the other clearing when trails are turned on or off, and doesn't jump" {
+  (left, right) = (Span { high: vec2(0.3, 1) }, Span { low: vec2(0.7, 0), high: vec2(1, 1) })
+  var lens = Lens()
+  run_for(edit lens, none, 100, clearing: left)
+  for frame in 0..200 {
+    before = share_of(lens.camera(1.6), subject)
+    if frame < 100 {
+      run_for(edit lens, [], 1, clearing: right)
+    } else {
+      run_for(edit lens, none, 1, clearing: left)
+    }
+
+    after = share_of(lens.camera(1.6), subject)
+    expect (after - before).length() < 0.02
+    if frame == 99 { expect after.x > 0.7 }
+    if frame == 199 { expect after.x < 0.3 }
+  }
 }
 
 // A squid that flees can reach 19 units a second.
@@ -69,13 +88,13 @@ test "however the subject darts about, its ring never leaves the clearing, with 
     else => [vec2(14, -20)]
   }
 
-  var lens = Lens { clearing, close_clearing: clearing }, at = subject
-  run_for(edit lens, trail, 100)
+  var lens = Lens(), at = subject
+  run_for(edit lens, trail, 100, clearing)
   for (across, down) in darts {
     for _ in 0..30 {
       at += vec2(F32(across), F32(down)) * frame_seconds
       lens.track(at, frame_seconds)
-      lens.frame(trail, frame_seconds)
+      lens.frame(trail, clearing, frame_seconds)
       for corner in [at - 1.25, at + 1.25] {
         share = share_of(lens.camera(F32(aspect)), corner)
         expect share == share.max(clearing.low).min(clearing.high)
@@ -86,8 +105,9 @@ test "however the subject darts about, its ring never leaves the clearing, with 
 
 test "with room to spare, the clearing changes nothing, even on the way to another subject" {
   // This is the clearing of a window of 1280 by 720.
-  var roomy = Lens { close_clearing: Span { low: vec2(0.3, 0.25), high: vec2(0.78, 0.75) } }
-  run_for(edit roomy, none, 100)
+  clearing = Span { low: vec2(0.3, 0.25), high: vec2(0.78, 0.75) }
+  var roomy = Lens()
+  run_for(edit roomy, none, 100, clearing)
   roomy.forget_subject()
 
   var at = subject + each(vec2(-24, 13), vec2(24, -13))

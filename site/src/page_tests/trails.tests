@@ -200,9 +200,9 @@ test "the window comes to hold a followed squid and its cause, with a bold trail
   (corner, size) = (vec2(F32(box.x), F32(box.y)), vec2(F32(box.width), F32(box.height)))
   places = [squid] + trail.steps.map(step => threads.place_of(step.by, twin, 0))
   var same_lens = Lens()
-  same_lens.clearing = Span { low: corner / window, high: (corner + size) / window }
+  clearing = Span { low: corner / window, high: (corner + size) / window }
   same_lens.track(squid, 4)
-  same_lens.frame(places.map(at => at - squid), 4)
+  same_lens.frame(places.map(at => at - squid), clearing, 4)
   view_now = same_lens.camera(window.x / window.y)
   pixels = places.map(at => (at - view_now.top_left) / view_now.size * window)
 
