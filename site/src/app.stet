@@ -5,7 +5,9 @@ import ./card { Card }
 import ./causes { Causes }
 import ./controls
 import ./panels { Hint, Inset, Title }
-import ./play
+import ./state/hand
+import ./state/play
+import ./state/screens
 import ./rules/energy { Ledger }
 import ./sea/world { World }
 
@@ -22,16 +24,16 @@ view Page() {
       class="sea"
       role="img"
       aria-label="The sea at night, with thousands of glowing squid. Drag in the sky to slide a cloud, or in the water to lead a hunter."
-      on.mount={play.show_on(element)}
-      on.pointerdown={play.press(event)}
-      on.pointermove={play.drag(event)}
-      on.pointerup={play.release(event)}
-      on.pointercancel={play.release(event)}
+      on.mount={screens.mount_sea(element)}
+      on.pointerdown={hand.press(event)}
+      on.pointermove={hand.drag(event)}
+      on.pointerup={hand.release(event)}
+      on.pointercancel={hand.release(event)}
     ></canvas>
     <div
       class="clearing"
       class.with-trails={play.shows_trails}
-      on.mount={play.keep_squid_within(element)}
+      on.mount={screens.mount_clearing(element)}
     ></div>
     if play.diary is none { <Hint/> }
     <div class="panels">
@@ -52,7 +54,7 @@ view Page() {
     </div>
     <controls.Toolbar/>
     <toasts.ToastList/>
-    if play.has_gpu == false {
+    if screens.has_gpu == false {
       <p class="alert" role="alert">"This page needs a browser that has WebGPU."</p>
     }
   </main>

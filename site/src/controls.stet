@@ -4,7 +4,8 @@ import shading { vec2 }
 import widgets/dialog
 import widgets/shortcuts { Command }
 import widgets/tooltips
-import ./play
+import ./state/hand
+import ./state/play
 
 // Holding a key down counts as one press, unless its order `repeats`.
 pub table Order | repeats: Bool {
@@ -46,12 +47,12 @@ pub fn press_key(event: KeyEvent) {
   // A key that was already down when the sea was paused doesn't start it again.
   if event.repeat and (play.is_paused or not order.repeats) { return }
   match order {
-    :left => play.nudge_hunter(vec2(-1, 0))
-    :right => play.nudge_hunter(vec2(1, 0))
-    :up => play.nudge_hunter(vec2(0, -1))
-    :down => play.nudge_hunter(vec2(0, 1))
-    :wind_left => play.blow(-1)
-    :wind_right => play.blow(1)
+    :left => hand.nudge_hunter(vec2(-1, 0))
+    :right => hand.nudge_hunter(vec2(1, 0))
+    :up => hand.nudge_hunter(vec2(0, -1))
+    :down => hand.nudge_hunter(vec2(0, 1))
+    :wind_left => hand.blow(-1)
+    :wind_right => hand.blow(1)
     :lightning => play.strike_lightning()
     :follow => play.toggle_following()
     :hunt => play.toggle_hunt()

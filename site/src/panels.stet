@@ -1,6 +1,8 @@
 // The panels that lie over the sea.
 import browser
-import ./play
+import ./state/hints
+import ./state/play
+import ./state/screens
 import ./sea/census { Census }
 
 pub view Inset() {
@@ -8,7 +10,7 @@ pub view Inset() {
     <canvas
       role="img"
       aria-label="The hunter's view upward"
-      on.mount={play.show_inset_on(element)}
+      on.mount={screens.mount_inset(element)}
     ></canvas>
     <figcaption>
       <h2>"What your hunter sees"</h2>
@@ -39,11 +41,5 @@ pub view Title() {
 }
 
 pub view Hint() {
-  if not play.has_moved_cloud {
-    <p class="hint">"Drag a cloud across the moon"</p>
-  } else if not play.has_moved_hunter {
-    <p class="hint">"Now drag your hunter under the squid, and let go"</p>
-  } else if not play.has_seen_trails {
-    <p class="hint">"Turn on Trails to trace the mistakes"</p>
-  }
+  if hints.next is some(hint) { <p class="hint">{hint.words}</p> }
 }

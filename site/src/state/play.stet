@@ -1,42 +1,38 @@
 // The page's state: it keeps the world, steps it at a steady pace, and draws it on each frame.
 import browser
-import gpu
 import graphics
-import shading { Vec2, vec2 }
+import shading { Vec2 }
 import widgets/toasts
-import ./diary { Diary }
-import ./draw/camera { Lens, Span, whole_window }
-import ./draw/inset
-import ./draw/picture
-import ./draw/threads
-import ./report { Report }
-import ./rules/energy { SquidId }
-import ./rules/roots { Roots }
-import ./rules/tally { Tally }
-import ./rules/trail { Trail }
-import ./sea/extent { tick_seconds }
-import ./sea/hunter { viewers_hunter }
-import ./sea/tracing
-import ./sea/world { World }
-import ./story { Story, describe_fate }
+import ../diary { Diary }
+import ../draw/camera { Lens }
+import ../draw/inset
+import ../draw/picture
+import ../draw/threads
+import ../report { Report }
+import ../rules/energy { SquidId }
+import ../rules/roots { Roots }
+import ../rules/tally { Tally }
+import ../rules/trail { Trail }
+import ../sea/extent { tick_seconds }
+import ../sea/hold { Grip, Holder }
+import ../sea/hunter { viewers_hunter }
+import ../sea/tracing
+import ../sea/world { World }
+import ../story { Story, describe_fate }
+import ./hints
+import ./screens
 
 // A hidden tab gets no frames, and a slow device gets few, so no frame makes up more than this.
 const longest_frame_seconds: F32 = 0.1
 
-const nudge_distance: F32 = 10
-
-pub var has_gpu: Bool? = none
 pub var report = Report {}
-var screen: HTMLCanvasElement? = none
-var inset_screen: HTMLCanvasElement? = none
-var clearing: HTMLDivElement? = none
 
 // The world lives on the CPU, so it's still there after the GPU has been lost.
-var world = World()
+pub var world = World()
 pub live is_paused = @world.is_paused
 
 // The part of the sea that was last drawn.
-var shown = Lens().camera(1.6)
+pub var shown = Lens().camera(1.6)
 var lens = Lens()
 
 var followed: SquidId? = none
@@ -51,15 +47,6 @@ live way_up = if @followed is some(id) { roots.above(id, @trails) } else { [] }
 live chosen_roots = Roots.of(if @followed is some(id) { roots.through(id, @trails) } else { [] })
 pub live showing = Tally.of(@trails)
 pub var caught = Tally()
-
-// The page gives a hint for each of these until the viewer has done it.
-pub var has_moved_cloud = false
-pub var has_moved_hunter = false
-pub var has_seen_trails = false
-
-pub fn show_on(canvas: HTMLCanvasElement) { @screen = canvas }
-pub fn show_inset_on(canvas: HTMLCanvasElement) { @inset_screen = canvas }
-pub fn keep_squid_within(element: HTMLDivElement) { @clearing = element }
 
 fn take_readings() {
   @report = Report.of(@world)
@@ -77,21 +64,8 @@ task keep_count {
   }
 }
 
-// A browser may take its GPU away, as after a long sleep, and then have none for a while.
-task find_gpu {
-  loop {
-    @has_gpu = await gpu.start()
-    if @has_gpu == true {
-      await gpu.lost()
-      @has_gpu = none
-    }
-
-    await sleep(2s)
-  }
-}
-
 task animate {
-  run while @has_gpu == true
+  run while screens.has_gpu == true
 
   // The world is kept up to one tick ahead of the clock, by `lag` seconds.
   var last_frame = await Window.next_frame(), lag: F32 = 0
@@ -131,52 +105,29 @@ fn steer_view(lag: F32, seconds: F32) {
   subject = @followed.map(id => threads.place_of(:squid(id), @world, lag))
   trail = subject.map(at => @way_up.map(caster => threads.place_of(caster, @world, lag) - at))
   @lens.track(subject, seconds)
-  @lens.frame(if @shows_trails { trail else [] } else { none }, measure_clearing(), seconds)
-}
-
-fn measure_clearing() -> Span {
-  element = @clearing else return whole_window
-  canvas = @screen else return whole_window
-  window = vec2(F32(max(canvas.offset_width, 1)), F32(max(canvas.offset_height, 1)))
-  corner = vec2(F32(element.offset_left), F32(element.offset_top))
-  size = vec2(F32(element.offset_width), F32(element.offset_height))
-  Span { low: corner / window, high: (corner + size) / window }
+  @lens.frame(if @shows_trails { trail else [] } else { none }, screens.measure_clearing(), seconds)
 }
 
 fn draw(lag: F32) {
-  if @screen is some(canvas) {
+  if screens.sea is some(canvas) {
     graphics.resize_to_display(canvas)
     @shown = @lens.camera(F32(canvas.width) / F32(max(canvas.height, 1)))
     picture.draw(canvas, @world, @shown, @followed, @all_roots, @chosen_roots, lag)
   }
 
-  if @inset_screen is some(canvas) {
+  if screens.inset is some(canvas) {
     graphics.resize_to_display(canvas)
     inset.draw(canvas, @world, lag)
   }
 }
 
-// ## The pointer
+// ## What the viewer can do
 
-fn place_of(event: PointerEvent) -> Vec2 {
-  share = vec2(F32(event.x / max(event.width, 1.0)), F32(event.y / max(event.height, 1.0)))
-  @shown.top_left + share * @shown.size
-}
+pub fn hold(holder: Holder, grip: Grip, at: Vec2) { @world.hold(holder, grip, at) }
 
-pub fn press(event: PointerEvent) {
-  if event.button != 0 { return }
-  if event.shift { return follow(@world.swarm.nearest(place_of(event))) }
+pub fn drag(holder: Holder, to: Vec2) { @world.drag(holder, to) }
 
-  grip = @world.grip_at(place_of(event))
-  @world.hold(:pointer(event.id), grip, place_of(event))
-  if grip is :hunter { @has_moved_hunter = true } else { @has_moved_cloud = true }
-}
-
-pub fn drag(event: PointerEvent) { @world.drag(:pointer(event.id), place_of(event)) }
-
-pub fn release(event: PointerEvent) { @world.release(:pointer(event.id)) }
-
-// ## The buttons and keys
+pub fn release(holder: Holder) { @world.release(holder) }
 
 pub fn toggle_pause() { @world.toggle_pause() }
 
@@ -189,7 +140,7 @@ pub fn set_moon(percent: Int) {
 
 pub fn toggle_trails() {
   @shows_trails = not @shows_trails
-  @has_seen_trails = true
+  hints.mark_done(:see_trails)
   take_readings()
 }
 
@@ -213,23 +164,4 @@ pub fn toggle_hunt() {
   if @is_hunting { @world.call_off_hunt() } else { @world.start_hunt(squid) }
 }
 
-pub fn blow(direction: F32) {
-  @world.blow(direction)
-  @has_moved_cloud = true
-}
-
-// A key leads the hunter as a short drag would, and never out of the window. But one that ends a
-// hunt doesn't bring it in from outside, since that would take it the rest of the way to the squid.
-pub action nudge_hunter(direction: Vec2) {
-  restart if running
-
-  at = @world.hunters[viewers_hunter].at
-  goal = at + direction * nudge_distance
-  is_hunting_unseen = @is_hunting and in_window(at) != at
-  @world.hold(:keys, :hunter, if is_hunting_unseen { goal } else { in_window(goal) })
-  @has_moved_hunter = true
-  await sleep(500ms)
-  @world.release(:keys)
-}
-
-fn in_window(at: Vec2) -> Vec2 { at.max(@shown.top_left).min(@shown.top_left + @shown.size) }
+pub fn blow(direction: F32) { @world.blow(direction) }
