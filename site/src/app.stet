@@ -5,8 +5,10 @@ import ./card { Card }
 import ./causes { Causes }
 import ./controls
 import ./panels { Hint, Inset, Title }
+import ./state/following
 import ./state/hand
 import ./state/play
+import ./state/readings
 import ./state/screens
 import ./rules/energy { Ledger }
 import ./sea/world { World }
@@ -32,23 +34,25 @@ view Page() {
     ></canvas>
     <div
       class="clearing"
-      class.with-trails={play.shows_trails}
+      class.with-trails={readings.shows_trails}
       on.mount={screens.mount_clearing(element)}
     ></div>
-    if play.diary is none { <Hint/> }
+    if following.diary is none { <Hint/> }
     <div class="panels">
-      if play.diary is some(diary) {
+      if following.diary is some(diary) {
         <Card
           diary={diary}
           is_hunted={play.is_hunting}
-          on.hunt={play.toggle_hunt()}
-          on.follow={play.follow(value)}
+          on.hunt={following.toggle_hunt()}
+          on.follow={following.follow(value)}
         />
       } else {
         <Title/>
       }
       <div class="beside">
-        if play.shows_trails { <Causes showing={play.showing} caught={play.caught}/> }
+        if readings.shows_trails {
+          <Causes showing={readings.showing} caught={readings.caught}/>
+        }
         <Inset/>
       </div>
     </div>

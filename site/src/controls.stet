@@ -4,8 +4,10 @@ import shading { vec2 }
 import widgets/dialog
 import widgets/shortcuts { Command }
 import widgets/tooltips
+import ./state/following
 import ./state/hand
 import ./state/play
+import ./state/readings
 
 // Holding a key down counts as one press, unless its order `repeats`.
 pub table Order | repeats: Bool {
@@ -54,9 +56,9 @@ pub fn press_key(event: KeyEvent) {
     :wind_left => hand.blow(-1)
     :wind_right => hand.blow(1)
     :lightning => play.strike_lightning()
-    :follow => play.toggle_following()
-    :hunt => play.toggle_hunt()
-    :trails => play.toggle_trails()
+    :follow => following.toggle()
+    :hunt => following.toggle_hunt()
+    :trails => readings.toggle_trails()
     :pause => play.toggle_pause()
     :help => @shows_help = true
   }
@@ -78,8 +80,8 @@ pub view Toolbar() {
       class="ghost"
       aria-label="Follow a squid"
       data-tip="Or shift-click the one that you want"
-      aria-pressed={play.diary is not none}
-      on.click={play.toggle_following()}
+      aria-pressed={following.diary is not none}
+      on.click={following.toggle()}
     >
       <Icon name={icons.search}/>
       <span class="wide-only">"Follow a squid"</span>
@@ -87,8 +89,8 @@ pub view Toolbar() {
     <button
       class="ghost trails"
       data-tip="See where each mistake began"
-      aria-pressed={play.shows_trails}
-      on.click={play.toggle_trails()}
+      aria-pressed={readings.shows_trails}
+      on.click={readings.toggle_trails()}
     >
       <Icon name={icons.waypoints}/>
       "Trails"
@@ -117,8 +119,8 @@ view MoonSlider() {
       aria-label="Fullness of the moon"
       min="0"
       max="100"
-      value={play.report.moon_percent}
-      on.input={play.set_moon(value)}
+      value={readings.report.moon_percent}
+      on.input={hand.set_moon(value)}
       on.keydown={if event.key.starts_with("Arrow") { event.stop_propagation() }}
     />
   </label>

@@ -1,7 +1,7 @@
 // The panels that lie over the sea.
 import browser
 import ./state/hints
-import ./state/play
+import ./state/readings
 import ./state/screens
 import ./sea/census { Census }
 
@@ -14,9 +14,9 @@ pub view Inset() {
     ></canvas>
     <figcaption>
       <h2>"What your hunter sees"</h2>
-      <p class="doing">{play.report.hunter}</p>
-      <Counts census={play.report.overhead}/>
-      <p class="meals">"{play.report.meals} caught"</p>
+      <p class="doing">{readings.report.hunter}</p>
+      <Counts census={readings.report.overhead}/>
+      <p class="meals">"{readings.report.meals} caught"</p>
     </figcaption>
   </figure>
 }
@@ -36,7 +36,7 @@ pub view Title() {
     <p>
       "From below, a squid vanishes if its belly shines exactly as brightly as the water above it."
     </p>
-    <Counts census={play.report.swarm}/>
+    <Counts census={readings.report.swarm}/>
   </header>
 }
 

@@ -1,9 +1,12 @@
-// What the pointer and the keys do to the clouds and to the viewer's hunter.
+// The viewer's hand: what the pointer, the keys and the slider do to the sky and the hunter.
 import browser
 import shading { Vec2, vec2 }
 import ../sea/hunter { viewers_hunter }
+import ./following
+import ./frames
 import ./hints
 import ./play
+import ./readings
 
 const nudge_distance: F32 = 10
 
@@ -13,7 +16,7 @@ pub fn press(event: PointerEvent) {
   if event.button != 0 { return }
 
   at = place_of(event)
-  if event.shift { return play.follow(play.world.swarm.nearest(at)) }
+  if event.shift { return following.follow(play.world.swarm.nearest(at)) }
 
   grip = play.world.grip_at(at)
   play.hold(:pointer(event.id), grip, at)
@@ -26,10 +29,15 @@ pub fn release(event: PointerEvent) { play.release(:pointer(event.id)) }
 
 fn place_of(event: PointerEvent) -> Vec2 {
   share = vec2(F32(event.x / max(event.width, 1.0)), F32(event.y / max(event.height, 1.0)))
-  play.shown.top_left + share * play.shown.size
+  frames.shown.top_left + share * frames.shown.size
 }
 
-// ## The keys
+// ## The slider and the keys
+
+pub fn set_moon(percent: Int) {
+  play.set_moon(F32(percent) / 100)
+  readings.show_moon(percent)
+}
 
 pub fn blow(direction: F32) {
   play.blow(direction)
@@ -51,5 +59,5 @@ pub action nudge_hunter(direction: Vec2) {
 }
 
 fn in_window(at: Vec2) -> Vec2 {
-  at.max(play.shown.top_left).min(play.shown.top_left + play.shown.size)
+  at.max(frames.shown.top_left).min(frames.shown.top_left + frames.shown.size)
 }
