@@ -127,7 +127,7 @@ test "taking hold of my hunter by a pointer ends a hunt, and letting go doesn't 
   tab = open_tab("/")
   tab.press("f")
   tab.click("Hunt it")
-  tab.point_at(css(".sea"), 640.0, 400.0)
+  point_at(tab, (640.0, 400.0))
   expect is_hunting(tab)
   tab.pointer_down()
   expect not is_hunting(tab)
