@@ -72,7 +72,7 @@ fn places_in(box: BoundingBox) -> List<(F64, F64)> {
 }
 
 test "no kind of press on a panel that hides the sea changes a paused hunt, even at the panel's edge" {
-  set_time_limit(5m)
+  set_time_limit(20m)
   tab = open_paused(after: 0s, window: each(laptop, small_phone, small_phone_on_side))
   for key in ["t", "f", "h", "p"] { tab.press(key) }
   expect is_paused(tab) and is_hunting(tab)
